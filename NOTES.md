@@ -1,0 +1,42 @@
+# Notes
+
+## Open questions
+The brief leaves these open. Each says what the app does today.
+
+1. **Is a longer segment a bigger closure?** Today a closure is a street's name and its times. Changing a length only asks a district again if it moves a time outside what was accepted. Changing a street's name always asks, since it may be another street.
+2. **Does a new acceptance replace the one before?** Today it adds to it. If the race moves and then moves back, even to another day, the districts aren't asked about the first times again. An officer who wants to take those back objects, and says so.
+3. **What do visitors see while some districts haven't agreed?** Today they see the closures of each district that has, and only the names of the others, with a warning that more streets will close.
+4. **Who vouches for an officer?** Today the organizers appoint them. An organizer's account can't answer, but nothing stops an organizer from inviting a second address of their own. The district's history shows who was appointed and who answered.
+
+## Rules that must always hold
+Who may see and do what:
+
+| | Sees | Does |
+|-|-|-|
+| A visitor | The race's name and date, and the agreed schedule | Nothing |
+| An officer | That, the whole course with each district's standing, and their own district's history | Accepts or objects for their own district, and writes in its history |
+| An organizer | Everything | Edits the plan and the districts, invites and appoints officers, and writes in any district's history |
+| An admin | Everything | What an organizer does, and gives out roles |
+
+An officer who has no district sees only what a visitor does.
+
+- A street is closed from when the first runner enters it until the last runner leaves it, rounded outward to whole minutes. No runner is ever on an open street.
+- Only a district's own officer answers for it. An organizer never does.
+- An officer only ever accepts the times that they were shown.
+- An objection always has a reason, which only that district's officers and the organizers can read.
+- A district counts as agreed only while each of its closures is within one that it has accepted for that street.
+- A district that has agreed is asked again only if a closure falls outside what it accepted.
+- Visitors never see a closure that its district hasn't accepted.
+- Only organizers change the plan, the districts and who their officers are.
+- Every segment is in a district that exists.
+- Every answer is in its district's history, and nobody can change or remove it.
+- Nobody answers for a race that's over, or plans one for a day that has passed.
+
+## Other rules
+- A server plans one marathon. For next year's, change the date, and every district is asked again.
+- Times are those on the town's clocks. A change of the clocks during the race isn't allowed for.
+- A race is over once its date has ended everywhere on Earth, which is at noon UTC on the next day.
+- There's no signing up. Organizers invite the officers.
+- A district may have several officers, and any of them answers for it. An officer has one district. An answer stays with the district when its officer leaves.
+- An objection stands until the district accepts, or its closures change. If they change to ones that it accepted before, it's agreed again, and otherwise it's asked again.
+- An officer may object after accepting, which takes back all that the district has accepted.
