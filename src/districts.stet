@@ -1,0 +1,51 @@
+// The districts that a course can cross, which the organizers keep.
+import calls { Edit, Seen }
+import unicode
+import server/backend { Staff, Tx }
+import ./state { District, State }
+
+pub type DistrictName = state.DistrictName
+
+pub data NamedDistrict { key id: Text, name: DistrictName }
+
+export query list(_: Staff, db: State) -> List<NamedDistrict> {
+  db.districts.all().map(row => NamedDistrict { id: row.key(), name: row.value().name })
+}
+
+export mutation add(_: Staff, edit db: State, edit tx: Tx, name: DistrictName) -> Text {
+  id = tx.new_id()
+  check_name_is_free(db, id, name)
+  db.districts.insert(id, District { name })
+  id
+}
+
+export mutation rename(
+  _: Staff,
+  edit db: State,
+  id: Text,
+  name: Edit<DistrictName>,
+) -> DistrictName {
+  new_name = name.over(find(db, id).name)
+  check_name_is_free(db, id, new_name)
+  db.districts.put(id, District { name: new_name })
+  new_name
+}
+
+export mutation remove(_: Staff, edit db: State, seen: Seen<NamedDistrict>) {
+  id = seen.value.id
+  seen.check_unchanged(NamedDistrict { id, name: find(db, id).name })
+  db.districts.remove(id)
+}
+
+pub fn find(db: State, id: Str) -> District {
+  db.districts.get(id) else fail calls.not_found("That district has been removed.")
+}
+
+fn check_name_is_free(db: State, id: Str, name: Str) {
+  wanted = unicode.name_key(name)
+  for row in db.districts.all() {
+    if row.key() != id and unicode.name_key(row.value().name) == wanted {
+      fail calls.invalid("There's already a district with that name.", field: "name")
+    }
+  }
+}
