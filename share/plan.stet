@@ -1,0 +1,30 @@
+// What the organizers enter. Every closure is worked out from this.
+import time
+import ./pace { Pace }
+
+// A form shows the message that follows each `where`.
+pub type RaceName = Text
+  where not it.is_blank() and it.char_count() <= 100, "Enter a name of up to 100 characters."
+
+pub type Street = Text
+  where not it.is_blank() and it.char_count() <= 120, "Enter a street, in up to 120 characters."
+
+pub type Kilometers = Decimal(3)
+pub type Length = Kilometers where 0 < it <= 100, "Enter a length from 0.001 to 100 km."
+pub type StartTime = time.TimeOfDay where it.second == 0 and it.ms == 0, "Start on a whole minute."
+
+pub const max_segments = 500
+pub const marathon: Kilometers = 42.195
+
+// `id` only tells the rows apart while two people edit the course. No consent depends on it.
+pub data Segment { key id: Int, street: Street, length: Length, district_id: Text }
+
+pub type Course = List<Segment>
+  where it.size <= max_segments, "A course can have up to 500 segments."
+
+pub data Timing { date: time.Date, start: StartTime, fastest: Pace, slowest: Pace }
+  where fastest.seconds <= slowest.seconds, "The fastest pace can't be slower than the slowest."
+
+pub data Plan { name: RaceName, timing: Timing, course: Course }
+
+pub fn meters(course: [Segment]) -> Int { course.sum(segment => segment.length.units) }
