@@ -1,0 +1,92 @@
+// What a district has answered, and where that leaves it. A standing is never saved. It's worked
+// out from the closures as they are now, so no change to the plan can leave it out of date.
+import ./closures { Closure }
+
+// `accepted` keeps the times as the officer saw them. They aren't narrowed when the plan shrinks,
+// so it can grow back without asking.
+pub data Consent { accepted: List<Closure> = [], objected_to: List<Closure>? = none }
+
+pub type Standing = objected | asked_again | asked | agreed | off_course
+
+pub fn Standing.needs_answer(self) -> Bool { self is :asked | :asked_again }
+
+// The brief's rule, for the claims to go by.
+pub spec fn was_accepted(closure: Closure, consent: Consent) -> Bool {
+  any earlier in consent.accepted {
+    earlier.street == closure.street
+      and earlier.closes <= closure.closes
+      and closure.reopens <= earlier.reopens
+  }
+}
+
+pub fn Consent.covers(self, closure: Closure) -> Bool {
+  claim result == was_accepted(closure, self)
+
+  @accepted.any(it => contains(it, closure))
+}
+
+fn contains(outer: Closure, inner: Closure) -> Bool {
+  outer.street == inner.street and outer.closes <= inner.closes and inner.reopens <= outer.reopens
+}
+
+pub fn Consent.standing(self, current: [Closure]) -> Standing {
+  spec is_all_accepted = every closure in current { was_accepted(closure, self) }
+  claim (result is :off_course) == current.is_empty()
+  claim (result is :agreed) == (not current.is_empty() and is_all_accepted)
+  claim result.needs_answer()
+    == (not is_all_accepted and not (@objected_to is some(refused) and refused == current))
+
+  if current.is_empty() { return :off_course }
+  if current.all(closure => @covers(closure)) { return :agreed }
+  if @objected_to is some(refused) and refused == current { return :objected }
+  if @accepted.is_empty() and @objected_to is none { :asked } else { :asked_again }
+}
+
+pub fn Consent.accepting(self, current: [Closure]) -> Consent {
+  claim every closure in current { was_accepted(closure, result) }
+  claim every earlier in @accepted { result.accepted.has(earlier) }
+  claim every closure in result.accepted { @accepted.has(closure) or current.has(closure) }
+
+  Consent { accepted: @accepted + current.filter(closure => not @covers(closure)) }
+}
+
+// An objection to a change leaves what was accepted before, so the organizers can go back to that.
+// It takes that back if the officer says so, or if it's what they're objecting to.
+pub fn Consent.objecting(self, current: [Closure], takes_back: Bool) -> Consent {
+  claim current.is_empty() or result.standing(current) is :objected
+  claim result.accepted.is_empty() or result.accepted == @accepted
+  claim if takes_back { result.accepted.is_empty() }
+
+  is_taken_back = takes_back or @standing(current) is :agreed
+  Consent { accepted: if is_taken_back { [] } else { @accepted }, objected_to: current.list() }
+}
+
+// What to compare a closure with: the times accepted for its street that it's least outside.
+pub fn Consent.nearest(self, closure: Closure) -> Closure? {
+  same_street = @accepted.filter(it => it.street == closure.street)
+  same_street.reversed().min_by(it => minutes_outside(closure, it))
+}
+
+fn minutes_outside(closure: Closure, accepted: Closure) -> Int {
+  max(0, accepted.closes - closure.closes) + max(0, closure.reopens - accepted.reopens)
+}
+
+// The harm to residents: their street is shut at a minute that their district never accepted.
+pub proof fn no_minute_is_taken(consent: Consent, current: [Closure], at: Size, minute: Int) {
+  require consent.standing(current) is :agreed and at < current.size
+  require current[at].closes <= minute < current[at].reopens
+  claim any it in consent.accepted {
+    it.street == current[at].street and it.closes <= minute < it.reopens
+  }
+}
+
+// The harm to officers: they're asked again about closures that have only shrunk.
+pub proof fn shrinking_never_asks(consent: Consent, shown: [Closure], later: [Closure]) {
+  require every small in later {
+    any big in shown {
+      big.street == small.street and big.closes <= small.closes and small.reopens <= big.reopens
+    }
+  }
+
+  claim not consent.accepting(shown).standing(later).needs_answer()
+}
