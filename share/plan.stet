@@ -1,4 +1,5 @@
 // What the organizers enter. Every closure is worked out from this.
+import json { Json }
 import time
 import ./pace { Pace }
 
@@ -27,4 +28,14 @@ pub data Timing { date: time.Date, start: StartTime, fastest: Pace, slowest: Pac
 
 pub data Plan { name: RaceName, timing: Timing, course: Course }
 
+// Organizers see and set all of a plan, so keep anything else about the race out of it.
+pub Plan is Json
+
 pub fn meters(course: [Segment]) -> Int { course.sum(segment => segment.length.units) }
+
+pub fn Plan.crosses(self, district_id: Str) -> Bool {
+  @course.any(segment => segment.district_id == district_id)
+}
+
+// The server doesn't know the town's time zone, so this waits until the day has ended everywhere.
+pub fn has_passed(day: time.Date, now: Moment) -> Bool { now >= day.start_of_day() + 36h }

@@ -34,6 +34,10 @@ export mutation rename(
 export mutation remove(_: Staff, edit db: State, seen: Seen<NamedDistrict>) {
   id = seen.value.id
   seen.check_unchanged(NamedDistrict { id, name: find(db, id).name })
+  if db.race is some(race) and race.crosses(id) {
+    fail calls.invalid("The course still runs through this district. Change the plan first.")
+  }
+
   db.districts.remove(id)
 }
 

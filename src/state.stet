@@ -3,6 +3,7 @@
 import server/members
 import server/saved_state
 import server/store
+import ../share/plan { has_passed, Plan }
 import ./roles { Role }
 
 // A form shows the message that follows each `where`.
@@ -17,6 +18,7 @@ pub data District { name: DistrictName }
 pub type State {
   // By user id. Show these to others, and not email addresses.
   pub names: store.Table<Text, UserName> = store.Table(),
+  pub race: Plan? = none,
   pub districts: store.Table<Text, District> = store.Table(),  // by id
 }
 
@@ -43,7 +45,7 @@ pub State is saved_state.Stored {
   // This runs after every change, whichever mutation, job or sign-up made it. If a rule is broken,
   // nothing is saved. state.tests breaks each on purpose.
   fn rules(before: State, after: State, edit tx: saved_state.Tx) {
-    State { names, districts } = after
+    State { names, race, districts } = after
     is_organizer = tx.role >= Role.organizer.rank()
 
     only_own_name = names.all_changes(before.names, (member_id, _, _) => member_id == tx.user_id)
@@ -54,5 +56,33 @@ pub State is saved_state.Stored {
       is_organizer or districts.all_changes(before.districts, (_, _, _) => false),
     )
     proved require kept_districts
+
+    is_same_plan = race == before.race
+    kept_plan = tx.keeps_rule("only organizers change the plan", is_organizer or is_same_plan)
+    proved require kept_plan
+
+    kept_future = tx.keeps_rule(
+      "nobody plans a race for a day that has passed",
+      is_same_plan or not after.is_over(tx.now),
+    )
+    proved require kept_future
   }
+
+  // A new release also tests these on all the rows that it starts with, from an empty `before`.
+  fn invariants(before: State, after: State, edit checks: saved_state.Checks) {
+    kept_course = checks.keeps_rule(
+      "every segment is in a district that exists",
+      after.knows_its_districts() or not before.knows_its_districts(),
+    )
+    proved require kept_course
+  }
+}
+
+pub fn State.is_over(self, now: Moment) -> Bool {
+  @race is some(race) and has_passed(race.timing.date, now)
+}
+
+pub fn State.knows_its_districts(self) -> Bool {
+  race = @race else return true
+  race.course.all(segment => @districts.has(segment.district_id))
 }

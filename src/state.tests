@@ -1,17 +1,19 @@
 // These tests break each rule in `State.rules` on purpose. The mutations never do, so nothing else
 // would notice if a rule were weakened or removed.
 
+import ./helpers { plan_of, segment }
+
 fn sample_state() -> State {
-  var sample = State {}
+  var sample = State { race: plan_of([segment("Quay", 5, "harbor")]) }
   sample.districts.insert("harbor", District { name: "Harbor" })
   sample
 }
 
 // Olga is an organizer, and everyone else is an officer.
-fn is_allowed(user_id: Str, make_edit: fn(edit State)) -> Bool {
+fn is_allowed(user_id: Str, now: Moment = Moment.epoch(), make_edit: fn(edit State)) -> Bool {
   before = sample_state()
   role: Role = if user_id == "olga" { :organizer } else { :officer }
-  var after = copy before, tx = saved_state.fake_tx(user_id, Moment.epoch(), role.rank())
+  var after = copy before, tx = saved_state.fake_tx(user_id, now, role.rank())
   make_edit(edit after)
   saved_state.run_rules(before, after, edit tx)
   tx.broken_rule is none
@@ -26,4 +28,18 @@ test "only organizers change the districts" {
   id = each("harbor", "docks")
   expect is_allowed("olga", db => db.districts.put(id, District { name: "Docks" }))
   expect not is_allowed("ann", db => db.districts.put(id, District { name: "Docks" }))
+}
+
+const after_the_race = Moment.from_ms(1_900_000_000_000)
+
+test "only organizers change the plan, and not for a day that has passed" {
+  longer = plan_of([segment("Quay", 6, "harbor")])
+  expect is_allowed("olga", db => { db.race = longer })
+  expect not is_allowed("ann", db => { db.race = longer })
+  expect not is_allowed("olga", now: after_the_race, db => { db.race = longer })
+}
+
+test "every segment is in a district that exists" {
+  expect not is_allowed("olga", db => { db.race = plan_of([segment("Quay", 5, "nowhere")]) })
+  expect not is_allowed("olga", db => db.districts.remove("harbor"))
 }

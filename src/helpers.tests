@@ -1,0 +1,59 @@
+// The small race that most scenes use. It starts at 09:00 on 2027-05-02, at paces of 3:00 and 8:00.
+//
+//     Street      District   Kilometers    Closed
+//     High St     Old Town   0 to 2.3      09:00 to 09:19
+//     Quay        Harbor     2.3 to 6.4    09:06 to 09:52
+//     Mill Lane   Old Town   6.4 to 10     09:19 to 10:20
+import calls { Edit }
+import time
+import server/scenarios { TestClient }
+import ../share/pace { Pace }
+import ../share/plan { Course, Length, Plan, Segment, Street, Timing }
+import ./people { invited }
+import ./districts
+import ./planning
+
+pub const race_day = time.Date { year: 2027, month: 5, day: 2 }
+
+pub fn segment(street: Street, length: Length, district_id: Str, id: Int = 0) -> Segment {
+  Segment { id, street, length, district_id }
+}
+
+pub fn plan_of(course: Course) -> Plan {
+  timing = Timing {
+    date: race_day,
+    start: time.TimeOfDay { hour: 9, minute: 0, second: 0, ms: 0 },
+    fastest: Pace { seconds: 180 },
+    slowest: Pace { seconds: 480 },
+  }
+
+  Plan { name: "Bay Marathon", timing, course }
+}
+
+// Olga is the organizer, and the other fields are districts' ids.
+pub data Town { olga: TestClient, old_town: Text, harbor: Text }
+
+pub fn planned_town() -> Town {
+  (olga, _) = invited("olga", :organizer)
+  old_town = olga.send(Server.districts.add("Old Town"))
+  harbor = olga.send(Server.districts.add("Harbor"))
+  race = plan_of([
+    segment("High St", 2.3, old_town, id: 1),
+    segment("Quay", 4.1, harbor, id: 2),
+    segment("Mill Lane", 3.6, old_town, id: 3),
+  ])
+
+  _ = olga.send(Server.planning.save(Edit.of(none, some(race))))
+  Town { olga, old_town, harbor }
+}
+
+pub fn Town.saved_plan(self) -> Plan {
+  @olga.send(Server.planning.current()) else panic("it has been saved")
+}
+
+pub fn Town.change_plan(self, change: fn(edit Plan)) {
+  before = @saved_plan()
+  var after = copy before
+  change(edit after)
+  _ = @olga.send(Server.planning.save(Edit.of(some(before), some(after))))
+}

@@ -1,0 +1,55 @@
+import calls { Seen }
+import server/scenarios { anonymous, kill, start }
+import ./districts { NamedDistrict }
+import ./helpers { planned_town, race_day }
+import ./main { play }
+import ./people { invited }
+
+with scenarios
+
+test "the plan is still there after a restart, with its streets trimmed" {
+  play(() => {
+    town = planned_town()
+    town.change_plan(race => { race.course[1].street = " Long Quay " })
+    kill()
+    start([])
+    expect town.saved_plan().course.map(it => Text(it.street))
+      == ["High St", "Long Quay", "Mill Lane"]
+  })
+}
+
+test "only an organizer reads or saves the plan" {
+  play(() => {
+    race = some(planned_town().saved_plan())
+    for outsider in [invited("ann").0, anonymous()] {
+      expect outsider.send(Server.planning.current()) fails e and e.kind is :forbidden | :signed_out
+      expect outsider.send(Server.planning.save(Edit.of(race, race))) fails e
+        and e.kind is :forbidden | :signed_out
+    }
+  })
+}
+
+test "a plan is refused for a past day, an unknown district or a repeated id" {
+  play(() => {
+    town = planned_town()
+    expect town.change_plan(race => { race.timing.date.year = 2026 }) fails e
+      and e.message.contains("has passed")
+    expect town.change_plan(race => { race.course[0].district_id = "nowhere" }) fails e
+      and e.message.contains("has been removed")
+    expect town.change_plan(race => { race.course[0].id = 2 }) fails e
+      and e.message.contains("the same id")
+  })
+}
+
+test "a district that the course crosses can't be removed" {
+  play(() => {
+    town = planned_town()
+    removal = Server.districts.remove(Seen.of(NamedDistrict { id: town.harbor, name: "Harbor" }))
+    expect town.olga.send(removal) fails e and e.message.contains("still runs through")
+    town.change_plan(race => { race.course[1].district_id = town.old_town })
+    town.olga.send(removal)
+  })
+}
+
+expect not plan.has_passed(race_day, race_day.start_of_day() + 35h + 59m)
+expect plan.has_passed(race_day, race_day.start_of_day() + 36h)
