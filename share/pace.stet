@@ -8,7 +8,7 @@ pub Pace is Shown {
 }
 
 pub Pace is FromText {
-  misfit = "Enter minutes and seconds, from 1:00 to 59:59."
+  misfit = "must be minutes and seconds, from 1:00 to 59:59"
 
   // A pace such as 5.30 is refused, since it could mean 5:30 or 5:18.
   fn read(text: Str) -> Pace? {

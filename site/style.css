@@ -13,3 +13,15 @@ fieldset[name=code] { display: contents }
 
 .short-form { max-width: 28rem }
 .account { display: flex; align-items: center; gap: 0.5rem; color: inherit; text-decoration: none }
+
+.with-aside { display: grid; grid-template-columns: minmax(0, 1fr) 19rem; gap: 1.5rem; align-items: start; max-width: none }
+.with-aside > aside { position: sticky; top: 4.5rem }
+.timing-fields { display: grid; grid-template-columns: repeat(auto-fit, minmax(8.5rem, 1fr)); gap: 1rem }
+.facts { display: grid; grid-template-columns: 1fr auto; gap: 0.375rem 1rem; margin: 0 }
+.facts dt { color: var(--muted-foreground); font-weight: 400 }
+.facts dd { margin: 0; font-weight: 600; text-align: end; font-variant-numeric: tabular-nums }
+
+@media (max-width: 64rem) {
+  .with-aside { grid-template-columns: minmax(0, 1fr) }
+  .with-aside > aside { position: static }
+}

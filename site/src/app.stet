@@ -6,6 +6,7 @@ import ./layout { Shell }
 import ./account_screen
 import ./districts_screen
 import ./people_screen
+import ./plan_screen
 import ./reset_screens
 import ./sign_in { SignInForm }
 import ../../src/account

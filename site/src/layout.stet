@@ -52,6 +52,9 @@ view Links(me: Me) {
 
   <nav>
     if me.is_organizer {
+      <a href="/plan" aria-current={if @section == "plan" { "page" }}>
+        <Icon name={icons.route}/>"Plan"
+      </a>
       <a href="/districts" aria-current={if @section == "districts" { "page" }}>
         <Icon name={icons.landmark}/>"Districts"
       </a>

@@ -1,0 +1,93 @@
+// Where the organizers edit the plan, and see what it comes to before they save it.
+import editing { Draft }
+import widgets/toasts
+import ../../share/closures
+import ../../share/plan { Plan, Timing }
+import ../../src/districts { NamedDistrict }
+import ../../src/planning
+import ./course_fields { CourseFields }
+import ./layout { Field, Shell }
+import ./plan_summary { PlanSummary }
+
+view PlanScreen() at "/plan" in Shell {
+  live saved = await Server.planning.current()
+  live all_districts = await Server.districts.list()
+
+  <title>"Plan"</title>
+  <hgroup>
+    <h1>"Plan"</h1>
+    <p>"Try a change here. Nobody else sees it until you save."</p>
+  </hgroup>
+  if @all_districts.is_empty() {
+    <div class="empty">
+      <p>"Each segment of the course is in a district, so add those first."</p>
+      <a class="button primary" href="/districts">"Add the districts"</a>
+    </div>
+  } else {
+    <PlanForm saved={@saved} all_districts={@all_districts}/>
+  }
+}
+
+view PlanForm(saved: Plan?, all_districts: List<NamedDistrict>) {
+  var draft = Draft.of(saved)
+  live typed = @draft.value()
+  live stretches = if @typed is some(race) { closures.stretches(race) } else { [] }
+
+  <form
+    class="with-aside"
+    edits={edit @draft}
+    key={1}
+    on.submit={
+      await Server.planning.save(form)
+      toasts.show("The plan is saved.", kind: :success)
+    }
+  >
+    <div class="stack">
+      <section class="card stack">
+        <h2>"Race"</h2>
+        <Field label="Name" value={edit @draft.name} required/>
+        <TimingFields timing={edit @draft.timing}/>
+      </section>
+      <CourseFields
+        course={edit @draft.course}
+        all_districts={all_districts}
+        stretches={@stretches}
+        race_day={@typed?.timing.date}
+      />
+    </div>
+    <aside class="card stack">
+      if @typed is some(race) {
+        <PlanSummary race={race} stretches={@stretches}/>
+      } else {
+        <p class="muted">"The closures will show here once every field is filled in correctly."</p>
+      }
+      <footer>
+        <button class="primary">"Save plan"</button>
+        if @typed != saved {
+          <button type="button" on.click={form.reset()}>"Discard changes"</button>
+        }
+      </footer>
+    </aside>
+  </form>
+}
+
+view TimingFields(edit timing: Draft<Timing>) {
+  <div class="timing-fields">
+    <Field label="Race day" type="date" value={edit @timing.date} required/>
+    <Field label="Start time" type="time" value={edit @timing.start} required/>
+    <Field
+      label="Fastest pace"
+      hint="min:sec per km"
+      placeholder="2:55"
+      value={edit @timing.fastest}
+      required
+    />
+    <Field
+      label="Slowest pace"
+      hint="min:sec per km"
+      placeholder="8:30"
+      value={edit @timing.slowest}
+      required
+    />
+  </div>
+}

@@ -1,0 +1,89 @@
+import test_tabs { BrowserTab, css }
+import server/scenarios
+import ./account { signed_in }
+import ./districts
+import ./helpers { planned_town }
+import ./main { play }
+
+with scenarios, test_tabs
+
+fn add_segment(tab: BrowserTab, number: Int, street: Str, length: Str) {
+  tab.click("Add segment")
+  tab.type("Street {number}", street)
+  tab.type("Length {number}", length)
+}
+
+test "an organizer enters a first plan, and sees its closures as they type" {
+  play(() => {
+    admin = signed_in("admin")
+    for name in ["Old Town", "Harbor"] { _ = admin.send(Server.districts.add(name)) }
+    tab = admin.open_tab("/plan")
+    tab.type("Name", "Night Run")
+    tab.type("Race day", "2027-05-02")
+    tab.type("Start time", "23:15")
+    tab.type("Fastest pace", "3:10")
+    tab.type("Slowest pace", "7:30")
+    add_segment(tab, 1, "High St", "2.5")
+    add_segment(tab, 2, "Quay", "4")
+    tab.type("District 2", "Harbor")
+
+    // At 2.5 km the two runners have taken 7:55 and 18:45. The last takes 48:45 over 6.5 km.
+    expected: List<Text> = ["23:15–23:34", "23:22–00:04 (May 3)"]
+    expect tab.texts(css(".times")) == expected
+    expect tab.texts(css(".facts dd")) == ["6.5 km", "00:04 (May 3)"]
+    expect tab.is_visible("That's 35.695 km short of a marathon.")
+    tab.click("Save plan")
+    expect tab.is_visible("The plan is saved.")
+    expect admin.open_tab("/plan", browser: "phone").texts(css(".times")) == expected
+  })
+}
+
+test "segments are moved and removed, and changes can be discarded" {
+  play(() => {
+    town = planned_town()
+    tab = town.olga.open_tab("/plan")
+    tab.click("Remove segment 1")
+    tab.click("Discard changes")
+    expect tab.value("Street 1") == "High St"
+
+    tab.click("Remove segment 1")
+    tab.focus(css(".sortable li:first-child button[aria-label^=Move]"))
+    for key in ["enter", "arrowdown", "enter"] { tab.press(key) }
+    tab.click("Save plan")
+    expect town.saved_plan().course.map(it => Text(it.street)) == ["Mill Lane", "Quay"]
+    expect tab.texts(css(".times")) == ["09:00–09:29", "09:10–10:02"]
+  })
+}
+
+test "a mistake in the plan is explained, and isn't saved" {
+  play(() => {
+    town = planned_town()
+    before = town.saved_plan()
+    tab = town.olga.open_tab("/plan")
+    (field, text, message) = each(
+      ("Fastest pace", "8:01", "The fastest pace can't be slower than the slowest."),
+      ("Slowest pace", "8.5", "This must be minutes and seconds, from 1:00 to 59:59."),
+      ("Length 2", "0", "Enter a length from 0.001 to 100 km."),
+      ("Race day", "2027-02-01", "That race day has passed. Choose one that's still to come."),
+    )
+    tab.type(field, text)
+    tab.click("Save plan")
+    expect tab.is_visible(message) and tab.value(field) == text
+    expect town.saved_plan() == before
+  })
+}
+
+test "two organizers who edit different segments don't undo each other" {
+  play(() => {
+    town = planned_town()
+    tab = signed_in("admin").open_tab("/plan")
+    tab.type("Length 1", "3")
+    town.change_plan(race => { race.course[2].street = "Mill Road" })
+
+    // The first press is stopped, so that they can see what the other has changed.
+    tab.click("Save plan")
+    tab.click("Save plan")
+    course = town.saved_plan().course
+    expect course[0].length == 3 and course[2].street == "Mill Road"
+  })
+}
