@@ -13,15 +13,19 @@ export mutation save(_: Staff, edit db: State, edit tx: Tx, change: Edit<Plan?>)
   typed = change.over(db.race) else fail calls.invalid("Fill in the plan first.")
   check_ids_differ(typed)
   db.race = tidied(typed)
-  if db.is_over(tx.now) {
+  check(db, tx.now)
+  db.race
+}
+
+// Refuses the plan that has just been put in `db`, if it can't be run.
+pub fn check(db: State, now: Moment) {
+  if db.is_over(now) {
     fail calls.invalid("That race day has passed. Choose one that's still to come.")
   }
 
   if not db.knows_its_districts() {
     fail calls.invalid("One of those districts has been removed. Choose another for its segments.")
   }
-
-  db.race
 }
 
 fn check_ids_differ(race: Plan) {

@@ -4,6 +4,7 @@ import server/http
 import ./account
 import ./account_mail
 import ./districts
+import ./example
 import ./people
 import ./planning
 import ./reset
@@ -20,6 +21,7 @@ pub fn config() -> http.Config {
 pub fn add(edit router: backend.Router) {
   account.add_routes(edit router)
   districts.add_routes(edit router)
+  example.add_routes(edit router)
   people.add_routes(edit router)
   planning.add_routes(edit router)
   reset.add_routes(edit router)

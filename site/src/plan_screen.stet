@@ -4,6 +4,7 @@ import widgets/toasts
 import ../../share/closures
 import ../../share/plan { Plan, Timing }
 import ../../src/districts { NamedDistrict }
+import ../../src/example
 import ../../src/planning
 import ./course_fields { CourseFields }
 import ./layout { Field, Shell }
@@ -21,7 +22,12 @@ view PlanScreen() at "/plan" in Shell {
   if @all_districts.is_empty() {
     <div class="empty">
       <p>"Each segment of the course is in a district, so add those first."</p>
-      <a class="button primary" href="/districts">"Add the districts"</a>
+      <div class="row">
+        <a class="button primary" href="/districts">"Add the districts"</a>
+        if @saved is none {
+          <button on.click={await Server.example.load()}>"Load an example"</button>
+        }
+      </div>
     </div>
   } else {
     <PlanForm saved={@saved} all_districts={@all_districts}/>

@@ -1,0 +1,72 @@
+// A made-up marathon, for an organizer who wants to look around before entering their own.
+import calls
+import time
+import server/backend { Staff, Tx }
+import ../share/pace { Pace }
+import ../share/plan { Course, Length, Plan, Segment, Street, Timing }
+import ./planning
+import ./state { District, DistrictName, State }
+
+const district_names: List<DistrictName> = [
+  "Old Town", "Harbor", "Riverside", "University", "Northfield",
+]
+
+// `district` is a position in `district_names`.
+data Leg { street: Street, length: Length, district: Int }
+
+const legs: List<Leg> = [
+  Leg { street: "Market Square", length: 0.6, district: 0 },
+  Leg { street: "King Street", length: 2.15, district: 0 },
+  Leg { street: "Customs Quay", length: 3.4, district: 1 },
+  Leg { street: "Lighthouse Road", length: 4.25, district: 1 },
+  Leg { street: "Ferry Bridge", length: 0.9, district: 1 },
+  Leg { street: "Willow Embankment", length: 5.3, district: 2 },
+  Leg { street: "Mill Lane", length: 2.7, district: 2 },
+  Leg { street: "College Avenue", length: 3.8, district: 3 },
+  Leg { street: "Observatory Hill", length: 2.45, district: 3 },
+  Leg { street: "Orchard Way", length: 4.6, district: 4 },
+  Leg { street: "Northfield High Street", length: 3.1, district: 4 },
+  Leg { street: "Station Road", length: 4.2, district: 4 },
+  Leg { street: "Castle Ring", length: 3.55, district: 0 },
+  Leg { street: "Cathedral Walk", length: 1.195, district: 0 },
+]
+
+expect legs.sum(leg => leg.length.units) == plan.marathon.units
+
+export mutation load(_: Staff, edit db: State, edit tx: Tx) {
+  if db.race is not none or db.districts.size() > 0 {
+    fail calls.invalid("The example can only be loaded while there are no districts and no plan.")
+  }
+
+  var ids = List<Text>()
+  for name in district_names {
+    id = tx.new_id()
+    db.districts.insert(id, District { name })
+    ids.push(id)
+  }
+
+  db.race = Plan {
+    name: "Port Ellery Marathon",
+    timing: timing_after(tx.now),
+    course: course_through(ids),
+  }
+
+  planning.check(db, tx.now)
+}
+
+// A Sunday in about three months.
+fn timing_after(now: Moment) -> Timing {
+  Timing {
+    date: time.date(now).monday().plus_days(13 * 7 - 1) else panic("it isn't the year 9999"),
+    start: time.TimeOfDay { hour: 9, minute: 0, second: 0, ms: 0 },
+    fastest: Pace { seconds: 175 },
+    slowest: Pace { seconds: 510 },
+  }
+}
+
+fn course_through(district_ids: [Text]) -> Course {
+  List.filled_by(legs.size, id => {
+    Leg { street, length, district } = legs[id]
+    Segment { id, street, length, district_id: district_ids[district] }
+  })
+}
