@@ -4,6 +4,8 @@ import server/two_worlds
 import ./account { joined, signed_in }
 import ./main { play }
 import ./people { invited }
+import ./districts
+import ./officers
 
 // This fails if a user can see or change what's another's, or use what's only for staff. It finds
 // each export by itself. What the app is meant to share is listed here.
@@ -39,7 +41,9 @@ const only_for_admins = """
 // This is called for each of two users, on one server. If the test can't make an export work, it
 // prints a line to add here, and a release waits for that.
 fn set_up_users(name: Str) -> Customer {
-  (user, signed_out, admin) = (joined(name), joined("old-{name}"), signed_in("admin"))
+  ((user, user_id), signed_out, admin) = (invited(name), joined("old-{name}"), signed_in("admin"))
+  district_id = admin.send(Server.districts.add("District of {name}"))
+  admin.send(Server.officers.appoint(district_id, user_id))
   expect signed_out.post("/_calls/sign_out", "").status() == 204
   ((clerk, _), (leaver, leaver_id)) =
     (invited("clerk-{name}", :organizer), invited("left-{name}", :organizer))
@@ -47,7 +51,8 @@ fn set_up_users(name: Str) -> Customer {
     people: [user],
     staff: [copy admin, copy clerk],  // They may see every user's data.
     staff_only: [
-      "/_calls/people/*", "/_calls/districts/*", "/_calls/example/*", "/_calls/planning/*",
+      "/_calls/people/*", "/_calls/districts/*", "/_calls/example/*", "/_calls/officers/*",
+      "/_calls/planning/*",
     ],
     refused: [(signed_out, "/_calls/account/me"), (clerk, only_for_admins)],
     leavers: [(leaver, admin.new_call(Server.people.set_disabled(leaver_id, true)))],

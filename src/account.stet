@@ -2,6 +2,7 @@
 import calls
 import server/backend { Password, Session, User }
 import ../share/joining { anyone_may_join }
+import ./access
 import ./account_mail
 import ./roles { Role }
 import ./state { database, State }
@@ -10,10 +11,14 @@ pub type UserName = state.UserName
 
 pub fn name_of(db: State, user_id: Str) -> Text { db.names.get(user_id) else "" }
 
-pub data Me { name: Text, is_organizer: Bool }
+pub data Me { name: Text, is_organizer: Bool, district_id: Text? }
 
 fn describe(user: User, db: State) -> Me {
-  Me { name: name_of(db, user.id), is_organizer: user.role >= Role.organizer.rank() }
+  Me {
+    name: name_of(db, user.id),
+    is_organizer: access.is_organizer(user),
+    district_id: access.own_district(db, user),
+  }
 }
 
 export query me(user: User, db: State) -> Me { describe(user, db) }

@@ -2,6 +2,7 @@
 import calls { Edit, Seen }
 import unicode
 import server/backend { Staff, Tx }
+import ./history
 import ./state { District, State }
 
 pub type DistrictName = state.DistrictName
@@ -22,12 +23,15 @@ export mutation add(_: Staff, edit db: State, edit tx: Tx, name: DistrictName) -
 export mutation rename(
   _: Staff,
   edit db: State,
+  edit tx: Tx,
   id: Text,
   name: Edit<DistrictName>,
 ) -> DistrictName {
-  new_name = name.over(find(db, id).name)
+  old_name = find(db, id).name
+  new_name = name.over(old_name)
   check_name_is_free(db, id, new_name)
   db.districts.put(id, District { name: new_name })
+  if new_name != old_name { history.record(edit db, edit tx, id, :renamed(old_name)) }
   new_name
 }
 
@@ -36,6 +40,10 @@ export mutation remove(_: Staff, edit db: State, seen: Seen<NamedDistrict>) {
   seen.check_unchanged(NamedDistrict { id, name: find(db, id).name })
   if db.race is some(race) and race.crosses(id) {
     fail calls.invalid("The course still runs through this district. Change the plan first.")
+  }
+
+  if db.posts.count_by(it => it.district, id) > 0 {
+    fail calls.invalid("This district still has an officer. Remove them first.")
   }
 
   db.districts.remove(id)

@@ -11,6 +11,7 @@ import ../share/pace { Pace }
 import ../share/plan { Course, Length, Plan, Segment, Street, Timing }
 import ./people { invited }
 import ./districts
+import ./officers
 import ./planning
 
 pub const race_day = time.Date { year: 2027, month: 5, day: 2 }
@@ -56,4 +57,10 @@ pub fn Town.change_plan(self, change: fn(edit Plan)) {
   var after = copy before
   change(edit after)
   _ = @olga.send(Server.planning.save(Edit.of(some(before), some(after))))
+}
+
+pub fn Town.officer(self, name: Str, district_id: Str) -> TestClient {
+  (officer, id) = invited(name)
+  @olga.send(Server.officers.appoint(district_id, id))
+  officer
 }

@@ -5,6 +5,8 @@ import ./account
 import ./account_mail
 import ./districts
 import ./example
+import ./history
+import ./officers
 import ./people
 import ./planning
 import ./reset
@@ -22,6 +24,8 @@ pub fn add(edit router: backend.Router) {
   account.add_routes(edit router)
   districts.add_routes(edit router)
   example.add_routes(edit router)
+  history.add_routes(edit router)
+  officers.add_routes(edit router)
   people.add_routes(edit router)
   planning.add_routes(edit router)
   reset.add_routes(edit router)

@@ -6,7 +6,16 @@ import ./helpers { plan_of, segment }
 fn sample_state() -> State {
   var sample = State { race: plan_of([segment("Quay", 5, "harbor")]) }
   sample.districts.insert("harbor", District { name: "Harbor" })
+  sample.districts.insert("hills", District { name: "Hills" })
+  sample.posts.insert("hal", "harbor")
+  sample.posts.insert("ann", "hills")
+  note(edit sample, "harbor", "1")
   sample
+}
+
+fn note(edit db: State, district_id: Str, id: Str, message: Message = "Hello") {
+  entry = Entry { author_id: "hal", at: Moment.epoch(), event: :wrote(message) }
+  db.history.put((district_id, id), Private(district_id, entry))
 }
 
 // Olga is an organizer, and everyone else is an officer.
@@ -41,5 +50,22 @@ test "only organizers change the plan, and not for a day that has passed" {
 
 test "every segment is in a district that exists" {
   expect not is_allowed("olga", db => { db.race = plan_of([segment("Quay", 5, "nowhere")]) })
-  expect not is_allowed("olga", db => db.districts.remove("harbor"))
+  expect not is_allowed("olga", db => {
+    db.posts.remove("hal")
+    db.districts.remove("harbor")
+  })
+}
+
+test "only organizers appoint officers, and only to districts that exist" {
+  expect is_allowed("olga", db => db.posts.put("ann", "harbor"))
+  expect not is_allowed("ann", db => db.posts.put("ann", "harbor"))
+  expect not is_allowed("olga", db => db.posts.put("ann", "nowhere"))
+  expect not is_allowed("olga", db => db.districts.remove("hills"))
+}
+
+test "the history is never changed" {
+  user_id = each("hal", "olga")
+  expect is_allowed(user_id, db => note(edit db, "harbor", "2"))
+  expect not is_allowed(user_id, db => note(edit db, "harbor", "1", message: "Goodbye"))
+  expect not is_allowed(user_id, db => db.history.remove(("harbor", "1")))
 }

@@ -1,0 +1,69 @@
+// Who answers for each district.
+import calls
+import server/backend { After, Staff, Tx }
+import ./account
+import ./account { UserName }
+import ./account_mail
+import ./districts
+import ./history
+import ./people
+import ./roles { Role }
+import ./state { State }
+
+export mutation appoint(_: Staff, edit db: State, edit tx: Tx, district_id: Text, user_id: Text) {
+  give_post(edit db, edit tx, district_id, user_id)
+}
+
+// Invites someone who has no account yet, and appoints them.
+export mutation invite(
+  _: Staff,
+  district_id: Text,
+  name: UserName,
+  email: Text,
+) -> After<NewOfficer, ()> {
+  account_mail.check_can_send()
+  After(NewOfficer { district_id, name, email })
+}
+
+data NewOfficer { district_id: Text, name: UserName, email: Text }
+
+NewOfficer is backend.Change {
+  fn save(self, staff: Staff, edit db: State, edit tx: Tx) {
+    user_id = people.add_invited(staff, edit db, edit tx, @name, @email, :officer)
+    give_post(edit db, edit tx, @district_id, user_id)
+  }
+}
+
+// It names the district, so that a screen that's behind can't take them from another.
+export mutation dismiss(_: Staff, edit db: State, edit tx: Tx, district_id: Text, user_id: Text) {
+  if db.posts.get(user_id) == district_id { end_post(edit db, edit tx, user_id) }
+}
+
+fn give_post(edit db: State, edit tx: Tx, district_id: Str, user_id: Str) {
+  _ = districts.find(db, district_id)
+  member =
+    tx.members.get(user_id) else fail calls.not_found("That person no longer has an account.")
+  if member.role >= Role.organizer.rank() {
+    fail calls.invalid("An organizer can't also answer for a district.")
+  }
+
+  name = account.name_of(db, user_id)
+  if db.posts.get(user_id) is some(current) {
+    if current == district_id { return }
+    fail calls.invalid("{name} already answers for {districts.find(db, current).name}.")
+  }
+
+  db.posts.put(user_id, district_id)
+  history.record(edit db, edit tx, district_id, :appointed(name))
+}
+
+pub fn end_post(edit db: State, edit tx: Tx, user_id: Str) {
+  district_id = db.posts.get(user_id) else return
+  db.posts.remove(user_id)
+  history.record(edit db, edit tx, district_id, :dismissed(account.name_of(db, user_id)))
+}
+
+// Their account ids.
+pub fn of_district(db: State, district_id: Str) -> List<Text> {
+  db.posts.all_with_key(it => it.district, district_id).keys()
+}
