@@ -14,7 +14,7 @@ Who may see and do what:
 | | Sees | Does |
 |-|-|-|
 | A visitor | The race's name and date, and the agreed schedule | Nothing |
-| An officer | That, the whole course with each district's standing, and their own district's history | Accepts or objects for their own district, and writes in its history |
+| An officer | That, the whole course with each district's standing, officers and accepted times, and their own district's history | Accepts or objects for their own district, and writes in its history |
 | An organizer | Everything | Edits the plan and the districts, invites and appoints officers, and writes in any district's history |
 | An admin | Everything | What an organizer does, and gives out roles |
 
@@ -40,3 +40,4 @@ An officer who has no district sees only what a visitor does.
 - A district may have several officers, and any of them answers for it. An officer has one district. An answer stays with the district when its officer leaves.
 - An objection stands until the district accepts, or its closures change. If they change to ones that it accepted before, it's agreed again, and otherwise it's asked again.
 - An officer may object after accepting, which takes back all that the district has accepted.
+- A district can be removed only if it's off the course, has no officer and has never answered.

@@ -1,10 +1,14 @@
 // What a district has answered, and where that leaves it. A standing is never saved. It's worked
 // out from the closures as they are now, so no change to the plan can leave it out of date.
+import json { Json }
 import ./closures { Closure }
 
 // `accepted` keeps the times as the officer saw them. They aren't narrowed when the plan shrinks,
 // so it can grow back without asking.
 pub data Consent { accepted: List<Closure> = [], objected_to: List<Closure>? = none }
+
+// Every officer is sent all of this, so an objection's reason is kept in the history.
+pub Consent is Json
 
 pub type Standing = objected | asked_again | asked | agreed | off_course
 

@@ -13,6 +13,20 @@ pub fn own_district(db: State, user: User) -> Text? {
   if is_organizer(user) { none } else { db.posts.get(user.id) }
 }
 
+pub fn check_may_answer(db: State, user: User, district_id: Str) {
+  claim succeeds == (user.role < Role.organizer.rank() and db.posts.row(user.id) == district_id)
+
+  if own_district(db, user) != district_id {
+    fail calls.forbidden("Only this district's own officer can answer for it.")
+  }
+}
+
+pub fn check_may_see_course(db: State, user: User) {
+  if not is_organizer(user) and own_district(db, user) is none {
+    fail calls.forbidden("You don't answer for a district. Ask an organizer to appoint you.")
+  }
+}
+
 pub fn may_open(db: State, user: User, district_id: Str) -> Bool {
   is_organizer(user) or own_district(db, user) == district_id
 }

@@ -1,25 +1,30 @@
+import calls { Seen }
 import server/access_test { Customer }
-import server/scenarios { anonymous }
+import server/scenarios { TestClient, anonymous }
 import server/two_worlds
 import ./account { joined, signed_in }
+import ./helpers { Town, planned_town }
 import ./main { play }
 import ./people { invited }
-import ./districts
 import ./officers
+import ./answers
+import ./overview
 
 // This fails if a user can see or change what's another's, or use what's only for staff. It finds
 // each export by itself. What the app is meant to share is listed here.
 test "each route keeps users apart" with scenarios {
   set_time_limit(5m)
-  access_test.run(play, set_up_users, [
+  access_test.run(play_planned, set_up_users, [
     :shared("/_calls/account/join"),
     :shared("/_calls/reset/*"),
+    // Officers see the whole course. A test below shows that it doesn't give away an objection.
+    :shared_reply("POST /_calls/overview/get"),
   ])
 }
 
 // The test above lets a `:shared` route send anything. This one plays a scene twice, changing only
 // a secret, and fails if any route then sends an outsider something different.
-test "only staff can tell what a member's email address is" with scenarios {
+test "only organizers can tell what an officer's email address is" with scenarios {
   set_time_limit(5m)
   two_worlds.run(play, worlds => {
     (admin, (bo, _)) = (signed_in("admin"), invited("bo"))
@@ -29,6 +34,22 @@ test "only staff can tell what a member's email address is" with scenarios {
       () => admin.post_call(Server.people.invite("Ann", "ann@example.com", :officer)),
       () => admin.post_call(Server.people.invite("Ann", "amy@example.com", :officer)),
     )
+  })
+}
+
+test "nobody outside a district can tell why it objected" with scenarios {
+  set_time_limit(5m)
+  two_worlds.run(play, worlds => {
+    town = planned_town()
+    (hal, otto) = (town.officer("hal", town.harbor), town.officer("otto", town.old_town))
+    seen = Seen.of(town.question(town.harbor))
+    _ = worlds.secretly_either(
+      owner: hal,
+      outsiders: [copy otto, invited("ann").0, anonymous()],
+      () => hal.post_call(Server.answers.object(seen, "A convoy is due.")),
+      () => hal.post_call(Server.answers.object(seen, "The mayor is against it.")),
+    )
+    town.accept(otto, town.old_town)
   })
 }
 
@@ -42,8 +63,7 @@ const only_for_admins = """
 // prints a line to add here, and a release waits for that.
 fn set_up_users(name: Str) -> Customer {
   ((user, user_id), signed_out, admin) = (invited(name), joined("old-{name}"), signed_in("admin"))
-  district_id = admin.send(Server.districts.add("District of {name}"))
-  admin.send(Server.officers.appoint(district_id, user_id))
+  answer_for_a_district(user, user_id, admin, name)
   expect signed_out.post("/_calls/sign_out", "").status() == 204
   ((clerk, _), (leaver, leaver_id)) =
     (invited("clerk-{name}", :organizer), invited("left-{name}", :organizer))
@@ -57,4 +77,23 @@ fn set_up_users(name: Str) -> Customer {
     refused: [(signed_out, "/_calls/account/me"), (clerk, only_for_admins)],
     leavers: [(leaver, admin.new_call(Server.people.set_disabled(leaver_id, true)))],
   }
+}
+
+// The test needs its two users to be alike, so each district has one segment.
+fn play_planned(scene: fn()) {
+  play(() => {
+    planned_town().change_plan(race => race.course.truncate(2))
+    scene()
+  })
+}
+
+// Gives them a district that has no officer yet, and has them give both kinds of answer.
+fn answer_for_a_district(officer: TestClient, user_id: Str, admin: TestClient, name: Str) {
+  all_districts = admin.send(Server.overview.get()).districts
+  id = copy (all_districts.first_where(it => it.officers.is_empty()) else panic("there are two")).id
+  admin.send(Server.officers.appoint(id, user_id))
+
+  town = Town { olga: admin, old_town: id, harbor: id }
+  town.accept(officer, id)
+  town.object(officer, id, "The reason of {name}")
 }

@@ -42,6 +42,10 @@ export mutation remove(_: Staff, edit db: State, seen: Seen<NamedDistrict>) {
     fail calls.invalid("The course still runs through this district. Change the plan first.")
   }
 
+  if db.consents.has(id) {
+    fail calls.invalid("This district has answered, so it's kept for the record.")
+  }
+
   if db.posts.count_by(it => it.district, id) > 0 {
     fail calls.invalid("This district still has an officer. Remove them first.")
   }

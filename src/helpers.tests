@@ -4,14 +4,18 @@
 //     High St     Old Town   0 to 2.3      09:00 to 09:19
 //     Quay        Harbor     2.3 to 6.4    09:06 to 09:52
 //     Mill Lane   Old Town   6.4 to 10     09:19 to 10:20
-import calls { Edit }
+import calls { Edit, Seen }
 import time
 import server/scenarios { TestClient }
+import ../share/closures
+import ../share/consent { Standing }
 import ../share/pace { Pace }
 import ../share/plan { Course, Length, Plan, Segment, Street, Timing }
-import ./people { invited }
+import ./answers { Question, Reason }
 import ./districts
 import ./officers
+import ./overview
+import ./people { invited }
 import ./planning
 
 pub const race_day = time.Date { year: 2027, month: 5, day: 2 }
@@ -63,4 +67,27 @@ pub fn Town.officer(self, name: Str, district_id: Str) -> TestClient {
   (officer, id) = invited(name)
   @olga.send(Server.officers.appoint(district_id, id))
   officer
+}
+
+pub fn pace(seconds: Int) -> Pace { Pace { seconds } }
+
+// What the district's screen would show now.
+pub fn Town.question(self, district_id: Str) -> Question {
+  districts_now = @olga.send(Server.overview.get()).districts
+  district = districts_now.first_where(it => it.id == district_id) else panic("it's listed")
+  current = closures.in_district(closures.stretches(@saved_plan()), district_id)
+  Question { district_id, closures: current, standing: district.consent.standing(current) }
+}
+
+// Old Town's, and then Harbor's.
+pub fn Town.standings(self) -> List<Standing> {
+  [@question(@old_town).standing, @question(@harbor).standing]
+}
+
+pub fn Town.accept(self, officer: TestClient, district_id: Str) {
+  officer.send(Server.answers.accept(Seen.of(@question(district_id))))
+}
+
+pub fn Town.object(self, officer: TestClient, district_id: Str, reason: Reason) {
+  officer.send(Server.answers.object(Seen.of(@question(district_id)), reason))
 }

@@ -40,3 +40,13 @@ export mutation write(
   _ = districts.find(db, district_id)
   record(edit db, edit tx, district_id, :wrote(message))
 }
+
+pub fn last_reason(db: State, user: User, district_id: Str) -> Text? {
+  for row in db.history.all().under(district_id).reversed() {
+    stored = row.value()
+    entry = try access.read_private(db, user, stored)
+    if entry.event is :objected(objection) { return Text(objection.reason) }
+  }
+
+  none
+}

@@ -3,10 +3,12 @@ import server/backend
 import server/http
 import ./account
 import ./account_mail
+import ./answers
 import ./districts
 import ./example
 import ./history
 import ./officers
+import ./overview
 import ./people
 import ./planning
 import ./reset
@@ -22,10 +24,12 @@ pub fn config() -> http.Config {
 // A file's add_routes serves its queries and mutations.
 pub fn add(edit router: backend.Router) {
   account.add_routes(edit router)
+  answers.add_routes(edit router)
   districts.add_routes(edit router)
   example.add_routes(edit router)
   history.add_routes(edit router)
   officers.add_routes(edit router)
+  overview.add_routes(edit router)
   people.add_routes(edit router)
   planning.add_routes(edit router)
   reset.add_routes(edit router)

@@ -4,6 +4,8 @@ import server/members
 import server/private_rows { Private }
 import server/saved_state
 import server/store
+import ../share/closures { Closure }
+import ../share/consent { Consent, Standing }
 import ../share/plan { has_passed, Plan }
 import ./roles { Role }
 
@@ -26,8 +28,19 @@ pub type Message = Text
   where not it.is_blank() and it.char_count() <= 2_000,
     "Write something, in up to 2,000 characters."
 
-// `appointed` and `dismissed` have the officer's name, and `renamed` the district's old one.
-pub type Event = appointed(Text) | dismissed(Text) | renamed(Text) | wrote(Message)
+pub type Reason = Text
+  where not it.is_blank() and it.char_count() <= 2_000, "Give a reason, in up to 2,000 characters."
+
+pub data Objection { reason: Reason, closures: List<Closure>, took_back: Bool }
+
+pub type Event =
+  | accepted(List<Closure>)
+  | objected(Objection)
+  | replanned(Standing)  // The district's closures changed, which left it standing so.
+  | appointed(Text)      // It has the officer's name.
+  | dismissed(Text)
+  | renamed(Text)  // It has the district's old name.
+  | wrote(Message)
 
 pub data Entry { author_id: Text, at: Moment, event: Event }
 
@@ -36,6 +49,8 @@ pub type State {
   pub names: store.Table<Text, UserName> = store.Table(),
   pub race: Plan? = none,
   pub districts: store.Table<Text, District> = store.Table(),  // by id
+
+  pub consents: store.Table<Text, Consent> = store.Table(),  // by district id
 
   // Each officer's district, by their user id.
   pub posts: store.Table<Text, Text, store.InMemory, PostIndexes> = store.Table(),
@@ -67,7 +82,7 @@ pub State is saved_state.Stored {
   // This runs after every change, whichever mutation, job or sign-up made it. If a rule is broken,
   // nothing is saved. state.tests breaks each on purpose.
   fn rules(before: State, after: State, edit tx: saved_state.Tx) {
-    State { names, race, districts, posts, history } = after
+    State { names, race, districts, consents, posts, history } = after
     is_organizer = tx.role >= Role.organizer.rank()
 
     only_own_name = names.all_changes(before.names, (member_id, _, _) => member_id == tx.user_id)
@@ -96,6 +111,35 @@ pub State is saved_state.Stored {
       history.all_old_rows(before.history, _ => false),
     )
     proved require kept_history
+
+    own_district = before.posts.get(tx.user_id)
+    kept_own_answers = tx.keeps_rule(
+      "only a district's own officer answers for it",
+      consents.all_changes(before.consents, (id, _, _) => not is_organizer and own_district == id),
+    )
+    proved require kept_own_answers
+
+    only_planned = consents.all_changes(before.consents, (id, _, _) => {
+      (accepted, planned) = (before.consent_of(id).accepted, before.closures_of(id))
+      after.consent_of(id).accepted.all(closure => accepted.has(closure) or planned.has(closure))
+    })
+
+    kept_planned =
+      tx.keeps_rule("a district only accepts closures that are in the plan", only_planned)
+    proved require kept_planned
+
+    is_recorded = consents.all_changes(before.consents, (id, _, _) => {
+      history.count_under(id) > before.history.count_under(id)
+    })
+
+    kept_record = tx.keeps_rule("every answer is in its district's history", is_recorded)
+    proved require kept_record
+
+    kept_in_time = tx.keeps_rule(
+      "nobody answers for a race that's over",
+      consents.all_changes(before.consents, (_, _, _) => not before.is_over(tx.now)),
+    )
+    proved require kept_in_time
   }
 
   // A new release also tests these on all the rows that it starts with, from an empty `before`.
@@ -115,6 +159,15 @@ pub State is saved_state.Stored {
     kept_posts = checks.keeps_rule("an officer's district exists", posts_are_real)
     proved require kept_posts
   }
+}
+
+pub fn State.consent_of(self, district_id: Str) -> Consent {
+  @consents.get(district_id) else Consent {}
+}
+
+pub fn State.closures_of(self, district_id: Str) -> List<Closure> {
+  race = @race else return []
+  closures.in_district(closures.stretches(race), district_id)
 }
 
 pub fn State.is_over(self, now: Moment) -> Bool {

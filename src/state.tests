@@ -9,6 +9,7 @@ fn sample_state() -> State {
   sample.districts.insert("hills", District { name: "Hills" })
   sample.posts.insert("hal", "harbor")
   sample.posts.insert("ann", "hills")
+  sample.posts.insert("olga", "harbor")  // No mutation would leave an organizer with a post.
   note(edit sample, "harbor", "1")
   sample
 }
@@ -51,7 +52,7 @@ test "only organizers change the plan, and not for a day that has passed" {
 test "every segment is in a district that exists" {
   expect not is_allowed("olga", db => { db.race = plan_of([segment("Quay", 5, "nowhere")]) })
   expect not is_allowed("olga", db => {
-    db.posts.remove("hal")
+    for id in ["hal", "olga"] { db.posts.remove(id) }
     db.districts.remove("harbor")
   })
 }
@@ -68,4 +69,28 @@ test "the history is never changed" {
   expect is_allowed(user_id, db => note(edit db, "harbor", "2"))
   expect not is_allowed(user_id, db => note(edit db, "harbor", "1", message: "Goodbye"))
   expect not is_allowed(user_id, db => db.history.remove(("harbor", "1")))
+}
+
+// Accepts what Harbor is asked to, with that many minutes added.
+fn accept_for_harbor(edit db: State, extra: Int = 0, is_recorded: Bool = true) {
+  accepted = db.closures_of("harbor").map(it => Closure { ..it, reopens: it.reopens + extra })
+  db.consents.put("harbor", Consent { accepted })
+  if is_recorded { note(edit db, "harbor", "2") }
+}
+
+test "only a district's own officer answers for it" {
+  expect is_allowed("hal", db => accept_for_harbor(edit db))
+  expect not is_allowed(each("ann", "bo", "olga"), db => accept_for_harbor(edit db))
+}
+
+test "a district only accepts closures that are in the plan" {
+  expect not is_allowed("hal", db => accept_for_harbor(edit db, extra: 1))
+}
+
+test "every answer is in its district's history" {
+  expect not is_allowed("hal", db => accept_for_harbor(edit db, is_recorded: false))
+}
+
+test "nobody answers for a race that's over" {
+  expect not is_allowed("hal", now: after_the_race, db => accept_for_harbor(edit db))
 }

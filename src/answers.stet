@@ -1,0 +1,68 @@
+// An officer accepts their district's closures, or objects to them.
+import calls { Seen }
+import server/backend { Tx, User }
+import ../share/closures { Closure }
+import ../share/consent { Standing }
+import ./access
+import ./history
+import ./state { State }
+
+pub type Reason = state.Reason
+
+// What the officer was looking at. An answer passes it back, and is refused if it has changed.
+pub data Question { district_id: Text, closures: List<Closure>, standing: Standing }
+
+export mutation accept(user: User, edit db: State, edit tx: Tx, seen: Seen<Question>) {
+  Question { district_id, closures: current, standing } = open_question(db, user, tx.now, seen)
+  if standing is :agreed { return }
+  db.consents.put(district_id, db.consent_of(district_id).accepting(current))
+  history.record(edit db, edit tx, district_id, :accepted(current))
+}
+
+export mutation object(
+  user: User,
+  edit db: State,
+  edit tx: Tx,
+  seen: Seen<Question>,
+  reason: Reason,
+  takes_back: Bool = false,
+) {
+  Question { district_id, closures: current, .. } = open_question(db, user, tx.now, seen)
+  before = db.consent_of(district_id)
+  after = before.objecting(current, takes_back)
+  took_back = after.accepted.size < before.accepted.size
+  db.consents.put(district_id, after)
+  history.record(edit db, edit tx, district_id, :objected(state.Objection {
+    reason,
+    closures: current,
+    took_back,
+  }))
+}
+
+// Returns the question as it's saved, if this user may answer it and it's the one that they saw.
+fn open_question(db: State, user: User, now: Moment, seen: Seen<Question>) -> Question {
+  claim if succeeds { result == seen.value }
+
+  district_id = seen.value.district_id
+  access.check_may_answer(db, user, district_id)
+  if db.is_over(now) {
+    fail calls.invalid("Race day has passed, so there's nothing left to answer.")
+  }
+
+  current = db.closures_of(district_id)
+  if current.is_empty() {
+    fail calls.invalid("The course doesn't run through your district now.")
+  }
+
+  question = Question {
+    district_id,
+    closures: current,
+    standing: db.consent_of(district_id).standing(current),
+  }
+
+  seen.check_unchanged(
+    question,
+    message: "Your closures or your district's answer have changed. Look again before you answer.",
+  )
+  question
+}
