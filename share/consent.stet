@@ -29,7 +29,7 @@ pub fn Consent.covers(self, closure: Closure) -> Bool {
   @accepted.any(it => contains(it, closure))
 }
 
-fn contains(outer: Closure, inner: Closure) -> Bool {
+pub fn contains(outer: Closure, inner: Closure) -> Bool {
   outer.street == inner.street and outer.closes <= inner.closes and inner.reopens <= outer.reopens
 }
 

@@ -3,6 +3,12 @@
 /* The blue of the line that is painted along a marathon course. */
 @palette { color: #1d4ed8; gray: cool }
 
+:root {
+  --accepted: light-dark(#15935f, #34c48a);
+  --waiting: light-dark(#e8930c, #f0a531);
+  --objected: light-dark(#d92d3a, #f0616b);
+}
+
 .sign-in { width: 100%; max-width: 24rem; margin-inline: auto }
 .signed-out { visibility: hidden }
 .sign-in-again { width: 26rem; border: 0; background: none; box-shadow: none }

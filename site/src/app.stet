@@ -5,6 +5,7 @@ import site
 import ./layout { Shell }
 import ./account_screen
 import ./districts_screen
+import ./overview_screen
 import ./people_screen
 import ./plan_screen
 import ./reset_screens
@@ -18,7 +19,7 @@ view Home() at "/" in Shell {
   live me = await Server.account.me()
 
   task go_on {
-    router.replace(if @me.is_organizer { "/districts" } else { "/account" })
+    router.replace(if @me.is_organizer { "/overview" } else { "/account" })
   }
 }
 

@@ -51,6 +51,11 @@ view Links(me: Me) {
   live section = router.segments().first() else ""
 
   <nav>
+    if me.is_organizer or me.district_id is not none {
+      <a href="/overview" aria-current={if @section == "overview" { "page" }}>
+        <Icon name={icons.chart_gantt}/>"Overview"
+      </a>
+    }
     if me.is_organizer {
       <a href="/plan" aria-current={if @section == "plan" { "page" }}>
         <Icon name={icons.route}/>"Plan"

@@ -1,0 +1,72 @@
+// Draws when each segment closes and reopens, against what its district has accepted.
+import time
+import ../../share/closures { Closure, Minute, Stretch }
+import ../../share/consent { Standing }
+import ../../share/wording
+import ./axis { Axis }
+import ./standings { StandingBadge }
+
+// `accepted` is what the district has accepted for this street, if that overlaps the closure.
+pub data Bar { stretch: Stretch, district: Text, standing: Standing, accepted: Closure? }
+
+pub view Chart(bars: List<Bar>, race_day: time.Date, names_districts: Bool = true) {
+  live scale = axis.around(bars.map(bar => copy bar.stretch.closure) + bars.filter_map(bar => copy bar.accepted))
+
+  <figure class="chart" style.--steps={@scale.ticks().size - 1}>
+    <div class="line axis" aria-hidden="true">
+      <div class="track">
+        for tick in @scale.ticks() {
+          <span class="tick" style.left="{@scale.share(tick - @scale.from)}%">{wording.clock(tick)}</span>
+        }
+      </div>
+    </div>
+    <ol>
+      for i, bar in bars key i {
+        <li>
+          if names_districts and (i == 0 or bars[i - 1].district != bar.district) {
+            <p class="district">{bar.district} <StandingBadge standing={bar.standing}/></p>
+          }
+          <BarLine bar={bar} scale={@scale} race_day={race_day}/>
+        </li>
+      }
+    </ol>
+    <Legend bars={bars}/>
+  </figure>
+}
+
+view BarLine(bar: Bar, scale: Axis, race_day: time.Date) {
+  Stretch { from, to, closure, .. } = bar.stretch
+  <div class="line">
+    <p class="street">
+      <span>{closure.street}</span>
+      <small>"km {wording.kilometers(from)}–{wording.kilometers(to)}"</small>
+    </p>
+    <div class="track" aria-hidden="true">
+      if bar.accepted is some(accepted) {
+        <Span kind="spare" scale={scale} from={accepted.closes} to={accepted.reopens}/>
+      }
+      <Span kind={if bar.standing is :objected { "refused" } else { "wanted" }} scale={scale} from={closure.closes} to={closure.reopens}/>
+      if bar.accepted is some(accepted) {
+        <Span kind="granted" scale={scale} from={max(closure.closes, accepted.closes)} to={min(closure.reopens, accepted.reopens)}/>
+      }
+    </div>
+    <p class="hours">{wording.times_on(race_day, closure)}</p>
+  </div>
+}
+
+view Span(kind: Literal, scale: Axis, from: Minute, to: Minute) {
+  <span class="span {kind}" style.left="{scale.share(from - scale.from)}%" style.width="{scale.share(to - from)}%"></span>
+}
+
+// It only explains the kinds of bar that are drawn.
+view Legend(bars: List<Bar>) {
+  live unaccepted = bars.filter(bar => not (bar.accepted is some(it) and consent.contains(it, bar.stretch.closure)))
+  live has_spare = bars.any(bar => bar.accepted is some(it) and not consent.contains(bar.stretch.closure, it))
+
+  <figcaption>
+    if bars.any(bar => bar.accepted is not none) { <span><i class="granted"></i>"Accepted"</span> }
+    if @unaccepted.any(bar => bar.standing is not :objected) { <span><i class="wanted"></i>"Not accepted yet"</span> }
+    if @unaccepted.any(bar => bar.standing is :objected) { <span><i class="refused"></i>"Objected to"</span> }
+    if @has_spare { <span><i class="spare"></i>"Accepted, but not needed now"</span> }
+  </figcaption>
+}

@@ -1,0 +1,49 @@
+// Where each district stands with a course, whether that's saved or still being edited.
+import ../../share/closures { Stretch }
+import ../../share/consent { Standing }
+import ../../src/overview { DistrictStatus, Overview }
+import ./chart { Bar }
+
+pub fn saved_course(all: Overview) -> List<Stretch> {
+  if all.race is some(race) { closures.stretches(race) } else { [] }
+}
+
+pub fn standing_of(district: DistrictStatus, course: [Stretch]) -> Standing {
+  district.consent.standing(closures.in_district(course, district.id))
+}
+
+// A bar for each stretch that's in one of these districts.
+pub fn bars(districts: [DistrictStatus], course: [Stretch]) -> List<Bar> {
+  by_id = Map.of(districts, district => (district.id, standing_of(district, course)))
+  course.filter_map(stretch => {
+    district = try districts.first_where(it => it.id == stretch.district_id)
+    closure = stretch.closure
+    nearest = district.consent.nearest(closure)
+    overlaps = nearest is some(it) and it.closes < closure.reopens and closure.closes < it.reopens
+    Bar {
+      stretch,
+      district: district.name,
+      standing: try by_id.get(district.id),
+      accepted: if overlaps { nearest } else { none },
+    }
+  })
+}
+
+pub table label(standing: Standing) -> Str {
+  :objected    => "Objected"
+  :asked_again => "Asked again"
+  :asked       => "Awaiting answer"
+  :agreed      => "Agreed"
+  :off_course  => "Not on the course"
+}
+
+pub table tone(standing: Standing) -> Literal {
+  :objected              => "danger"
+  :asked or :asked_again => "warning"
+  :agreed                => "success"
+  :off_course            => "muted"
+}
+
+pub view StandingBadge(standing: Standing) {
+  <span class="badge {tone(standing)}">{label(standing)}</span>
+}

@@ -1,0 +1,75 @@
+import test_tabs { BrowserTab, becomes_true, css }
+import server/scenarios
+import ./account { signed_in }
+import ./helpers { planned_town }
+import ./main { play }
+import ./people { invited }
+import ./districts
+
+with scenarios, test_tabs
+
+// Where a kind of bar is drawn on the chart's nth line.
+fn drawn(tab: BrowserTab, line: Int, kind: Str) -> Text {
+  tab.attribute(css(".chart li:nth-child({line}) .{kind}"), "style") else ""
+}
+
+test "the overview charts each closure, and counts only the districts on the course" {
+  play(() => {
+    town = planned_town()
+    _ = town.olga.send(Server.districts.add("Hills"))
+    town.accept(town.officer("hal", town.harbor), town.harbor)
+    tab = town.olga.open_tab("/")
+
+    expect tab.texts(css(".stats dd")) == ["1 of 2", "10 km", "09:00", "10:20"]
+    expect tab.texts(css(".tiles .badge")) == ["Awaiting answer", "Agreed"]
+    expect tab.texts(css(".tiles small")) == ["No officer yet", "hal"]
+    expect tab.texts(css(".street span")) == ["High St", "Quay", "Mill Lane"]
+    expect tab.texts(css(".street small")) == ["km 0–2.3", "km 2.3–6.4", "km 6.4–10"]
+    expect tab.texts(css(".hours")) == ["09:00–09:19", "09:06–09:52", "09:19–10:20"]
+    expect tab.texts(css(".chart .badge")) == ["Awaiting answer", "Agreed", "Awaiting answer"]
+  })
+}
+
+test "the chart shows which part of a closure was accepted, as the plan changes" {
+  play(() => {
+    town = planned_town()
+    hal = town.officer("hal", town.harbor)
+    town.accept(hal, town.harbor)
+    tab = hal.open_tab("/overview")
+    town.change_plan(race => {
+      race.course[1].length = 5.2
+      race.course[2].length = 2.5
+    })
+
+    expect becomes_true(15s, () => tab.texts(css(".tiles .badge"))[1] == "Asked again")
+
+    // The axis has 80 minutes. Quay is wanted from minute 6 to 60, and was accepted until 52.
+    ticks = tab.texts(css(".tick"))
+    expect ticks.size == 9 and ticks[0] == "09:00" and ticks[8] == "10:20"
+    expect drawn(tab, 2, "wanted") == "left: 7.5%; width: 67.5%;"
+    expect drawn(tab, 2, "granted") == "left: 7.5%; width: 57.5%;"
+    expect tab.count(css(".span.granted")) == 1
+  })
+}
+
+test "an objection's reason is on the overview for organizers, but not for other districts" {
+  play(() => {
+    town = planned_town()
+    hal = town.officer("hal", town.harbor)
+    for reason in ["No.", "The ferry docks at nine."] { town.object(hal, town.harbor, reason) }
+    expect town.olga.open_tab("/overview").texts(css("q")) == ["The ferry docks at nine."]
+
+    tab = town.officer("otto", town.old_town).open_tab("/overview")
+    expect tab.count(css("q")) == 0 and tab.count(css(".span.refused")) == 1
+    expect tab.texts(css(".tiles a")) == ["Old Town"]
+  })
+}
+
+test "the overview says when there's no course, and refuses an officer who has no district" {
+  play(() => {
+    expect signed_in("admin").open_tab("/").is_visible("Plan the race")
+    expect invited("ann").0
+      .open_tab("/overview")
+      .has_text(css("h1"), "Ask an organizer to appoint you.")
+  })
+}
