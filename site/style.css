@@ -31,3 +31,6 @@ fieldset[name=code] { display: contents }
   .with-aside { grid-template-columns: minmax(0, 1fr) }
   .with-aside > aside { position: static }
 }
+
+.answer { max-width: none; padding-top: 1rem; border-top: 1px solid var(--border) }
+.written { white-space: pre-line; overflow-wrap: anywhere }

@@ -45,13 +45,13 @@ export mutation load(_: Staff, edit db: State, edit tx: Tx) {
     ids.push(id)
   }
 
-  db.race = Plan {
+  race = Plan {
     name: "Port Ellery Marathon",
     timing: timing_after(tx.now),
     course: course_through(ids),
   }
 
-  planning.check(db, tx.now)
+  planning.adopt(edit db, edit tx, race)
 }
 
 // A Sunday in about three months.

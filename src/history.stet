@@ -4,8 +4,9 @@ import server/private_rows { Private }
 import ./access
 import ./account
 import ./districts
-import ./state { Entry, Event, State }
+import ./state { Entry, State }
 
+pub type Event = state.Event
 pub type Message = state.Message
 
 pub data ShownEntry { key id: Text, author: Text, at: Moment, event: Event }

@@ -2,7 +2,9 @@
 import calls { Edit }
 import unicode
 import server/backend { Staff, Tx }
+import ../share/closures
 import ../share/plan { Plan, Street }
+import ./history
 import ./state { State }
 
 // It's none until the organizers first save it.
@@ -12,13 +14,25 @@ export query current(_: Staff, db: State) -> Plan? { db.race }
 export mutation save(_: Staff, edit db: State, edit tx: Tx, change: Edit<Plan?>) -> Plan? {
   typed = change.over(db.race) else fail calls.invalid("Fill in the plan first.")
   check_ids_differ(typed)
-  db.race = tidied(typed)
-  check(db, tx.now)
+  adopt(edit db, edit tx, tidied(typed))
   db.race
 }
 
-// Refuses the plan that has just been put in `db`, if it can't be run.
-pub fn check(db: State, now: Moment) {
+// Replaces the plan, and tells each district whose closures that changes.
+pub fn adopt(edit db: State, edit tx: Tx, take race: Plan) {
+  old_course = if db.race is some(earlier) { closures.stretches(earlier) } else { [] }
+  new_course = closures.stretches(race)
+  db.race = race
+  check(db, tx.now)
+
+  for id in db.districts.all().keys() {
+    (before, after) = (closures.in_district(old_course, id), closures.in_district(new_course, id))
+    if after == before { continue }
+    history.record(edit db, edit tx, id, :replanned(db.consent_of(id).standing(after)))
+  }
+}
+
+fn check(db: State, now: Moment) {
   if db.is_over(now) {
     fail calls.invalid("That race day has passed. Choose one that's still to come.")
   }

@@ -4,6 +4,7 @@ import router
 import site
 import ./layout { Shell }
 import ./account_screen
+import ./district_screen
 import ./districts_screen
 import ./overview_screen
 import ./people_screen
@@ -19,7 +20,7 @@ view Home() at "/" in Shell {
   live me = await Server.account.me()
 
   task go_on {
-    router.replace(if @me.is_organizer { "/overview" } else { "/account" })
+    router.replace(if @me.district_id is some(id) { "/districts/{id}" } else { "/overview" })
   }
 }
 

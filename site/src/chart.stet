@@ -10,13 +10,17 @@ import ./standings { StandingBadge }
 pub data Bar { stretch: Stretch, district: Text, standing: Standing, accepted: Closure? }
 
 pub view Chart(bars: List<Bar>, race_day: time.Date, names_districts: Bool = true) {
-  live scale = axis.around(bars.map(bar => copy bar.stretch.closure) + bars.filter_map(bar => copy bar.accepted))
+  live scale = axis.around(
+    bars.map(bar => copy bar.stretch.closure) + bars.filter_map(bar => copy bar.accepted)
+  )
 
   <figure class="chart" style.--steps={@scale.ticks().size - 1}>
     <div class="line axis" aria-hidden="true">
       <div class="track">
         for tick in @scale.ticks() {
-          <span class="tick" style.left="{@scale.share(tick - @scale.from)}%">{wording.clock(tick)}</span>
+          <span class="tick" style.left="{@scale.share(tick - @scale.from)}%">
+            {wording.clock(tick)}
+          </span>
         }
       </div>
     </div>
@@ -36,6 +40,7 @@ pub view Chart(bars: List<Bar>, race_day: time.Date, names_districts: Bool = tru
 
 view BarLine(bar: Bar, scale: Axis, race_day: time.Date) {
   Stretch { from, to, closure, .. } = bar.stretch
+
   <div class="line">
     <p class="street">
       <span>{closure.street}</span>
@@ -45,9 +50,19 @@ view BarLine(bar: Bar, scale: Axis, race_day: time.Date) {
       if bar.accepted is some(accepted) {
         <Span kind="spare" scale={scale} from={accepted.closes} to={accepted.reopens}/>
       }
-      <Span kind={if bar.standing is :objected { "refused" } else { "wanted" }} scale={scale} from={closure.closes} to={closure.reopens}/>
+      <Span
+        kind={if bar.standing is :objected { "refused" } else { "wanted" }}
+        scale={scale}
+        from={closure.closes}
+        to={closure.reopens}
+      />
       if bar.accepted is some(accepted) {
-        <Span kind="granted" scale={scale} from={max(closure.closes, accepted.closes)} to={min(closure.reopens, accepted.reopens)}/>
+        <Span
+          kind="granted"
+          scale={scale}
+          from={max(closure.closes, accepted.closes)}
+          to={min(closure.reopens, accepted.reopens)}
+        />
       }
     </div>
     <p class="hours">{wording.times_on(race_day, closure)}</p>
@@ -55,18 +70,30 @@ view BarLine(bar: Bar, scale: Axis, race_day: time.Date) {
 }
 
 view Span(kind: Literal, scale: Axis, from: Minute, to: Minute) {
-  <span class="span {kind}" style.left="{scale.share(from - scale.from)}%" style.width="{scale.share(to - from)}%"></span>
+  <span
+    class="span {kind}"
+    style.left="{scale.share(from - scale.from)}%"
+    style.width="{scale.share(to - from)}%"
+  ></span>
 }
 
 // It only explains the kinds of bar that are drawn.
 view Legend(bars: List<Bar>) {
-  live unaccepted = bars.filter(bar => not (bar.accepted is some(it) and consent.contains(it, bar.stretch.closure)))
-  live has_spare = bars.any(bar => bar.accepted is some(it) and not consent.contains(bar.stretch.closure, it))
+  live unaccepted =
+    bars.filter(bar => not (bar.accepted is some(it) and consent.contains(it, bar.stretch.closure)))
+  live has_spare =
+    bars.any(bar => bar.accepted is some(it) and not consent.contains(bar.stretch.closure, it))
 
   <figcaption>
     if bars.any(bar => bar.accepted is not none) { <span><i class="granted"></i>"Accepted"</span> }
-    if @unaccepted.any(bar => bar.standing is not :objected) { <span><i class="wanted"></i>"Not accepted yet"</span> }
-    if @unaccepted.any(bar => bar.standing is :objected) { <span><i class="refused"></i>"Objected to"</span> }
-    if @has_spare { <span><i class="spare"></i>"Accepted, but not needed now"</span> }
+    if @unaccepted.any(bar => bar.standing is not :objected) {
+      <span><i class="wanted"></i>"Not accepted yet"</span>
+    }
+    if @unaccepted.any(bar => bar.standing is :objected) {
+      <span><i class="refused"></i>"Objected to"</span>
+    }
+    if @has_spare {
+      <span><i class="spare"></i>"Accepted, but not needed now"</span>
+    }
   </figcaption>
 }

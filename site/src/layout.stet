@@ -51,6 +51,11 @@ view Links(me: Me) {
   live section = router.segments().first() else ""
 
   <nav>
+    if me.district_id is some(id) {
+      <a href="/districts/{id}" aria-current={if @section == "districts" { "page" }}>
+        <Icon name={icons.landmark}/>"My district"
+      </a>
+    }
     if me.is_organizer or me.district_id is not none {
       <a href="/overview" aria-current={if @section == "overview" { "page" }}>
         <Icon name={icons.chart_gantt}/>"Overview"

@@ -34,9 +34,13 @@ view RaceOverview(all: Overview, race: Plan) {
   <header>
     <hgroup>
       <h1>{race.name}</h1>
-      <p>"{wording.long_date(@timing.date)} · paces from {@timing.fastest} to {@timing.slowest} per km"</p>
+      <p>
+        "{wording.long_date(@timing.date)} · paces from {@timing.fastest} to {@timing.slowest} per km"
+      </p>
     </hgroup>
-    if all.may_manage { <a class="button" href="/plan"><Icon name={icons.pencil}/>"Edit the plan"</a> }
+    if all.may_manage {
+      <a class="button" href="/plan"><Icon name={icons.pencil}/>"Edit the plan"</a>
+    }
   </header>
   if all.is_over {
     <p class="alert">"Race day has passed. A new date will ask every district again."</p>
@@ -48,7 +52,9 @@ view RaceOverview(all: Overview, race: Plan) {
     <div><dt>"Distance"</dt><dd>"{wording.kilometers(plan.meters(race.course))} km"</dd></div>
     <div><dt>"Start"</dt><dd>{wording.clock(closures.start_minute(@timing))}</dd></div>
     if @course.last() is some(last) {
-      <div><dt>"Last street reopens"</dt><dd>{wording.time_on(@timing.date, last.closure.reopens)}</dd></div>
+      <div>
+        <dt>"Last street reopens"</dt><dd>{wording.time_on(@timing.date, last.closure.reopens)}</dd>
+      </div>
     }
   </dl>
   <ul class="tiles" aria-label="Districts">
@@ -65,14 +71,20 @@ view RaceOverview(all: Overview, race: Plan) {
 view DistrictTile(district: DistrictStatus, standing: Standing) {
   <li class="card tile-{standings.tone(standing)}">
     <h3>
-      if district.may_open { <a href="/districts/{district.id}">{district.name}</a> } else { {district.name} }
+      if district.may_open {
+        <a href="/districts/{district.id}">{district.name}</a>
+      } else {
+        {district.name}
+      }
     </h3>
     <StandingBadge standing={standing}/>
     if standing is :objected and district.last_reason is some(reason) { <q>{reason}</q> }
     if district.officers.is_empty() {
       <small class="warning">"No officer yet"</small>
     } else {
-      <small class="muted">{locale.list(district.officers.map(officer => copy officer.name))}</small>
+      <small class="muted">
+        {locale.list(district.officers.map(officer => copy officer.name))}
+      </small>
     }
   </li>
 }

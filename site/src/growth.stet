@@ -1,0 +1,55 @@
+// Tells an officer just what's outside the times that they accepted.
+import fields
+import time
+import extra/data_table
+import ../../share/closures { Closure }
+import ../../share/consent { Consent }
+import ../../share/wording
+
+pub data Growth { id: Text, street: Text, accepted: Text, asked: Text, change: Text }
+
+pub Growth is fields.Fields
+
+const columns = [
+  data_table.column("street", "Street", sortable: false),
+  data_table.column("accepted", "Accepted", sortable: false),
+  data_table.column("asked", "Now asked", sortable: false),
+  data_table.column("change", "Change", sortable: false, cell_class: "wrap"),
+]
+
+pub view GrowthTable(current: List<Closure>, answered: Consent, race_day: time.Date) {
+  live table =
+    data_table.table(grown(current, answered, race_day), row => row.id, columns, is_paged: false)
+
+  <h3>"Outside what was accepted"</h3>
+  <data_table.Table table={@table} label="Outside what was accepted"/>
+}
+
+fn grown(current: [Closure], answered: Consent, race_day: time.Date) -> List<Growth> {
+  var rows = List<Growth>()
+  for position, closure in current {
+    if answered.covers(closure) { continue }
+    nearest = answered.nearest(closure)
+    rows.push(Growth {
+      id: "{position}",
+      street: closure.street,
+      accepted: if nearest is some(it) { wording.times_on(race_day, it) } else { "None" },
+      asked: wording.times_on(race_day, closure),
+      change: if nearest is some(it) { describe(it, closure) } else { "A new street" },
+    })
+  }
+
+  rows
+}
+
+fn describe(accepted: Closure, asked: Closure) -> Text {
+  (earlier, later) = (accepted.closes - asked.closes, asked.reopens - accepted.reopens)
+  if max(earlier, later) >= 12 * 60
+      and wording.date_of(accepted.closes) != wording.date_of(asked.closes) {
+    return "Another day"
+  }
+
+  if later <= 0 { return "Closes {wording.duration(earlier)} earlier" }
+  if earlier <= 0 { return "Reopens {wording.duration(later)} later" }
+  "Closes {wording.duration(earlier)} earlier, reopens {wording.duration(later)} later"
+}

@@ -1,0 +1,98 @@
+// A district's history, and the box for adding a message to it.
+import icons { Icon }
+import widgets/relative_time { RelativeTime }
+import ../../share/closures { Closure }
+import ../../share/consent { Standing }
+import ../../share/wording
+import ../../src/history { Event, ShownEntry }
+
+pub view HistoryList(district_id: Text, entries: List<ShownEntry>) {
+  <section class="card stack">
+    <hgroup>
+      <h2>"History"</h2>
+      <p>"Only the organizers and this district's officers can read it."</p>
+    </hgroup>
+    <form
+      class="composer"
+      on.submit={
+        await Server.history.write(district_id, form)
+        form.reset()
+      }
+    >
+      <div>
+        <textarea
+          name="message"
+          aria-label="Message"
+          placeholder="Ask a question, or reply"
+          rows="1"
+          required
+        ></textarea>
+      </div>
+      <button>"Send"</button>
+    </form>
+    if entries.is_empty() { <p class="muted">"Nothing has happened here yet."</p> }
+    <ol class="history">
+      for entry in entries { <HistoryEntry entry={entry}/> }
+    </ol>
+  </section>
+}
+
+view HistoryEntry(entry: ShownEntry) {
+  <li>
+    match entry.event {
+      :accepted(_) => <Icon name={icons.circle_check} class="success"/>
+      :objected(_) => <Icon name={icons.circle_x} class="danger"/>
+      :replanned(_) => <Icon name={icons.route}/>
+      :appointed(_) | :dismissed(_) => <Icon name={icons.user}/>
+      :renamed(_) => <Icon name={icons.pencil}/>
+      :wrote(_) => <Icon name={icons.message_square}/>
+    }
+    <div>
+      <p class="summary"><strong>{entry.author}</strong>" {summary(entry.event)}"</p>
+      match entry.event {
+        :accepted(shown) => <ClosureDetails shown={shown}/>
+        :objected(objection) => {
+          <blockquote class="written">{objection.reason}</blockquote>
+          <ClosureDetails shown={objection.closures}/>
+        }
+        :wrote(message) => <blockquote class="written">{message}</blockquote>
+        else => {}
+      }
+    </div>
+    <small class="muted"><RelativeTime at={entry.at} is_past={true}/></small>
+  </li>
+}
+
+fn summary(event: Event) -> Text {
+  match event {
+    :accepted(shown) => "accepted {shown.size.with_noun("closure", "closures")}."
+    :objected(objection) if objection.took_back => "objected, and took back what was accepted."
+    :objected(_) => "objected."
+    :replanned(standing) => "changed the plan. {effect(standing)}"
+    :appointed(name) => "appointed {name} as an officer."
+    :dismissed(name) => "removed {name} as an officer."
+    :renamed(old_name) => "renamed the district, which was {old_name}."
+    :wrote(_) => "wrote:"
+  }
+}
+
+table effect(standing: Standing) -> Str {
+  :asked       => "The district is asked to accept its closures."
+  :asked_again => "The district is asked again."
+  :agreed      => "The closures are within what was accepted."
+  :objected    => "The closures are again those that were objected to."
+  :off_course  => "The course no longer runs through the district."
+}
+
+view ClosureDetails(shown: List<Closure>) {
+  day = wording.date_of(shown.first()?.closes else return)
+
+  <details>
+    <summary>"The times, on {wording.long_date(day)}"</summary>
+    <ul>
+      for i, closure in shown key i {
+        <li>"{closure.street}, {wording.times_on(day, closure)}"</li>
+      }
+    </ul>
+  </details>
+}

@@ -1,0 +1,129 @@
+import test_tabs { BrowserTab, becomes_true, css, wait }
+import server/scenarios
+import ./helpers { pace, planned_town }
+import ./history
+import ./main { play }
+
+with scenarios, test_tabs
+
+fn standing(tab: BrowserTab) -> Text { copy tab.texts(css("hgroup .badge"))[0] }
+
+test "an officer lands on their own closures, and accepts them once whatever the network does" {
+  play(() => {
+    town = planned_town()
+    tab = town.officer("otto", town.old_town).open_tab("/")
+    expect tab.texts(css(".street span")) == ["High St", "Mill Lane"]
+    expect tab.texts(css(".hours")) == ["09:00–09:19", "09:19–10:20"]
+
+    tab.set_network(each(:ok, :lost_request(1), :lost_reply(1)))
+    tab.click("Accept these closures")
+    wait(45s)
+    expect standing(tab) == "Agreed" and town.standings() == [:agreed, :asked]
+    expect tab.texts(css(".summary")) == [
+      "otto accepted 2 closures.",
+      "olga appointed otto as an officer.",
+      "olga changed the plan. The district is asked to accept its closures.",
+    ]
+  })
+}
+
+test "an officer who is asked again is told just what has grown" {
+  play(() => {
+    town = planned_town()
+    otto = town.officer("otto", town.old_town)
+    town.accept(otto, town.old_town)
+    town.change_plan(race => { race.course[2].length = 4.1 })
+    expect otto.open_tab("/").texts(css("tbody td"))
+      == ["Mill Lane", "09:19–10:20", "09:19–10:24", "Reopens 4 min later"]
+
+    town.change_plan(race => {
+      race.timing.fastest = pace(150)
+      race.course[0].street = "Low St"
+    })
+
+    changes = css("tbody td:last-child")
+    expect otto.open_tab("/").texts(changes)
+      == ["A new street", "Closes 3 min earlier, reopens 4 min later"]
+
+    town.change_plan(race => { race.timing.date.day = 9 })
+    tab = otto.open_tab("/")
+    expect tab.texts(changes) == ["A new street", "Another day"]
+    expect tab.is_visible("09:19 (May 2)–10:20 (May 2)")
+  })
+}
+
+test "Accept is refused once if the closures changed while the officer was away" {
+  play(() => {
+    town = planned_town()
+    tab = town.officer("hal", town.harbor).open_tab("/")
+    tab.hide()
+    town.change_plan(race => { race.course[1].length = 9 })
+    tab.show()
+    tab.click("Accept these closures")
+    expect tab.has_text(css("body"), "has changed since you opened it")
+      and town.standings() == [:asked, :asked]
+    expect tab.texts(css(".hours")) == ["09:06–10:31"]
+    tab.click("Accept these closures")
+    expect standing(tab) == "Agreed"
+  })
+}
+
+test "an objection needs a reason, the organizer replies, and the officer then accepts" {
+  play(() => {
+    town = planned_town()
+    tab = town.officer("hal", town.harbor).open_tab("/")
+    tab.click("Object")
+    tab.type("Why do you object?", " ")
+    tab.click("Send objection")
+    expect tab.is_visible("Give a reason, in up to 2,000 characters.")
+    tab.type("Why do you object?", "The ferry docks at nine.")
+    tab.click("Send objection")
+
+    office = town.olga.open_tab("/districts/{town.harbor}")
+    expect standing(office) == "Objected" and office.texts(css("q")) == ["The ferry docks at nine."]
+    expect not office.is_visible("Accept these closures")
+    office.type("Message", "We'll run a shuttle.")
+    office.click("Send")
+    expect becomes_true(15s, () => tab.is_visible("We'll run a shuttle."))
+    tab.click("Accept these closures")
+    expect standing(tab) == "Agreed"
+  })
+}
+
+test "an objection takes back an earlier acceptance only if the officer says so" {
+  play(() => {
+    (town, takes_back) = (planned_town(), each(true, false))
+    hal = town.officer("hal", town.harbor)
+    town.accept(hal, town.harbor)
+    town.change_plan(race => { race.course[1].length = 5 })
+    tab = hal.open_tab("/")
+    tab.click("Object")
+    tab.type("Why do you object?", "No.")
+    if takes_back {
+      tab.click("Also take back the times that we accepted before")
+    }
+
+    tab.click("Send objection")
+    expect tab.has_text(css(".history"), "took back") == takes_back
+
+    town.change_plan(race => { race.course[1].length = 4.1 })
+    expect town.question(town.harbor).standing == if takes_back { :asked_again } else { :agreed }
+  })
+}
+
+test "the history notes a change to the plan only where it moved a closure" {
+  play(() => {
+    town = planned_town()
+    town.change_plan(race => { race.course[2].length = 3 })
+    expect town.olga.send(Server.history.of_district(town.old_town)).size == 2
+    expect town.olga.send(Server.history.of_district(town.harbor)).size == 1
+  })
+}
+
+test "an officer can't open another district" {
+  play(() => {
+    town = planned_town()
+    tab = town.officer("hal", town.harbor).open_tab("/districts/{town.old_town}")
+    expect tab.is_visible("Only this district's officers and the organizers can see that.")
+  })
+}
