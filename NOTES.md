@@ -37,7 +37,7 @@ An officer who has no district sees only what a visitor does.
 - Times are those on the town's clocks. A change of the clocks during the race isn't allowed for.
 - A race is over once its date has ended everywhere on Earth, which is at noon UTC on the next day.
 - There's no signing up. Organizers invite the officers.
-- A district may have several officers, and any of them answers for it. An officer has one district. An answer stays with the district when its officer leaves.
+- A district may have several officers, and any of them answers for it. An officer has one district. They lose it if their account is disabled, or becomes an organizer's. An answer stays with the district when its officer leaves.
 - An objection stands until the district accepts, or its closures change. If they change to ones that it accepted before, it's agreed again, and otherwise it's asked again.
 - An officer may object after accepting, which takes back all that the district has accepted.
 - A district can be removed only if it's off the course, has no officer and has never answered.

@@ -8,7 +8,26 @@ import ./districts
 import ./history
 import ./people
 import ./roles { Role }
-import ./state { State }
+import ./state { database, State }
+
+pub data Candidate { key id: Text, name: Text, email: Text }
+
+// The officers who have no district.
+export query available(_: Staff) -> List<Candidate> {
+  database.members().list().items.filter_map(member => {
+    if member.role >= Role.organizer.rank()
+        or member.disabled
+        or database.state().posts.has(member.id) {
+      return none
+    }
+
+    Candidate {
+      id: member.id,
+      name: account.name_of(database.state(), member.id),
+      email: member.name,
+    }
+  })
+}
 
 export mutation appoint(_: Staff, edit db: State, edit tx: Tx, district_id: Text, user_id: Text) {
   give_post(edit db, edit tx, district_id, user_id)
@@ -48,6 +67,7 @@ fn give_post(edit db: State, edit tx: Tx, district_id: Str, user_id: Str) {
   }
 
   name = account.name_of(db, user_id)
+  if member.disabled { fail calls.invalid("{name}'s account has been disabled.") }
   if db.posts.get(user_id) is some(current) {
     if current == district_id { return }
     fail calls.invalid("{name} already answers for {districts.find(db, current).name}.")
@@ -66,4 +86,8 @@ pub fn end_post(edit db: State, edit tx: Tx, user_id: Str) {
 // Their account ids.
 pub fn of_district(db: State, district_id: Str) -> List<Text> {
   db.posts.all_with_key(it => it.district, district_id).keys()
+}
+
+pub fn district_name(db: State, user_id: Str) -> Text? {
+  Text((try db.districts.get(try db.posts.get(user_id))).name)
 }

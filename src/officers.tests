@@ -1,9 +1,11 @@
+import test_tabs { css }
 import server/scenarios { anonymous, checkpoint }
 import ./account { mailed_code, signed_in }
 import ./helpers { planned_town }
 import ./main { play }
 import ./people { invited }
 import ./reset
+import ./overview
 
 with scenarios
 
@@ -53,5 +55,39 @@ test "only a district's officers and the organizers read or write its history" {
     expect newest.author == "hal" and newest.event is :wrote("Is the ferry affected?")
     expect otto.send(Server.history.of_district(town.harbor)) fails e and e.kind is :forbidden
     expect otto.send(Server.history.write(town.harbor, "Hi")) fails e and e.kind is :forbidden
+  })
+}
+
+test "an organizer invites an officer, removes them, and appoints them again" with test_tabs {
+  play(() => {
+    town = planned_town()
+    _ = town.officer("otto", town.old_town)
+    tab = town.olga.open_tab("/districts/{town.harbor}")
+    tab.click("Add an officer")
+    tab.type("Their name", "Hal")
+    tab.type("Their email", "hal@example.com")
+    tab.click("Invite")
+    expect tab.texts(css(".officer")) == ["Hal"]
+
+    tab.click("Remove Hal")
+    expect tab.is_visible("Nobody can answer for this district until it has an officer.")
+    tab.click("Add an officer")
+    expect tab.texts(css("dialog small")) == ["hal@example.com"]
+    tab.click("Appoint Hal")
+    expect tab.texts(css(".officer")) == ["Hal"]
+  })
+}
+
+test "an officer who has left can't answer, and what they accepted stands" {
+  play(() => {
+    (town, (hal, id)) = (planned_town(), invited("hal"))
+    town.olga.send(Server.officers.appoint(town.harbor, id))
+    town.accept(hal, town.harbor)
+    town.olga.send(
+      each(Server.officers.dismiss(town.harbor, id), Server.people.set_disabled(id, true))
+    )
+    expect town.object(hal, town.harbor, "No.") fails e and e.kind is :forbidden | :signed_out
+    expect town.olga.send(Server.overview.get()).districts[1].officers.is_empty()
+    expect town.standings() == [:asked, :agreed]
   })
 }

@@ -4,6 +4,7 @@ import ../share/consent { Consent }
 import ../share/plan { Plan }
 import ./access
 import ./account
+import ./districts
 import ./history
 import ./officers
 import ./state { State }
@@ -13,7 +14,7 @@ pub data Officer { key id: Text, name: Text }
 // `last_reason` is that of the district's latest objection, for those who may read it.
 pub data DistrictStatus {
   key id: Text,
-  name: Text,
+  name: districts.DistrictName,
   consent: Consent,
   officers: List<Officer>,
   last_reason: Text?,
@@ -34,7 +35,7 @@ export query get(user: User, db: State, now: Now) -> Overview {
   }
 }
 
-fn status(db: State, user: User, id: Str, name: Str) -> DistrictStatus {
+fn status(db: State, user: User, id: Str, name: districts.DistrictName) -> DistrictStatus {
   DistrictStatus {
     id,
     name,

@@ -3,10 +3,12 @@ import ../../share/closures { Stretch }
 import ../../share/consent { Standing }
 import ../../share/wording
 import ../../src/answers { Question }
+import ../../src/districts { NamedDistrict }
 import ../../src/history
 import ../../src/overview { DistrictStatus, Overview }
 import ./answer_form { AnswerForm }
 import ./chart { Chart }
+import ./district_settings { NameCard, OfficersCard }
 import ./growth { GrowthTable }
 import ./history_list { HistoryList }
 import ./layout { Shell }
@@ -19,7 +21,15 @@ view DistrictScreen(id: Text) at "/districts/{id}" in Shell {
   if @all.districts.first_where(it => it.id == id) is some(district) {
     <title>{district.name}</title>
     <District all={@all} district={district}/>
-    <HistoryList district_id={id} entries={@entries}/>
+    <div class.with-aside={@all.may_manage}>
+      <HistoryList district_id={id} entries={@entries}/>
+      if @all.may_manage {
+        <aside class="stack">
+          <OfficersCard district={district}/>
+          <NameCard district={NamedDistrict { id, name: district.name }}/>
+        </aside>
+      }
+    </div>
   } else {
     <h1>"There's no such district."</h1>
     <a href="/overview">"Go to the overview"</a>

@@ -45,7 +45,9 @@ view PersonRow(person: Person, is_admin: Bool) {
       "{person.name} ({person.email})"
       <small>
         {person.role.name}
+        if person.district is some(district) { " for {district}" }
         if person.is_invited { ", invited" }
+        if person.is_disabled { ", disabled" }
       </small>
     </div>
     if person.may_change {
