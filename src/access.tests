@@ -17,6 +17,7 @@ test "each route keeps users apart" with scenarios {
   access_test.run(play_planned, set_up_users, [
     :shared("/_calls/account/join"),
     :shared("/_calls/reset/*"),
+    :shared("/_calls/schedule/get"),
     // Officers see the whole course. A test below shows that it doesn't give away an objection.
     :shared_reply("POST /_calls/overview/get"),
   ])

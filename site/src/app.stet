@@ -10,6 +10,7 @@ import ./overview_screen
 import ./people_screen
 import ./plan_screen
 import ./reset_screens
+import ./schedule_screen
 import ./sign_in { SignInForm }
 import ../../src/account
 
@@ -17,11 +18,14 @@ const config = site.Config {}
 
 // Sends each person to the screen that they came for.
 view Home() at "/" in Shell {
-  live me = await Server.account.me()
+  live me = await Server.account.me_if_signed_in()
 
-  task go_on {
-    router.replace(if @me.district_id is some(id) { "/districts/{id}" } else { "/overview" })
-  }
+  task go_on { router.replace(home_for(@me)) }
+}
+
+fn home_for(me: account.Me?) -> Href {
+  person = me else return "/schedule"
+  if person.district_id is some(id) { "/districts/{id}" } else { "/overview" }
 }
 
 // Signing in loads this address again, and by then there's nothing to do here.

@@ -9,7 +9,10 @@ import ./standings { StandingBadge }
 // `accepted` is what the district has accepted for this street, if that overlaps the closure.
 pub data Bar { stretch: Stretch, district: Text, standing: Standing, accepted: Closure? }
 
-pub view Chart(bars: List<Bar>, race_day: time.Date, names_districts: Bool = true) {
+// What the headings say. Visitors see only agreed closures, so they need no standings or legend.
+pub type Detail = standings | districts | one_district
+
+pub view Chart(bars: List<Bar>, race_day: time.Date, detail: Detail = :standings) {
   live scale = axis.around(
     bars.map(bar => copy bar.stretch.closure) + bars.filter_map(bar => copy bar.accepted)
   )
@@ -27,14 +30,16 @@ pub view Chart(bars: List<Bar>, race_day: time.Date, names_districts: Bool = tru
     <ol>
       for i, bar in bars key i {
         <li>
-          if names_districts and (i == 0 or bars[i - 1].district != bar.district) {
-            <p class="district">{bar.district} <StandingBadge standing={bar.standing}/></p>
+          if detail is not :one_district and (i == 0 or bars[i - 1].district != bar.district) {
+            <p class="district">
+              {bar.district} if detail is :standings { <StandingBadge standing={bar.standing}/> }
+            </p>
           }
           <BarLine bar={bar} scale={@scale} race_day={race_day}/>
         </li>
       }
     </ol>
-    <Legend bars={bars}/>
+    if detail is not :districts { <Legend bars={bars}/> }
   </figure>
 }
 

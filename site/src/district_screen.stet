@@ -52,7 +52,7 @@ view District(all: Overview, district: DistrictStatus) {
       <Chart
         bars={standings.bars([copy district], @course)}
         race_day={race.timing.date}
-        names_districts={false}
+        detail={:one_district}
       />
       if @standing is not :agreed and not district.consent.accepted.is_empty() {
         <GrowthTable current={@current} answered={district.consent} race_day={race.timing.date}/>

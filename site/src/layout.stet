@@ -72,6 +72,9 @@ view Links(me: Me) {
         <Icon name={icons.users}/>"People"
       </a>
     }
+    <a href="/schedule" aria-current={if @section == "schedule" { "page" }}>
+      <Icon name={icons.calendar_check}/>"Schedule"
+    </a>
   </nav>
 }
 

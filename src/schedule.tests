@@ -1,0 +1,83 @@
+import test_tabs { css, open_tab }
+import time
+import server/scenarios { anonymous }
+import ./helpers { pace, planned_town, Town }
+import ./main { play }
+
+with scenarios, test_tabs
+
+fn agreed_town() -> Town {
+  town = planned_town()
+  town.accept(town.officer("hal", town.harbor), town.harbor)
+  town.accept(town.officer("otto", town.old_town), town.old_town)
+  town
+}
+
+test "a visitor is told when there's no course, or nothing has been agreed" {
+  play(() => {
+    expect open_tab("/").has_text(css(".empty"), "No course has been planned yet.")
+    _ = planned_town()
+    tab = open_tab("/")
+    expect tab.has_text(css(".alert"), "also planned in Old Town and Harbor,")
+    expect tab.count(css(".hours")) == 0
+  })
+}
+
+test "a visitor sees the times as they are now, and not the wider ones that were accepted" {
+  play(() => {
+    agreed_town().change_plan(race => { race.timing.slowest = pace(420) })
+    tab = open_tab("/")
+    expect tab.is_visible("Every district has agreed. These are all the closures.")
+    expect tab.is_visible("Sunday, May 2, 2027")
+    expect tab.texts(css(".district")) == ["Old Town", "Harbor", "Old Town"]
+    expect tab.texts(css(".hours")) == ["09:00–09:17", "09:06–09:45", "09:19–10:10"]
+  })
+}
+
+test "a district leaves the schedule when it's asked again, or takes back its acceptance" {
+  play(() => {
+    town = agreed_town()
+    if each(true, false) {
+      town.change_plan(race => { race.course[2].length = 4 })
+    } else {
+      town.object(town.officer("opal", town.old_town), town.old_town, "The market is back.")
+    }
+
+    tab = open_tab("/")
+    expect tab.texts(css(".street span")) == ["Quay"]
+    expect tab.has_text(css(".alert"), "also planned in Old Town,")
+    expect not anonymous().post_call(Server.schedule.get()).contains("Mill Lane")
+  })
+}
+
+test "a visitor finds a street, or what's closed at a time" {
+  play(() => {
+    _ = agreed_town()
+    (tab, streets) = (open_tab("/"), css(".street span"))
+    tab.type("Find a street or a district", "old t")
+    expect tab.texts(streets) == ["High St", "Mill Lane"]
+    tab.type("Find a street or a district", "MILL")
+    expect tab.texts(streets) == ["Mill Lane"] and tab.is_visible("Showing 1 of 3 agreed closures.")
+    tab.click("Show all")
+
+    // At 09:19 High St has just reopened, and Mill Lane has just closed.
+    tab.type("Closed at", "09:19")
+    expect tab.texts(streets) == ["Quay", "Mill Lane"]
+    tab.type("Closed at", "08:59")
+    expect tab.is_visible("Showing 0 of 3 agreed closures.")
+  })
+}
+
+test "a street is found as closed after midnight" {
+  play(() => {
+    town = planned_town()
+    town.change_plan(race => {
+      race.timing.start = time.TimeOfDay { hour: 23, minute: 30, second: 0, ms: 0 }
+    })
+
+    town.accept(town.officer("otto", town.old_town), town.old_town)
+    tab = open_tab("/")
+    tab.type("Closed at", "00:10")
+    expect tab.texts(css(".hours")) == ["23:49–00:50 (May 3)"]
+  })
+}
