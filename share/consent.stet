@@ -14,6 +14,10 @@ pub type Standing = objected | asked_again | asked | agreed | off_course
 
 pub fn Standing.needs_answer(self) -> Bool { self is :asked | :asked_again }
 
+pub fn is_newly_asked(before: Standing, after: Standing) -> Bool {
+  after.needs_answer() and not before.needs_answer()
+}
+
 // The brief's rule, for the claims to go by.
 pub spec fn was_accepted(closure: Closure, consent: Consent) -> Bool {
   any earlier in consent.accepted {

@@ -1,6 +1,7 @@
 // What the organizers enter. Every closure is worked out from this.
 import json { Json }
 import time
+import unicode
 import ./pace { Pace }
 
 // A form shows the message that follows each `where`.
@@ -32,6 +33,15 @@ pub data Plan { name: RaceName, timing: Timing, course: Course }
 pub Plan is Json
 
 pub fn meters(course: [Segment]) -> Int { course.sum(segment => segment.length.units) }
+
+// Consent goes by a street's name, so a stray space mustn't make it another street.
+pub fn Plan.tidied(take self) -> Plan {
+  for edit segment in @course {
+    if Street.of(Text(unicode.trim(segment.street))) is some(trimmed) { segment.street = trimmed }
+  }
+
+  self
+}
 
 pub fn Plan.crosses(self, district_id: Str) -> Bool {
   @course.any(segment => segment.district_id == district_id)

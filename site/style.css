@@ -34,3 +34,6 @@ fieldset[name=code] { display: contents }
 
 .answer { max-width: none; padding-top: 1rem; border-top: 1px solid var(--border) }
 .written { white-space: pre-line; overflow-wrap: anywhere }
+
+.effects { display: grid; gap: 0.5rem; list-style: none; margin: 0; padding: 0; max-height: 40vh; overflow: auto }
+.effects li { display: flex; justify-content: space-between; align-items: center; gap: 0.5rem; margin: 0 }

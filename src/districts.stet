@@ -9,10 +9,6 @@ pub type DistrictName = state.DistrictName
 
 pub data NamedDistrict { key id: Text, name: DistrictName }
 
-export query list(_: Staff, db: State) -> List<NamedDistrict> {
-  db.districts.all().map(row => NamedDistrict { id: row.key(), name: row.value().name })
-}
-
 export mutation add(_: Staff, edit db: State, edit tx: Tx, name: DistrictName) -> Text {
   id = tx.new_id()
   check_name_is_free(db, id, name)

@@ -4,6 +4,7 @@ import ./account { signed_in }
 import ./helpers { planned_town }
 import ./main { play }
 import ./people { invited }
+import ./overview
 
 with scenarios
 
@@ -31,7 +32,7 @@ test "a district that has been renamed isn't removed from a screen that's behind
     }))) fails e and e.code == "changed_elsewhere"
 
     admin.send(Server.districts.remove(Seen.of(NamedDistrict { id, name: "Docks" })))
-    expect admin.send(Server.districts.list()).is_empty()
+    expect admin.send(Server.overview.get()).districts.is_empty()
   })
 }
 
@@ -62,7 +63,7 @@ test "an organizer renames a district, and removes it" with test_tabs {
     expect tab.texts(css(".summary")) == ["Admin renamed the district, which was Hils."]
     tab.click("Remove district")
     tab.click("Remove")
-    expect tab.address() == "/districts" and admin.send(Server.districts.list()).is_empty()
+    expect tab.address() == "/districts" and admin.send(Server.overview.get()).districts.is_empty()
   })
 }
 

@@ -87,3 +87,29 @@ test "two organizers who edit different segments don't undo each other" {
     expect course[0].length == 3 and course[2].street == "Mill Road"
   })
 }
+
+test "an organizer sees who a change would ask again before saving it" {
+  play(() => {
+    town = planned_town()
+    town.accept(town.officer("hal", town.harbor), town.harbor)
+    town.accept(town.officer("otto", town.old_town), town.old_town)
+    (tab, outcomes) = (town.olga.open_tab("/plan"), css(".effects .badge"))
+    expect tab.texts(outcomes) == ["Agreed", "Agreed"]
+
+    tab.type("Street 2", "Quay ")
+    tab.type("Slowest pace", "7:30")
+    expect tab.is_visible("Saving this asks nobody for a new answer.")
+    expect tab.texts(css(".hours")) == ["09:00–09:18", "09:06–09:48", "09:19–10:15"]
+
+    tab.type("Length 3", "4.5")
+    expect tab.is_visible("Saving this asks Old Town for an answer.")
+    expect tab.texts(outcomes) == ["Will be asked again", "Stays agreed"]
+    expect town.standings() == [:agreed, :agreed]
+    tab.click("Save plan")
+    expect tab.texts(outcomes) == ["Asked again", "Agreed"]
+    expect town.standings() == [:asked_again, :agreed]
+
+    tab.type("District 2", "Old Town")
+    expect tab.texts(outcomes) == ["Awaiting answer", "Leaves the course"]
+  })
+}

@@ -1,9 +1,8 @@
 // The organizers' plan for the race.
 import calls { Edit }
-import unicode
 import server/backend { Staff, Tx }
 import ../share/closures
-import ../share/plan { Plan, Street }
+import ../share/plan { Plan }
 import ./history
 import ./state { State }
 
@@ -14,7 +13,7 @@ export query current(_: Staff, db: State) -> Plan? { db.race }
 export mutation save(_: Staff, edit db: State, edit tx: Tx, change: Edit<Plan?>) -> Plan? {
   typed = change.over(db.race) else fail calls.invalid("Fill in the plan first.")
   check_ids_differ(typed)
-  adopt(edit db, edit tx, tidied(typed))
+  adopt(edit db, edit tx, typed.tidied())
   db.race
 }
 
@@ -46,13 +45,4 @@ fn check_ids_differ(race: Plan) {
   if Set.of(race.course.map(segment => segment.id)).size < race.course.size {
     fail calls.invalid("Two segments have the same id. Reload the page, and try again.")
   }
-}
-
-fn tidied(take race: Plan) -> Plan {
-  for edit segment in race.course {
-    segment.street = Street.of(Text(unicode.trim(segment.street)))
-      else fail calls.invalid("Enter a street for each segment.")
-  }
-
-  race
 }

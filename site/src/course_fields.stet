@@ -6,14 +6,14 @@ import extra/sortable { Sortable }
 import ../../share/closures { Stretch }
 import ../../share/plan { Course, Segment }
 import ../../share/wording
-import ../../src/districts { NamedDistrict }
+import ../../src/overview { DistrictStatus }
 
 data Row { id: Int, position: Size }
 
 // `stretches` is empty while any part of the plan is blank or wrong.
 pub view CourseFields(
   edit course: Draft<Course>,
-  all_districts: List<NamedDistrict>,
+  all_districts: List<DistrictStatus>,
   stretches: List<Stretch>,
   race_day: time.Date?,
 ) {
@@ -91,7 +91,7 @@ fn id_of(segment: Draft<Segment>) -> Int { segment.id.value() else 0 }
 view SegmentFields(
   edit segment: Draft<Segment>,
   position: Size,
-  all_districts: List<NamedDistrict>,
+  all_districts: List<DistrictStatus>,
 ) {
   <div class="street">
     <input

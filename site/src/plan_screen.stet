@@ -3,23 +3,26 @@ import editing { Draft }
 import widgets/toasts
 import ../../share/closures
 import ../../share/plan { Plan, Timing }
-import ../../src/districts { NamedDistrict }
 import ../../src/example
+import ../../src/overview { Overview }
 import ../../src/planning
+import ./chart { Chart }
 import ./course_fields { CourseFields }
 import ./layout { Field, Shell }
+import ./plan_effects { PlanEffects }
 import ./plan_summary { PlanSummary }
+import ./standings
 
 view PlanScreen() at "/plan" in Shell {
   live saved = await Server.planning.current()
-  live all_districts = await Server.districts.list()
+  live all = await Server.overview.get()
 
   <title>"Plan"</title>
   <hgroup>
     <h1>"Plan"</h1>
     <p>"Try a change here. Nobody else sees it until you save."</p>
   </hgroup>
-  if @all_districts.is_empty() {
+  if @all.districts.is_empty() {
     <div class="empty">
       <p>"Each segment of the course is in a district, so add those first."</p>
       <div class="row">
@@ -30,13 +33,13 @@ view PlanScreen() at "/plan" in Shell {
       </div>
     </div>
   } else {
-    <PlanForm saved={@saved} all_districts={@all_districts}/>
+    <PlanForm saved={@saved} all={@all}/>
   }
 }
 
-view PlanForm(saved: Plan?, all_districts: List<NamedDistrict>) {
+view PlanForm(saved: Plan?, all: Overview) {
   var draft = Draft.of(saved)
-  live typed = @draft.value()
+  live typed = @draft.value().map(race => race.tidied())
   live stretches = if @typed is some(race) { closures.stretches(race) } else { [] }
 
   <form
@@ -56,14 +59,21 @@ view PlanForm(saved: Plan?, all_districts: List<NamedDistrict>) {
       </section>
       <CourseFields
         course={edit @draft.course}
-        all_districts={all_districts}
+        all_districts={all.districts}
         stretches={@stretches}
         race_day={@typed?.timing.date}
       />
+      if @typed is some(race) and not @stretches.is_empty() {
+        <section class="card stack">
+          <h2>"The closures that this plan needs"</h2>
+          <Chart bars={standings.bars(all.districts, @stretches)} race_day={race.timing.date}/>
+        </section>
+      }
     </div>
     <aside class="card stack">
       if @typed is some(race) {
         <PlanSummary race={race} stretches={@stretches}/>
+        <PlanEffects all={all} typed={@stretches} is_changed={@typed != saved}/>
       } else {
         <p class="muted">"The closures will show here once every field is filled in correctly."</p>
       }
