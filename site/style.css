@@ -17,11 +17,15 @@
 .sign-in-again::backdrop { background: var(--background) }
 fieldset[name=code] { display: contents }
 
+main > .alert { max-width: none }
+main > .card, main > .with-aside, main > .stack { margin-top: 1.5rem }
+.row-link { color: var(--primary-text); font-weight: 500 }
+
 .short-form { max-width: 28rem }
 .account { display: flex; align-items: center; gap: 0.5rem; color: inherit; text-decoration: none }
 
 .with-aside { display: grid; grid-template-columns: minmax(0, 1fr) 19rem; gap: 1.5rem; align-items: start; max-width: none }
-.with-aside > aside { position: sticky; top: 4.5rem }
+.with-aside > aside { position: sticky; top: 4.5rem; grid-column: 2; grid-row: 1 / span 2 }
 .timing-fields { display: grid; grid-template-columns: repeat(auto-fit, minmax(8.5rem, 1fr)); gap: 1rem }
 .facts { display: grid; grid-template-columns: 1fr auto; gap: 0.375rem 1rem; margin: 0 }
 .facts dt { color: var(--muted-foreground); font-weight: 400 }
@@ -29,10 +33,10 @@ fieldset[name=code] { display: contents }
 
 @media (max-width: 64rem) {
   .with-aside { grid-template-columns: minmax(0, 1fr) }
-  .with-aside > aside { position: static }
+  .with-aside > aside { position: static; grid-area: auto }
 }
 
-.answer { max-width: none; padding-top: 1rem; border-top: 1px solid var(--border) }
+.answer { max-width: 40rem; padding-top: 0.5rem }
 .written { white-space: pre-line; overflow-wrap: anywhere }
 
 .effects { display: grid; gap: 0.5rem; list-style: none; margin: 0; padding: 0; max-height: 40vh; overflow: auto }

@@ -42,6 +42,8 @@ test "segments are moved and removed, and changes can be discarded" {
   play(() => {
     town = planned_town()
     tab = town.olga.open_tab("/plan")
+    tab.type("Length 2", "")
+    expect tab.texts(css(".times")).filter(it => it != "") == ["09:00–09:19"]
     tab.click("Remove segment 1")
     tab.click("Discard changes")
     expect tab.value("Street 1") == "High St"

@@ -20,6 +20,8 @@ li .track {
 
 .span { position: absolute; top: calc(50% - 0.5rem); height: 1rem; min-width: 2px; border-radius: 2px }
 .granted { background: var(--accepted) }
+/* To a visitor, green would look like a street that's open. */
+.public .granted { background: var(--primary) }
 .wanted { background: repeating-linear-gradient(135deg, var(--waiting) 0 5px, color-mix(in srgb, var(--waiting) 55%, white) 5px 8px) }
 .refused { background: repeating-linear-gradient(45deg, var(--objected) 0 5px, color-mix(in srgb, var(--objected) 45%, white) 5px 8px) }
 .spare { border: 1px dashed var(--accepted); background: color-mix(in srgb, var(--accepted) 8%, transparent) }

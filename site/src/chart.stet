@@ -9,7 +9,7 @@ import ./standings { StandingBadge }
 // `accepted` is what the district has accepted for this street, if that overlaps the closure.
 pub data Bar { stretch: Stretch, district: Text, standing: Standing, accepted: Closure? }
 
-// What the headings say. Visitors see only agreed closures, so they need no standings or legend.
+// What the headings say. Visitors see only agreed closures, so they need no standings.
 pub type Detail = standings | districts | one_district
 
 pub view Chart(bars: List<Bar>, race_day: time.Date, detail: Detail = :standings) {
@@ -17,7 +17,7 @@ pub view Chart(bars: List<Bar>, race_day: time.Date, detail: Detail = :standings
     bars.map(bar => copy bar.stretch.closure) + bars.filter_map(bar => copy bar.accepted)
   )
 
-  <figure class="chart" style.--steps={@scale.ticks().size - 1}>
+  <figure class="chart" class.public={detail is :districts} style.--steps={@scale.ticks().size - 1}>
     <div class="line axis" aria-hidden="true">
       <div class="track">
         for tick in @scale.ticks() {
@@ -39,7 +39,11 @@ pub view Chart(bars: List<Bar>, race_day: time.Date, detail: Detail = :standings
         </li>
       }
     </ol>
-    if detail is not :districts { <Legend bars={bars}/> }
+    if detail is :districts {
+      <figcaption><span><i class="granted"></i>"Closed to traffic"</span></figcaption>
+    } else {
+      <Legend bars={bars}/>
+    }
   </figure>
 }
 

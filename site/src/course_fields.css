@@ -7,7 +7,7 @@
   min-width: 0;
 }
 .segment input, .segment select { width: 100%; min-width: 0 }
-.headings { margin: 0 0 -0.75rem 2.25rem; color: var(--muted-foreground); font-size: 0.8125rem }
+.headings { margin: 0 0.75rem -0.75rem 2.5625rem; color: var(--muted-foreground); font-size: 0.8125rem }
 .times { align-self: center; font-variant-numeric: tabular-nums; font-size: 0.875rem }
 .segment button { align-self: center }
 

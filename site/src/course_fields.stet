@@ -10,7 +10,7 @@ import ../../src/overview { DistrictStatus }
 
 data Row { id: Int, position: Size }
 
-// `stretches` is empty while any part of the plan is blank or wrong.
+// `stretches` ends before the first segment that's blank or wrong.
 pub view CourseFields(
   edit course: Draft<Course>,
   all_districts: List<DistrictStatus>,

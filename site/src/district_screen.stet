@@ -21,7 +21,7 @@ view DistrictScreen(id: Text) at "/districts/{id}" in Shell {
   if @all.districts.first_where(it => it.id == id) is some(district) {
     <title>{district.name}</title>
     <District all={@all} district={district}/>
-    <div class.with-aside={@all.may_manage}>
+    <div class={if @all.may_manage { "with-aside" } else { "stack" }}>
       <HistoryList district_id={id} entries={@entries}/>
       if @all.may_manage {
         <aside class="stack">
@@ -48,7 +48,12 @@ view District(all: Overview, district: DistrictStatus) {
   <Situation district={district} standing={@standing} is_over={all.is_over}/>
   if all.race is some(race) and not @current.is_empty() {
     <section class="card stack">
-      <h2>"{@current.size.with_noun("closure", "closures")} in {district.name}"</h2>
+      <hgroup>
+        <h2>"{@current.size.with_noun("closure", "closures")} in {district.name}"</h2>
+        <p>
+          "From the first runner, at {race.timing.fastest} per km, through the last, at {race.timing.slowest}."
+        </p>
+      </hgroup>
       <Chart
         bars={standings.bars([copy district], @course)}
         race_day={race.timing.date}

@@ -1,4 +1,4 @@
-.tiles { display: grid; grid-template-columns: repeat(auto-fit, minmax(9.5rem, 1fr)); gap: 0.75rem; list-style: none; padding: 0 }
+.tiles { display: grid; grid-template-columns: repeat(auto-fit, minmax(9.5rem, 1fr)); gap: 0.75rem; list-style: none; margin-top: 1.75rem; padding: 0 }
 .tiles li { position: relative; display: flex; flex-direction: column; align-items: start; gap: 0.5rem; margin: 0; padding: 0.875rem 1rem; border-top: 3px solid var(--edge) }
 .tiles li:has(a):hover { background: var(--muted) }
 .tile-success { --edge: var(--accepted) }

@@ -1,8 +1,8 @@
 // Where the organizers edit the plan, and see what it comes to before they save it.
 import editing { Draft }
 import widgets/toasts
-import ../../share/closures
-import ../../share/plan { Plan, Timing }
+import ../../share/closures { Stretch }
+import ../../share/plan { Course, Plan, Segment, Timing }
 import ../../src/example
 import ../../src/overview { Overview }
 import ../../src/planning
@@ -40,7 +40,8 @@ view PlanScreen() at "/plan" in Shell {
 view PlanForm(saved: Plan?, all: Overview) {
   var draft = Draft.of(saved)
   live typed = @draft.value().map(race => race.tidied())
-  live stretches = if @typed is some(race) { closures.stretches(race) } else { [] }
+  live timing = @draft.timing.value()
+  live stretches = stretches_so_far(@timing, @draft.course)
 
   <form
     class="with-aside"
@@ -61,21 +62,17 @@ view PlanForm(saved: Plan?, all: Overview) {
         course={edit @draft.course}
         all_districts={all.districts}
         stretches={@stretches}
-        race_day={@typed?.timing.date}
+        race_day={@timing?.date}
       />
-      if @typed is some(race) and not @stretches.is_empty() {
-        <section class="card stack">
-          <h2>"The closures that this plan needs"</h2>
-          <Chart bars={standings.bars(all.districts, @stretches)} race_day={race.timing.date}/>
-        </section>
-      }
     </div>
     <aside class="card stack">
       if @typed is some(race) {
         <PlanSummary race={race} stretches={@stretches}/>
         <PlanEffects all={all} typed={@stretches} is_changed={@typed != saved}/>
       } else {
-        <p class="muted">"The closures will show here once every field is filled in correctly."</p>
+        <p class="muted">
+          "Once every field is filled in correctly, this shows who will be asked."
+        </p>
       }
       <footer>
         <button class="primary">"Save plan"</button>
@@ -84,7 +81,26 @@ view PlanForm(saved: Plan?, all: Overview) {
         }
       </footer>
     </aside>
+    if @typed is some(race) and not @stretches.is_empty() {
+      <section class="card stack">
+        <h2>"The closures that this plan needs"</h2>
+        <Chart bars={standings.bars(all.districts, @stretches)} race_day={race.timing.date}/>
+      </section>
+    }
   </form>
+}
+
+// A segment that's still being typed hides its own times and later ones, but not those before it.
+fn stretches_so_far(timing: Timing?, typed: Draft<Course>) -> List<Stretch> {
+  var segments = List<Segment>()
+  for segment in typed { segments.push(segment.value() else break) }
+  race = Plan {
+    name: "Draft",
+    timing: timing else return [],
+    course: Course.of(segments) else return [],
+  }
+
+  closures.stretches(race.tidied())
 }
 
 view TimingFields(edit timing: Draft<Timing>) {
