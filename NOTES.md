@@ -41,3 +41,4 @@ An officer who has no district sees only what a visitor does.
 - An objection stands until the district accepts, or its closures change. If they change to ones that it accepted before, it's agreed again, and otherwise it's asked again.
 - An officer may object after accepting, which takes back all that the district has accepted.
 - A district can be removed only if it's off the course, has no officer and has never answered.
+- Officers get one mail when their district is newly asked, and none for further changes until it has answered. Organizers get one for each objection. A message in a history is announced to the other side. No mail has a reason or a message in it.

@@ -5,6 +5,7 @@ import ../share/closures { Closure }
 import ../share/consent { Standing }
 import ./access
 import ./history
+import ./notices
 import ./state { State }
 
 pub type Reason = state.Reason
@@ -37,6 +38,8 @@ export mutation object(
     closures: current,
     took_back,
   }))
+
+  notices.tell_organizers(edit tx, district_id, :objected)
 }
 
 // Returns the question as it's saved, if this user may answer it and it's the one that they saw.

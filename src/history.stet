@@ -4,6 +4,7 @@ import server/private_rows { Private }
 import ./access
 import ./account
 import ./districts
+import ./notices
 import ./state { Entry, State }
 
 pub type Event = state.Event
@@ -40,6 +41,11 @@ export mutation write(
   access.check_may_open(db, user, district_id)
   _ = districts.find(db, district_id)
   record(edit db, edit tx, district_id, :wrote(message))
+  if access.is_organizer(user) {
+    notices.tell_officers(db, edit tx, district_id, :message)
+  } else {
+    notices.tell_organizers(edit tx, district_id, :message)
+  }
 }
 
 pub fn last_reason(db: State, user: User, district_id: Str) -> Text? {

@@ -6,6 +6,7 @@ import ./account { UserName }
 import ./account_mail
 import ./districts
 import ./history
+import ./notices
 import ./people
 import ./roles { Role }
 import ./state { database, State }
@@ -75,6 +76,11 @@ fn give_post(edit db: State, edit tx: Tx, district_id: Str, user_id: Str) {
 
   db.posts.put(user_id, district_id)
   history.record(edit db, edit tx, district_id, :appointed(name))
+
+  // Someone who has only been invited already has a mail, and can't sign in until they use that.
+  if not member.invited and db.standing_of(district_id).needs_answer() {
+    notices.tell(edit tx, user_id, district_id, :asked)
+  }
 }
 
 pub fn end_post(edit db: State, edit tx: Tx, user_id: Str) {

@@ -2,8 +2,10 @@
 import calls { Edit }
 import server/backend { Staff, Tx }
 import ../share/closures
+import ../share/consent
 import ../share/plan { Plan }
 import ./history
+import ./notices
 import ./state { State }
 
 // It's none until the organizers first save it.
@@ -27,7 +29,12 @@ pub fn adopt(edit db: State, edit tx: Tx, take race: Plan) {
   for id in db.districts.all().keys() {
     (before, after) = (closures.in_district(old_course, id), closures.in_district(new_course, id))
     if after == before { continue }
-    history.record(edit db, edit tx, id, :replanned(db.consent_of(id).standing(after)))
+    answered = db.consent_of(id)
+    standing = answered.standing(after)
+    history.record(edit db, edit tx, id, :replanned(standing))
+    if consent.is_newly_asked(answered.standing(before), standing) {
+      notices.tell_officers(db, edit tx, id, :asked)
+    }
   }
 }
 

@@ -170,6 +170,10 @@ pub fn State.closures_of(self, district_id: Str) -> List<Closure> {
   closures.in_district(closures.stretches(race), district_id)
 }
 
+pub fn State.standing_of(self, district_id: Str) -> Standing {
+  @consent_of(district_id).standing(@closures_of(district_id))
+}
+
 pub fn State.is_over(self, now: Moment) -> Bool {
   @race is some(race) and has_passed(race.timing.date, now)
 }

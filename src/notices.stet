@@ -1,0 +1,84 @@
+// The mail that tells people to come and look. It only has a link, so a reason or a message never
+// leaves the server.
+import error
+import json { Json }
+import smtp
+import server/backend { Tx }
+import server/jobs
+import server/mail
+import ./mail_settings
+import ./officers
+import ./roles { Role }
+import ./state { database, State }
+
+pub type Topic = asked | objected | message
+
+data Notice { user_id: Text, district_id: Text, topic: Topic }
+
+Notice is Json { is_saved = true }
+
+data Notices {}
+
+Notices is jobs.Queue {
+  name = "notices"
+  Value = Notice
+}
+
+pub fn tell(edit tx: Tx, user_id: Str, district_id: Str, topic: Topic) {
+  Notices {}.add(edit tx, user_id, Notice { user_id, district_id, topic })
+}
+
+pub fn tell_officers(db: State, edit tx: Tx, district_id: Str, topic: Topic) {
+  for id in officers.of_district(db, district_id) { tell(edit tx, id, district_id, topic) }
+}
+
+pub fn tell_organizers(edit tx: Tx, district_id: Str, topic: Topic) {
+  organizers = tx.members.list().items.filter(member => member.role >= Role.organizer.rank())
+  for member in organizers { tell(edit tx, member.id, district_id, topic) }
+}
+
+// Sends them until the server stops. account_mail logs what's wrong with the settings.
+pub fn send_all() {
+  (mailer, site_url) = (mail_settings.mailer(), mail_settings.site_url()) catch _ { return }
+  Notices {}.run_calls(database, :one_peer, job => send(mailer, site_url, job.value))
+}
+
+// If this fails, it's called again later.
+fn send(mailer: mail_settings.Mailer, site_url: Href, notice: Notice) {
+  member = database.members().get(notice.user_id) else return
+  if member.disabled or not is_still_news(database.state(), notice, member.role) { return }
+  district = database.state().districts.get(notice.district_id) else return
+  address =
+    smtp.Address.parse_international(member.name) else fail jobs.give_up(error.other("bad address"))
+
+  link: Href = "{site_url}/districts/{notice.district_id}"
+  message = smtp.Mail {
+    sender: smtp.Mailbox { name: "", address: mailer.sender },
+    to: [smtp.Mailbox { name: "", address }],
+    subject: subject(notice.topic),
+    text: "{opening(notice.topic, district.name)}\n\n{link}\n",
+  }
+
+  jobs.require_sent(mail.try_send_smtp(mailer.relay, "", message))
+}
+
+// A mail can wait for days, and by then they may have answered, or left the district.
+fn is_still_news(db: State, notice: Notice, role: Int) -> Bool {
+  id = notice.district_id
+  if role < Role.organizer.rank() and db.posts.get(notice.user_id) != id { return false }
+  notice.topic is not :asked or db.standing_of(id).needs_answer()
+}
+
+table subject(topic: Topic) -> Str {
+  :asked    => "Road closures need your answer"
+  :objected => "A district has objected"
+  :message  => "A message about the road closures"
+}
+
+fn opening(topic: Topic, district: Str) -> Text {
+  match topic {
+    :asked => "The marathon needs closures that {district} hasn't accepted. Please accept them, or say why not:"
+    :objected => "{district} has objected to its closures. Its reason is here:"
+    :message => "There's a new message about the closures in {district}:"
+  }
+}

@@ -1,0 +1,54 @@
+import server/scenarios { Checkpoint, checkpoint, wait }
+import ./helpers { pace, planned_town }
+import ./history
+import ./main { play }
+
+with scenarios
+
+fn mails_to(name: Str, since: Checkpoint) -> List<Text> {
+  wait(30s)
+  since.outgoing_calls("MAIL {name}@example.com").map(call => copy call.body)
+}
+
+test "an officer who is appointed is told that their district is waiting" {
+  play(() => {
+    (town, since) = (planned_town(), checkpoint())
+    _ = town.officer("hal", town.harbor)
+    expect mails_to("hal", since).count(it => it.contains("/districts/{town.harbor}")) == 1
+  })
+}
+
+test "only the officers who are asked again get a mail, and only one" {
+  play(() => {
+    town = planned_town()
+    town.accept(town.officer("hal", town.harbor), town.harbor)
+    town.accept(town.officer("otto", town.old_town), town.old_town)
+    wait(30s)
+
+    since = checkpoint()
+    town.change_plan(race => { race.timing.slowest = pace(470) })
+    town.change_plan(race => { race.course[2].length = 5 })
+    town.change_plan(race => { race.course[2].length = 6 })
+    expect mails_to("hal", since).is_empty()
+    mails = mails_to("otto", since)
+    expect mails.size == 1 and mails[0].contains("Old Town hasn't accepted")
+  })
+}
+
+test "the organizers are told of an objection, and the officers of a reply, but not what it says" {
+  play(() => {
+    town = planned_town()
+    (hal, _) = (town.officer("hal", town.harbor), town.officer("otto", town.old_town))
+    wait(30s)
+
+    since = checkpoint()
+    town.object(hal, town.harbor, "The ferry docks at nine.")
+    town.olga.send(Server.history.write(town.harbor, "We'll hold the ferry."))
+    for (name, news) in [("olga", "Harbor has objected"), ("hal", "a new message")] {
+      mails = mails_to(name, since)
+      expect mails.size == 1 and mails[0].contains(news) and not mails[0].contains("ferry")
+    }
+
+    expect mails_to("otto", since).is_empty()
+  })
+}
