@@ -81,3 +81,14 @@ test "a street is found as closed after midnight" {
     expect tab.texts(css(".hours")) == ["23:49–00:50 (May 3)"]
   })
 }
+
+test "the spreadsheet has the agreed closures, and no others" {
+  play(() => {
+    town = planned_town()
+    town.accept(town.officer("hal", town.harbor), town.harbor)
+    tab = open_tab("/")
+    tab.click("Spreadsheet")
+    expect tab.downloads()[0].text().replace(`"`, "").lines()[1..]
+      == ["Quay,Harbor,2.3,6.4,2027-05-02 09:06,2027-05-02 09:52"]
+  })
+}

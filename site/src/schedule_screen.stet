@@ -8,6 +8,7 @@ import ../../share/wording
 import ../../src/schedule { Schedule }
 import ./chart { Bar, Chart }
 import ./layout { Shell }
+import ./spreadsheet
 
 view ScheduleScreen(edit search: Text = "") at "/schedule" in Shell {
   live published = await Server.schedule.get()
@@ -69,7 +70,10 @@ view Streets(shown: Schedule, edit search: Text) {
           "Show all"
         </button>
       }
-      <button class="ghost end wide-only" on.click={Window.print()}>
+      <button class="ghost end wide-only" on.click={spreadsheet.download(@all_bars)}>
+        <Icon name={icons.download}/>"Spreadsheet"
+      </button>
+      <button class="ghost wide-only" on.click={Window.print()}>
         <Icon name={icons.printer}/>"Print"
       </button>
     </div>
