@@ -64,7 +64,9 @@ const only_for_admins = """
 // prints a line to add here, and a release waits for that.
 fn set_up_users(name: Str) -> Customer {
   ((user, user_id), signed_out, admin) = (invited(name), joined("old-{name}"), signed_in("admin"))
-  answer_for_a_district(user, user_id, admin, name)
+  district_id = answer_for_a_district(user, user_id, admin, name)
+  (deputy, deputy_id) = invited("deputy-{name}")
+  admin.send(Server.officers.appoint(district_id, deputy_id))
   expect signed_out.post("/_calls/sign_out", "").status() == 204
   ((clerk, _), (leaver, leaver_id)) =
     (invited("clerk-{name}", :organizer), invited("left-{name}", :organizer))
@@ -76,7 +78,10 @@ fn set_up_users(name: Str) -> Customer {
       "/_calls/planning/*",
     ],
     refused: [(signed_out, "/_calls/account/me"), (clerk, only_for_admins)],
-    leavers: [(leaver, admin.new_call(Server.people.set_disabled(leaver_id, true)))],
+    leavers: [
+      (leaver, admin.new_call(Server.people.set_disabled(leaver_id, true))),
+      (deputy, admin.new_call(Server.officers.dismiss(district_id, deputy_id))),
+    ],
   }
 }
 
@@ -88,8 +93,9 @@ fn play_planned(scene: fn()) {
   })
 }
 
-// Gives them a district that has no officer yet, and has them give both kinds of answer.
-fn answer_for_a_district(officer: TestClient, user_id: Str, admin: TestClient, name: Str) {
+// Gives them a district that has no officer yet, and has them give both kinds of answer. Returns
+// its id.
+fn answer_for_a_district(officer: TestClient, user_id: Str, admin: TestClient, name: Str) -> Text {
   all_districts = admin.send(Server.overview.get()).districts
   id = copy (all_districts.first_where(it => it.officers.is_empty()) else panic("there are two")).id
   admin.send(Server.officers.appoint(id, user_id))
@@ -97,4 +103,5 @@ fn answer_for_a_district(officer: TestClient, user_id: Str, admin: TestClient, n
   town = Town { olga: admin, old_town: id, harbor: id }
   town.accept(officer, id)
   town.object(officer, id, "The reason of {name}")
+  id
 }

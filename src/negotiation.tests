@@ -1,0 +1,123 @@
+// Plays random negotiations against the server, and compares the public schedule with a plain model
+// that shares no code with it.
+import calls { Seen }
+import server/scenarios { anonymous }
+import ../share/plan { Kilometers }
+import ./answers
+import ./helpers { pace, planned_town, race_day }
+import ./main { play }
+import ./schedule
+
+type Position = Int where 0 <= it <= 2
+type Nudge = Int where -3 <= it <= 3
+
+// A Bool says whether it's Harbor, and not Old Town.
+type Step =
+  | start(Nudge)
+  | fastest(Nudge)
+  | slowest(Nudge)
+  | length(Position, Nudge)
+  | district(Position, Bool)
+  | accept(Bool)
+  | take_back(Bool)
+
+type Steps = List<Step> where it.size <= 20
+
+// A street's position, and the minutes of the day at which it closes and reopens.
+type Times = (Int, Int, Int)
+
+data Model {
+  start: Int = 30,
+  fastest: Int = 180,
+  slowest: Int = 480,
+  meters: List<Int> = [2_300, 4_100, 3_600],
+  in_harbor: List<Bool> = [false, true, false],
+  accepted: List<(Bool, Times)> = [],
+}
+
+// It counts the minutes off one by one, so it does no rounding of its own.
+fn Model.times(self, position: Int) -> Times {
+  (from, to) = (@meters[..position].sum(), @meters[..position + 1].sum())
+  var closes = 0, reopens = 0
+  while (closes + 1) * 60_000 <= from * @fastest { closes += 1 }
+  while reopens * 60_000 < to * @slowest { reopens += 1 }
+  (position, 540 + @start + closes, 540 + @start + reopens)
+}
+
+fn Model.wanted(self, is_harbor: Bool) -> List<Times> {
+  [0, 1, 2].filter(position => @in_harbor[position] == is_harbor).map(position => @times(position))
+}
+
+fn Model.has_agreed(self, is_harbor: Bool) -> Bool {
+  @wanted(is_harbor).all(now => {
+    @accepted.any(
+      ((by, then)) => by == is_harbor and then.0 == now.0 and then.1 <= now.1 and now.2 <= then.2
+    )
+  })
+}
+
+fn Model.apply(edit self, step: Step) {
+  match step {
+    :start(nudge) => @start = 30 + nudge
+    :fastest(nudge) => @fastest = 180 + nudge * 7
+    :slowest(nudge) => @slowest = 480 + nudge * 7
+    :length(position, nudge) => @meters[position] += nudge * 31
+    :district(position, is_harbor) => @in_harbor[position] = is_harbor
+    :accept(by) => if not @has_agreed(by) {
+      @accepted.extend(@wanted(by).map(times => (by, times)))
+    }
+    :take_back(by) => if not @wanted(by).is_empty() { @accepted.retain(it => it.0 != by) }
+  }
+}
+
+fn Model.save(self, town: helpers.Town) {
+  town.change_plan(race => {
+    race.timing.start.minute = @start
+    race.timing.fastest = pace(@fastest)
+    race.timing.slowest = pace(@slowest)
+    for position in 0..3 {
+      race.course[position].length = Kilometers.units(@meters[position])
+      race.course[position].district_id = if @in_harbor[position] {
+        town.harbor
+      } else {
+        town.old_town
+      }
+    }
+  })
+}
+
+fn published() -> List<Times> {
+  midnight = race_day.day_number() * 1_440
+  shown = anonymous().send(Server.schedule.get()) else panic("there's a course")
+  shown.stretches.map(it => {
+    position =
+      ["High St", "Quay", "Mill Lane"].find(it.closure.street) else panic("it's on the course")
+    (Int(position), it.closure.closes - midnight, it.closure.reopens - midnight)
+  })
+}
+
+test "visitors see just what a plain model says has been agreed" (steps: Steps) with scenarios {
+  set_time_limit(3m)
+  play(() => {
+    town = planned_town()
+    (hal, otto) = (town.officer("hal", town.harbor), town.officer("otto", town.old_town))
+    var model = Model {}
+    for step in [Step.accept(true), :accept(false)] + steps {
+      model.apply(step)
+      model.save(town)
+      if step is :accept(by) | :take_back(by) and not model.wanted(by).is_empty() {
+        seen = Seen.of(town.question(if by { town.harbor } else { town.old_town }))
+        answer = if step is :accept(_) {
+          Server.answers.accept(seen)
+        } else {
+          Server.answers.object(seen, "No.", true)
+        }
+
+        (if by { hal } else { otto }).send(answer)
+      }
+
+      agreed = [0, 1, 2].filter(position => model.has_agreed(model.in_harbor[position]))
+      expect published() == agreed.map(position => model.times(position))
+    }
+  })
+}

@@ -1,0 +1,91 @@
+#!/usr/bin/env python3
+"""Takes the largest course through the built server: ten changes, each accepted, and a restart.
+
+The closures are worked out here with fractions, and the server refuses an answer whose closures
+aren't exactly its own.
+"""
+import datetime, http.cookiejar, json, math, os, re, subprocess, time, urllib.request
+from fractions import Fraction
+
+PASSWORD = "a-long-password"
+RACE_DAY = datetime.date.today() + datetime.timedelta(days=90)
+METERS = [50 + number * 37 % 71 for number in range(500)]
+STREETS = [f"{number:03} " + "ß" * 116 for number in range(500)]
+
+
+def wait_for(pattern):
+    for _ in range(600):
+        if found := re.search(pattern, open("server.log").read()):
+            return found
+        time.sleep(0.05)
+    raise SystemExit(f"the server never logged {pattern}")
+
+
+def start_server():
+    settings = {"ADMIN_EMAIL": "admin@example.com", "ADMIN_PASSWORD": PASSWORD, "SMTP": "log"}
+    log = open("server.log", "w")
+    return subprocess.Popen([os.environ["PROGRAM"]], env=os.environ | settings, stdout=log, stderr=log)
+
+
+def client():
+    opener = urllib.request.build_opener(urllib.request.HTTPCookieProcessor(http.cookiejar.CookieJar()))
+
+    def call(path, **arguments):
+        body = json.dumps(arguments).encode()
+        url = f"{os.environ['URL']}/_calls/{path}"
+        request = urllib.request.Request(url, body, {"content-type": "application/json"})
+        with opener.open(request, timeout=60) as reply:
+            return json.load(reply)
+
+    return call
+
+
+def plan(district, start_minute):
+    timing = {"date": str(RACE_DAY), "start": f"09:{start_minute:02}:00", "fastest": "2:53", "slowest": "8:37"}
+    course = [
+        {"id": number, "street": street, "length": meters / 1000, "district_id": district}
+        for number, (street, meters) in enumerate(zip(STREETS, METERS))
+    ]
+    return {"name": "The Longest List", "timing": timing, "course": course}
+
+
+def closures(start_minute):
+    start = (RACE_DAY - datetime.date(1970, 1, 1)).days * 1440 + 9 * 60 + start_minute
+    found, km = [], Fraction(0)
+    for street, meters in zip(STREETS, METERS):
+        closes = math.floor(start + km * Fraction(173, 60))
+        km += Fraction(meters, 1000)
+        found.append({"street": street, "closes": closes, "reopens": math.ceil(start + km * Fraction(517, 60))})
+    return found
+
+
+def agree_ten_times():
+    admin, officer = client(), client()
+    admin("account/sign_in", email="admin@example.com", password=PASSWORD)
+    district = admin("districts/add", name="Everywhere")
+    admin("officers/invite", district_id=district, name="Hal", email="hal@example.com")
+    officer("reset/set_password", code=wait_for(r"/reset#([\w.-]+)")[1], password=PASSWORD)
+    officer("account/sign_in", email="hal@example.com", password=PASSWORD)
+
+    saved = None
+    for minute in range(10):
+        saved = admin("planning/save", change={"was": saved, "now": plan(district, minute)})
+        assert client()("schedule/get")["stretches"] == []
+        standing = "asked_again" if minute else "asked"
+        officer("answers/accept", seen={"district_id": district, "closures": closures(minute), "standing": standing})
+
+
+def check_schedule():
+    assert [it["closure"] for it in client()("schedule/get")["stretches"]] == closures(9)
+
+
+for step in [agree_ten_times, check_schedule]:
+    server = start_server()
+    try:
+        wait_for("ready")
+        began = time.time()
+        step()
+        print(f"{step.__name__}: {time.time() - began:.2f} s")
+    finally:
+        server.kill()
+        server.wait()
