@@ -73,6 +73,14 @@ fn place(timing: Timing, segment: Segment, from: Int) -> Stretch {
 
 // What one district is asked to accept.
 pub fn in_district(course: [Stretch], district_id: Str) -> List<Closure> {
+  claim every it in course {
+    if it.district_id == district_id { result.has(it.closure) }
+  }
+
+  claim every closure in result {
+    any it in course { it.district_id == district_id and it.closure == closure }
+  }
+
   course.filter(stretch => stretch.district_id == district_id).map(stretch => copy stretch.closure)
 }
 

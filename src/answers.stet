@@ -2,7 +2,7 @@
 import calls { Seen }
 import server/backend { Tx, User }
 import ../share/closures { Closure }
-import ../share/consent { Standing }
+import ../share/consent { Standing, was_accepted }
 import ./access
 import ./history
 import ./notices
@@ -14,6 +14,16 @@ pub type Reason = state.Reason
 pub data Question { district_id: Text, closures: List<Closure>, standing: Standing }
 
 export mutation accept(user: User, edit db: State, edit tx: Tx, seen: Seen<Question>) {
+  // Nothing is newly accepted that the officer wasn't shown, and all that they were shown is.
+  spec id = seen.value.district_id
+  claim every it in db.consent_of(id).accepted {
+    (old db).consent_of(id).accepted.has(it) or seen.value.closures.has(it)
+  }
+
+  claim if succeeds {
+    every it in seen.value.closures { was_accepted(it, db.consent_of(id)) }
+  }
+
   Question { district_id, closures: current, standing } = open_question(db, user, tx.now, seen)
   if standing is :agreed { return }
   db.consents.put(district_id, db.consent_of(district_id).accepting(current))

@@ -1,5 +1,6 @@
-import test_tabs { BrowserTab, becomes_true, css, wait }
+import test_tabs { BrowserTab, becomes_true, css, open_tab, wait }
 import server/scenarios
+import ./account { sign_in_by_form }
 import ./helpers { pace, planned_town }
 import ./history
 import ./main { play }
@@ -125,5 +126,39 @@ test "an officer can't open another district" {
     town = planned_town()
     tab = town.officer("hal", town.harbor).open_tab("/districts/{town.old_town}")
     expect tab.is_visible("Only this district's officers and the organizers can see that.")
+  })
+}
+
+test "the history keeps the times that were accepted, whatever the plan becomes" {
+  play(() => {
+    town = planned_town()
+    town.accept(town.officer("hal", town.harbor), town.harbor)
+    town.change_plan(race => { race.timing.start.hour = 7 })
+    tab = town.olga.open_tab("/districts/{town.harbor}")
+    tab.click(css("summary", text: "The times, on Sunday, May 2, 2027"))
+    expect tab.texts(css("details li")) == ["Quay, 09:06–09:52"]
+    expect tab.texts(css(".summary"))[0] == "olga changed the plan. The district is asked again."
+  })
+}
+
+test "a mailed link leads through the sign-in to the district" {
+  play(() => {
+    town = planned_town()
+    _ = town.officer("hal", town.harbor)
+    tab = open_tab(each("/districts/{town.harbor}", "/sign-in"))
+    sign_in_by_form(tab, "hal", "a-password")
+    expect tab.address() == "/districts/{town.harbor}" and tab.is_visible("Accept these closures")
+  })
+}
+
+test "once race day has passed, every screen says so and there's nothing to press" {
+  play(() => {
+    town = planned_town()
+    hal = town.officer("hal", town.harbor)
+    town.change_plan(race => { race.timing.date.month = 3 })
+    wait(60h)
+    tab = hal.open_tab(each("/", "/overview", "/schedule"))
+    expect tab.has_text(css(".alert"), "Race day has passed")
+    expect not tab.is_visible("Accept these closures")
   })
 }

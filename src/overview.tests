@@ -73,3 +73,19 @@ test "the overview says when there's no course, and refuses an officer who has n
       .has_text(css("h1"), "Ask an organizer to appoint you.")
   })
 }
+
+test "the chart shows the accepted time that a smaller closure leaves unused" {
+  play(() => {
+    town = planned_town()
+    town.accept(town.officer("hal", town.harbor), town.harbor)
+    town.accept(town.officer("otto", town.old_town), town.old_town)
+    town.change_plan(race => { race.timing.slowest = helpers.pace(420) })
+    tab = town.olga.open_tab("/overview")
+    expect tab.is_visible("Every district has agreed, and the whole schedule is public.")
+
+    // Mill Lane was accepted from minute 19 to 80, and is now needed until 70.
+    expect drawn(tab, 3, "spare") == "left: 23.75%; width: 76.25%;"
+    expect drawn(tab, 3, "granted") == "left: 23.75%; width: 63.75%;"
+    expect tab.texts(css("figcaption span")) == ["Accepted", "Accepted, but not needed now"]
+  })
+}

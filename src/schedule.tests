@@ -1,4 +1,4 @@
-import test_tabs { css, open_tab }
+import test_tabs { becomes_true, css, open_tab }
 import time
 import server/scenarios { anonymous }
 import ./helpers { pace, planned_town, Town }
@@ -90,5 +90,14 @@ test "the spreadsheet has the agreed closures, and no others" {
     tab.click("Spreadsheet")
     expect tab.downloads()[0].text().replace(`"`, "").lines()[1..]
       == ["Quay,Harbor,2.3,6.4,2027-05-02 09:06,2027-05-02 09:52"]
+  })
+}
+
+test "a visitor's open screen follows the districts' answers" {
+  play(() => {
+    town = planned_town()
+    tab = open_tab("/")
+    town.accept(town.officer("hal", town.harbor), town.harbor)
+    expect becomes_true(15s, () => tab.texts(css(".street span")) == ["Quay"])
   })
 }

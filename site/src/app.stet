@@ -50,6 +50,6 @@ view ErrorPage(error: CallError) at else in Shell {
     <SignInForm/>
   } else {
     <h1>{error.message}</h1>
-    <a href="/">"Go to the start"</a>
+    <a href="/schedule">"See the agreed schedule"</a>
   }
 }
