@@ -19,6 +19,7 @@ fieldset[name=code] { display: contents }
 
 main > .alert { max-width: none }
 main > .card, main > .with-aside, main > .stack { margin-top: 1.5rem }
+.empty { gap: 1rem }
 .row-link { color: var(--primary-text); font-weight: 500 }
 
 .short-form { max-width: 28rem }

@@ -1,4 +1,4 @@
-import server/scenarios { Checkpoint, checkpoint, wait }
+import server/scenarios { Checkpoint, checkpoint, set_peer, wait }
 import ./helpers { pace, planned_town }
 import ./history
 import ./main { play }
@@ -50,5 +50,24 @@ test "the organizers are told of an objection, and the officers of a reply, but 
     }
 
     expect mails_to("otto", since).is_empty()
+  })
+}
+
+test "a mail that was held up is sent later, unless the district has answered meanwhile" {
+  play(() => {
+    town = planned_town()
+    (hal, otto) = (town.officer("hal", town.harbor), town.officer("otto", town.old_town))
+    town.accept(hal, town.harbor)
+    town.accept(otto, town.old_town)
+    wait(30s)
+
+    set_peer("smtp", :down)
+    town.change_plan(race => { race.timing.start.hour = 8 })
+    town.accept(hal, town.harbor)
+    wait(5s)
+    since = checkpoint()
+    set_peer("smtp", :ok)
+    wait(15m)
+    expect mails_to("hal", since).is_empty() and mails_to("otto", since).size == 1
   })
 }

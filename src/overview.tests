@@ -89,3 +89,14 @@ test "the chart shows the accepted time that a smaller closure leaves unused" {
     expect tab.texts(css("figcaption span")) == ["Accepted", "Accepted, but not needed now"]
   })
 }
+
+test "what was accepted for another day isn't drawn" {
+  play(() => {
+    town = planned_town()
+    town.accept(town.officer("hal", town.harbor), town.harbor)
+    town.change_plan(race => { race.timing.date.day = 9 })
+    tab = town.olga.open_tab("/overview")
+    expect tab.texts(css("figcaption span")) == ["Not accepted yet"]
+    expect drawn(tab, 2, "wanted") == "left: 7.5%; width: 57.5%;"
+  })
+}

@@ -110,14 +110,14 @@ view TimingFields(edit timing: Draft<Timing>) {
     <Field
       label="Fastest pace"
       hint="min:sec per km"
-      placeholder="2:55"
+      placeholder="Such as 2:55"
       value={edit @timing.fastest}
       required
     />
     <Field
       label="Slowest pace"
       hint="min:sec per km"
-      placeholder="8:30"
+      placeholder="Such as 8:30"
       value={edit @timing.slowest}
       required
     />
