@@ -12,7 +12,9 @@ view PeopleScreen() at "/people" in Shell {
   <title>"People"</title>
   <hgroup>
     <h1>"People"</h1>
-    <p>"Officers are appointed on their district's screen. One who is disabled loses their district."</p>
+    <p>
+      "Officers are appointed on their district's screen. One who is disabled loses their district."
+    </p>
   </hgroup>
   <div class="with-aside">
     <ul class="list card">
