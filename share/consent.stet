@@ -27,6 +27,10 @@ pub spec fn was_accepted(closure: Closure, consent: Consent) -> Bool {
   }
 }
 
+pub spec fn has_agreed_to(current: [Closure], consent: Consent) -> Bool {
+  not current.is_empty() and every closure in current { was_accepted(closure, consent) }
+}
+
 pub fn Consent.covers(self, closure: Closure) -> Bool {
   claim result == was_accepted(closure, self)
 
@@ -44,6 +48,9 @@ pub fn Consent.standing(self, current: [Closure]) -> Standing {
   claim result.needs_answer()
     == (not is_all_accepted and not (@objected_to is some(refused) and refused == current))
 
+  // Nobody is asked "again" who has never answered.
+  claim if result.needs_answer() { (result is :asked) == (self == Consent {}) }
+
   if current.is_empty() { return :off_course }
   if current.all(closure => @covers(closure)) { return :agreed }
   if @objected_to is some(refused) and refused == current { return :objected }
@@ -54,6 +61,7 @@ pub fn Consent.accepting(self, current: [Closure]) -> Consent {
   claim every closure in current { was_accepted(closure, result) }
   claim every earlier in @accepted { result.accepted.has(earlier) }
   claim every closure in result.accepted { @accepted.has(closure) or current.has(closure) }
+  claim result.objected_to is none
 
   Consent { accepted: @accepted + current.filter(closure => not @covers(closure)) }
 }
@@ -62,8 +70,12 @@ pub fn Consent.accepting(self, current: [Closure]) -> Consent {
 // It takes that back if the officer says so, or if it's what they're objecting to.
 pub fn Consent.objecting(self, current: [Closure], takes_back: Bool) -> Consent {
   claim current.is_empty() or result.standing(current) is :objected
-  claim result.accepted.is_empty() or result.accepted == @accepted
-  claim if takes_back { result.accepted.is_empty() }
+  claim result.objected_to is some(refused) and refused == current
+  claim if takes_back or has_agreed_to(current, self) {
+    result.accepted.is_empty()
+  } else {
+    result.accepted == @accepted
+  }
 
   is_taken_back = takes_back or @standing(current) is :agreed
   Consent { accepted: if is_taken_back { [] } else { @accepted }, objected_to: current.list() }
@@ -97,4 +109,15 @@ pub proof fn shrinking_never_asks(consent: Consent, shown: [Closure], later: [Cl
   }
 
   claim not consent.accepting(shown).standing(later).needs_answer()
+}
+
+// The harm to organizers: a district objects to a change, and they can't go back to what it agreed.
+pub proof fn going_back_is_agreed(consent: Consent, agreed: [Closure], changed: [Closure]) {
+  require consent.standing(agreed) is :agreed and consent.standing(changed) is not :agreed
+  claim consent.objecting(changed, false).standing(agreed) is :agreed
+}
+
+// The harm to both: a district is shown as objecting, whatever the plan, after it has accepted.
+pub proof fn accepting_ends_an_objection(consent: Consent, shown: [Closure], later: [Closure]) {
+  claim consent.accepting(shown).standing(later) is not :objected
 }

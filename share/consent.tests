@@ -39,6 +39,11 @@ test "an objection can take back an acceptance" {
   expect second_thoughts.standing([high_street(20, 30)]) is :asked_again
 }
 
+test "closures that were objected to are asked about again once the district has accepted others" {
+  consent = Consent {}.objecting([high_street(10, 60)], false).accepting([high_street(10, 50)])
+  expect consent.standing([high_street(10, 60)]) is :asked_again
+}
+
 test "a closure is compared with the accepted times that fit it best" {
   twice = accepted_once().accepting([high_street(70, 90)])
   expect twice.nearest(high_street(12, 55)) == high_street(10, 50)
