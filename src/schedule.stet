@@ -18,43 +18,109 @@ pub data Schedule {
 
 // It's none until there's a course.
 export query get(db: State, now: Now) -> Schedule? by anyone {
+  claim succeeds
+    and (result is not none) == (db.race is some(planned) and not planned.course.is_empty())
+  claim if succeeds and result is some(shown) and db.race is some(planned) {
+    shown.name == planned.name
+      and shown.date == planned.timing.date
+      and shown.is_over == db.is_over(now)
+      and lists_its_districts(shown.districts, db, closures.stretches(planned))
+      and lists_agreed_closures(shown, planned)
+  }
+
+  // A visitor never sees a closure that its district hasn't accepted.
+  claim if succeeds and result is some(shown) {
+    every it in shown.stretches { was_accepted(it.closure, db.consent_of(it.district_id)) }
+  }
+
+  // A visitor who is told that every district has agreed is shown every closure.
+  claim if succeeds
+      and result is some(shown)
+      and db.race is some(planned)
+      and db.knows_its_districts() {
+    if every it in shown.districts { it.has_agreed } {
+      shown.stretches == closures.stretches(planned)
+    }
+  }
+
   race = try db.race
   if race.course.is_empty() { none } else { publish(db, race, now) }
 }
 
-fn publish(db: State, race: Plan, now: Moment) -> Schedule {
-  // A visitor never sees a closure that its district hasn't accepted.
-  claim every it in result.stretches { was_accepted(it.closure, db.consent_of(it.district_id)) }
+spec fn has_accepted_all(db: State, course: [Stretch], district_id: Str) -> Bool {
+  every it in course {
+    if it.district_id == district_id { was_accepted(it.closure, db.consent_of(district_id)) }
+  }
+}
 
-  // No closure is left out of a district that's shown as having agreed.
-  claim every district in result.districts {
-    every it in closures.stretches(race) {
-      if district.has_agreed and it.district_id == district.id { result.stretches.has(it) }
-    }
+// It has each district that the course crosses once, and no other, and says which have agreed.
+spec fn lists_its_districts(listed: [CrossedDistrict], db: State, course: [Stretch]) -> Bool {
+  has_all = every stretch in course {
+    db.districts.row(stretch.district_id) is none
+      or any it in listed { it.id == stretch.district_id }
   }
 
+  are_true = every it in listed {
+    any stretch in course { stretch.district_id == it.id }
+      and db.districts.row(it.id) is some(district)
+      and it.name == district.name
+      and it.has_agreed == has_accepted_all(db, course, it.id)
+  }
+
+  has_all and are_true and listed.all_distinct(it => copy it.id)
+}
+
+// It has the plan's closures, in order, less those of the districts that aren't shown as agreed.
+spec fn lists_agreed_closures(shown: Schedule, race: Plan) -> Bool {
+  shown.stretches == closures.stretches(race).filter(stretch => {
+    shown.districts.any(it => it.id == stretch.district_id and it.has_agreed)
+  })
+}
+
+fn publish(db: State, race: Plan, now: Moment) -> Schedule {
+  claim lists_agreed_closures(result, race)
+
   course = closures.stretches(race)
-  crossed = db.districts.all().keys().filter(id => race.crosses(id))
-  agreed = crossed.filter(id => has_agreed(db, course, id))
+  districts = crossed_districts(db, course)
+  stretches =
+    course.filter(stretch => districts.any(it => it.id == stretch.district_id and it.has_agreed))
   Schedule {
     name: race.name,
     date: race.timing.date,
-    districts: crossed.map(id => CrossedDistrict {
-      id,
-      name: name_of(db, id),
-      has_agreed: agreed.has(id),
-    }),
-    stretches: course.filter(stretch => agreed.has(stretch.district_id)),
+    districts,
+    stretches,
     is_over: db.is_over(now),
   }
 }
 
-fn has_agreed(db: State, course: [Stretch], district_id: Str) -> Bool {
-  claim if result {
-    every it in course {
-      it.district_id != district_id or was_accepted(it.closure, db.consent_of(district_id))
-    }
+fn crossed_districts(db: State, course: [Stretch]) -> List<CrossedDistrict> {
+  claim lists_its_districts(result, db, course)
+
+  ids = db.districts.all().keys()
+  prove every it in course {
+    db.districts.row(it.district_id) is none or ids.has(it.district_id)
   }
+
+  crossed = ids.filter(id => course.any(stretch => stretch.district_id == id))
+  prove every it in course {
+    db.districts.row(it.district_id) is none or crossed.has(it.district_id)
+  }
+
+  prove every id in crossed {
+    any it in course { it.district_id == id }
+  }
+
+  crossed.map(id => CrossedDistrict {
+    id,
+    name: name_of(db, id),
+    has_agreed: has_agreed(db, course, id),
+  })
+}
+
+fn has_agreed(db: State, course: [Stretch], district_id: Str) -> Bool {
+  claim result
+    == (any it in course { it.district_id == district_id }
+      and has_accepted_all(db, course, district_id))
 
   db.consent_of(district_id).standing(closures.in_district(course, district_id)) is :agreed
 }

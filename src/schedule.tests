@@ -1,6 +1,7 @@
 import test_tabs { becomes_true, css, open_tab }
 import time
 import server/scenarios { anonymous }
+import ./districts
 import ./helpers { pace, planned_town, Town }
 import ./main { play }
 
@@ -47,6 +48,17 @@ test "a district leaves the schedule when it's asked again, or takes back its ac
     expect tab.texts(css(".street span")) == ["Quay"]
     expect tab.has_text(css(".alert"), "also planned in Old Town,")
     expect not anonymous().post_call(Server.schedule.get()).contains("Mill Lane")
+  })
+}
+
+test "a district that's off the course isn't listed, and doesn't hold the schedule up" {
+  play(() => {
+    town = agreed_town()
+    _ = town.olga.send(Server.districts.add("Hills"))
+    town.change_plan(race => race.course.truncate(1))
+    shown = anonymous().send(Server.schedule.get()) else panic("there's a course")
+    expect shown.districts
+      == [CrossedDistrict { id: town.old_town, name: "Old Town", has_agreed: true }]
   })
 }
 
