@@ -6,6 +6,7 @@ import ../share/consent { Standing, was_accepted }
 import ./access
 import ./history
 import ./notices
+import ./roles { Role }
 import ./state { State }
 
 pub type Reason = state.Reason
@@ -13,9 +14,23 @@ pub type Reason = state.Reason
 // What the officer was looking at. An answer passes it back, and is refused if it has changed.
 pub data Question { district_id: Text, closures: List<Closure>, standing: Standing }
 
+// The district's own officer answers, before the race is over, the question as it is now.
+spec fn may_be_answered(db: State, user: User, now: Moment, question: Question) -> Bool {
+  Question { district_id, closures: shown, standing } = question
+  user.role < Role.organizer.rank()
+    and db.posts.row(user.id) == district_id
+    and not db.is_over(now)
+    and not shown.is_empty()
+    and shown == db.closures_of(district_id)
+    and standing == db.standing_of(district_id)
+}
+
 export mutation accept(user: User, edit db: State, edit tx: Tx, seen: Seen<Question>) {
-  // Nothing is newly accepted that the officer wasn't shown, and all that they were shown is.
   spec id = seen.value.district_id
+  claim succeeds == may_be_answered(old db, user, old tx.now, seen.value)
+  claim if succeeds { db.standing_of(id) is :agreed }
+
+  // Nothing is newly accepted that the officer wasn't shown, and all that they were shown is.
   claim every it in db.consent_of(id).accepted {
     (old db).consent_of(id).accepted.has(it) or seen.value.closures.has(it)
   }
@@ -38,6 +53,21 @@ export mutation object(
   reason: Reason,
   takes_back: Bool = false,
 ) {
+  spec id = seen.value.district_id
+  claim succeeds == may_be_answered(old db, user, old tx.now, seen.value)
+  claim if succeeds {
+    db.standing_of(id) is :objected and db.consent_of(id).objected_to == seen.value.closures
+  }
+
+  // What was accepted stays, unless the officer takes it back or is objecting to it.
+  claim if succeeds {
+    if takes_back or seen.value.standing is :agreed {
+      db.consent_of(id).accepted.is_empty()
+    } else {
+      db.consent_of(id).accepted == (old db).consent_of(id).accepted
+    }
+  }
+
   Question { district_id, closures: current, .. } = open_question(db, user, tx.now, seen)
   before = db.consent_of(district_id)
   after = before.objecting(current, takes_back)
@@ -54,6 +84,7 @@ export mutation object(
 
 // Returns the question as it's saved, if this user may answer it and it's the one that they saw.
 fn open_question(db: State, user: User, now: Moment, seen: Seen<Question>) -> Question {
+  claim succeeds == may_be_answered(db, user, now, seen.value)
   claim if succeeds { result == seen.value }
 
   district_id = seen.value.district_id
