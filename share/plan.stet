@@ -48,4 +48,9 @@ pub fn Plan.crosses(self, district_id: Str) -> Bool {
 }
 
 // The server doesn't know the town's time zone, so this waits until the day has ended everywhere.
-pub fn has_passed(day: time.Date, now: Moment) -> Bool { now >= day.start_of_day() + 36h }
+pub fn has_passed(day: time.Date, now: Moment) -> Bool {
+  // That's at noon UTC on the next day.
+  claim result == (now.ms() >= (day.day_number() + 1) * 86_400_000 + 12 * 3_600_000)
+
+  now >= day.start_of_day() + 36h
+}

@@ -86,7 +86,9 @@ pub State is saved_state.Stored {
     is_organizer = tx.role >= Role.organizer.rank()
 
     only_own_name = names.all_changes(before.names, (member_id, _, _) => member_id == tx.user_id)
-    tx.guard_rule("only organizers can set someone else's name", only_own_name or is_organizer)
+    kept_names =
+      tx.keeps_rule("only organizers can set someone else's name", only_own_name or is_organizer)
+    proved require kept_names
 
     kept_districts = tx.keeps_rule(
       "only organizers change the districts and their officers",
