@@ -30,6 +30,15 @@ export mutation accept(user: User, edit db: State, edit tx: Tx, seen: Seen<Quest
   claim succeeds == may_be_answered(old db, user, old tx.now, seen.value)
   claim if succeeds { db.standing_of(id) is :agreed }
 
+  // Accepting what's already agreed isn't a new answer.
+  claim if succeeds {
+    if seen.value.standing is :agreed {
+      identical(db, old db)
+    } else {
+      history.has_added(db, old db, old tx, id, :accepted(seen.value.closures))
+    }
+  }
+
   // Nothing is newly accepted that the officer wasn't shown, and all that they were shown is.
   claim every it in db.consent_of(id).accepted {
     (old db).consent_of(id).accepted.has(it) or seen.value.closures.has(it)
@@ -66,6 +75,15 @@ export mutation object(
     } else {
       db.consent_of(id).accepted == (old db).consent_of(id).accepted
     }
+  }
+
+  // The history has the officer's own words.
+  claim if succeeds {
+    history.has_added(db, old db, old tx, id, :objected(state.Objection {
+      reason,
+      closures: seen.value.closures,
+      took_back: db.consent_of(id).accepted != (old db).consent_of(id).accepted,
+    }))
   }
 
   Question { district_id, closures: current, .. } = open_question(db, user, tx.now, seen)

@@ -5,12 +5,28 @@ import ./access
 import ./account
 import ./districts
 import ./notices
+import ./roles { Role }
 import ./state { Entry, State }
 
 pub type Event = state.Event
 pub type Message = state.Message
 
 pub data ShownEntry { key id: Text, author: Text, at: Moment, event: Event }
+
+// The row for an event of this change's.
+pub spec fn signed(tx: Tx, district_id: Str, event: Event) -> Private<Entry> {
+  Private(district_id, Entry { author_id: tx.user_id, at: tx.now, event })
+}
+
+// The history has this one entry more than it had, and is otherwise the same.
+pub spec fn has_added(db: State, was: State, tx: Tx, district_id: Str, event: Event) -> Bool {
+  any key: (Text, Text) {
+    key.0 == district_id
+      and was.history.row(key) is none
+      and db.history.row(key) == signed(tx, district_id, event)
+      and db.history.differs_only_at(was.history, key)
+  }
+}
 
 pub fn record(edit db: State, edit tx: Tx, district_id: Str, take event: Event) {
   entry = Entry { author_id: tx.user_id, at: tx.now, event }
@@ -38,6 +54,11 @@ export mutation write(
   district_id: Text,
   message: Message,
 ) {
+  claim succeeds
+    == ((user.role >= Role.organizer.rank() or (old db).posts.row(user.id) == district_id)
+      and (old db).districts.row(district_id) is not none)
+  claim if succeeds { has_added(db, old db, old tx, district_id, :wrote(message)) }
+
   access.check_may_open(db, user, district_id)
   _ = districts.find(db, district_id)
   record(edit db, edit tx, district_id, :wrote(message))

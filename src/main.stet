@@ -17,8 +17,8 @@ import ./people
 import ./routes
 import ./state { database }
 
-// Only this function can look inside a district's history. That doesn't cover a copy of an entry.
-claim never uses private_rows.read_as except [access.read_private]
+// Only these can look inside a district's history. That doesn't cover a copy of an entry.
+claim never uses private_rows.read_as except [access.read_private, state.State.rules]
 
 fn main() {
   system.private_file_modes()  // so that this machine's other users can't read what it saves

@@ -2,7 +2,7 @@
 import calls { Edit }
 import server/backend { Staff, Tx }
 import ../share/closures
-import ../share/consent
+import ../share/consent { Standing }
 import ../share/plan { Plan }
 import ./history
 import ./notices
@@ -27,6 +27,13 @@ pub fn adopt(edit db: State, edit tx: Tx, take race: Plan) {
   check(db, tx.now)
 
   for id in db.districts.all().keys() {
+    invariant tx.user_id == old tx.user_id and tx.now == old tx.now
+    invariant every key: (Text, Text) {
+      db.history.row(key) == (old db).history.row(key) or any it in Standing.all {
+        db.history.row(key) == history.signed(tx, key.0, :replanned(it))
+      }
+    }
+
     (before, after) = (closures.in_district(old_course, id), closures.in_district(new_course, id))
     if after == before { continue }
     answered = db.consent_of(id)

@@ -117,7 +117,7 @@ pub State is saved_state.Stored {
     own_district = before.posts.get(tx.user_id)
     kept_own_answers = tx.keeps_rule(
       "only a district's own officer answers for it",
-      consents.all_changes(before.consents, (id, _, _) => not is_organizer and own_district == id),
+      all_who_answered(before, after, id => not is_organizer and own_district == id),
     )
     proved require kept_own_answers
 
@@ -130,8 +130,31 @@ pub State is saved_state.Stored {
       tx.keeps_rule("a district only accepts closures that are in the plan", only_planned)
     proved require kept_planned
 
-    is_recorded = consents.all_changes(before.consents, (id, _, _) => {
+    is_signed = history.all_changes(before.history, (key, _, row) => {
+      row is some(stored)
+        and opened(stored, key.0) is some(entry)
+        and entry.author_id == tx.user_id
+        and entry.at == tx.now
+    })
+
+    kept_signed = tx.keeps_rule("an entry has its own district, author and time", is_signed)
+    proved require kept_signed
+
+    is_true = history.all_changes(before.history, (key, _, row) => {
+      answer = answer_in(row, key.0) else return true
+      tells_the_change(answer, before, after, key.0)
+    })
+
+    kept_true = tx.keeps_rule("an answer in the history is the one that was given", is_true)
+    proved require kept_true
+
+    // A district whose consent has changed has a new entry, and all its new entries are answers.
+    has_entry = consents.all_changes(before.consents, (id, _, _) => {
       history.count_under(id) > before.history.count_under(id)
+    })
+
+    is_recorded = has_entry and history.all_changes(before.history, (key, _, row) => {
+      consents.get(key.0) == before.consents.get(key.0) or answer_in(row, key.0) is not none
     })
 
     kept_record = tx.keeps_rule("every answer is in its district's history", is_recorded)
@@ -139,7 +162,7 @@ pub State is saved_state.Stored {
 
     kept_in_time = tx.keeps_rule(
       "nobody answers for a race that's over",
-      consents.all_changes(before.consents, (_, _, _) => not before.is_over(tx.now)),
+      all_who_answered(before, after, _ => not before.is_over(tx.now)),
     )
     proved require kept_in_time
   }
@@ -160,6 +183,49 @@ pub State is saved_state.Stored {
 
     kept_posts = checks.keeps_rule("an officer's district exists", posts_are_real)
     proved require kept_posts
+  }
+}
+
+// Only the rules look inside an entry this way. It's none if the entry is another district's.
+fn opened(stored: Private<Entry>, district_id: Str) -> read Entry? {
+  from stored
+
+  stored.read(private_rows.read_as(district_id))
+}
+
+fn answer_in(row: Private<Entry>?, district_id: Str) -> Event? {
+  stored = try row
+  event = (try opened(stored, district_id)).event
+  if event is :accepted(_) | :objected(_) { event } else { none }
+}
+
+// Tests each district that has answered in this change. An objection that only has a new reason
+// changes no consent, but is an answer too.
+fn all_who_answered(before: State, after: State, rule: fn(Text) -> Bool) -> Bool {
+  after.consents.all_changes(before.consents, (id, _, _) => rule(id))
+    and after.history.all_changes(
+      before.history,
+      (key, _, row) => answer_in(row, key.0) is none or rule(key.0),
+    )
+}
+
+// The answer has the plan's times, and says what became of the district's consent.
+fn tells_the_change(answer: Event, before: State, after: State, district_id: Str) -> Bool {
+  (was, now) = (before.consent_of(district_id), after.consent_of(district_id))
+  planned = before.closures_of(district_id)
+  match answer {
+    :accepted(times) => times == planned
+      and now.objected_to is none
+      and times.all(closure => now.covers(closure))
+      and was.accepted.all(closure => now.accepted.has(closure))
+    :objected(objection) => objection.closures == planned
+      and now.objected_to == planned
+      and if objection.took_back {
+        now.accepted.is_empty() and not was.accepted.is_empty()
+      } else {
+        now.accepted == was.accepted
+      }
+    else => false
   }
 }
 

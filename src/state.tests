@@ -1,7 +1,11 @@
 // These tests break each rule in `State.rules` on purpose. The mutations never do, so nothing else
-// would notice if a rule were weakened or removed.
+// would notice if a rule were weakened or removed. Each names the rule that has to refuse, so that
+// another can't stand in for it.
 
 import ./helpers { plan_of, segment }
+
+// Harbor has accepted this, which the plan no longer has.
+const long_ago = Closure { street: "Quay", closes: 10, reopens: 50 }
 
 fn sample_state() -> State {
   var sample = State { race: plan_of([segment("Quay", 5, "harbor")]) }
@@ -10,87 +14,166 @@ fn sample_state() -> State {
   sample.posts.insert("hal", "harbor")
   sample.posts.insert("ann", "hills")
   sample.posts.insert("olga", "harbor")  // No mutation would leave an organizer with a post.
-  note(edit sample, "harbor", "1")
+  sample.consents.put("harbor", Consent { accepted: [long_ago], objected_to: [long_ago] })
+  note(edit sample, :wrote("Hello"), id: "1")
   sample
 }
 
-fn note(edit db: State, district_id: Str, id: Str, message: Message = "Hello") {
-  entry = Entry { author_id: "hal", at: Moment.epoch(), event: :wrote(message) }
-  db.history.put((district_id, id), Private(district_id, entry))
+// Writes in Harbor's history.
+fn note(edit db: State, event: Event, id: Str = "2", by: Str = "hal", at: Moment = Moment.epoch()) {
+  db.history.put(("harbor", id), Private("harbor", Entry { author_id: by, at, event }))
 }
 
-// Olga is an organizer, and everyone else is an officer.
-fn is_allowed(user_id: Str, now: Moment = Moment.epoch(), make_edit: fn(edit State)) -> Bool {
-  before = sample_state()
+// The first rule that the edit breaks. Olga is an organizer, and everyone else is an officer.
+fn broken(
+  user_id: Str,
+  now: Moment = Moment.epoch(),
+  before: State = sample_state(),
+  make_edit: fn(edit State),
+) -> Text? {
   role: Role = if user_id == "olga" { :organizer } else { :officer }
   var after = copy before, tx = saved_state.fake_tx(user_id, now, role.rank())
   make_edit(edit after)
   saved_state.run_rules(before, after, edit tx)
-  tx.broken_rule is none
+  tx.broken_rule.map(it => Text(it.text()))
 }
 
 test "only organizers can set someone else's name" {
-  expect is_allowed(each("ann", "olga"), db => db.names.put("ann", "Ann"))
-  expect not is_allowed("bo", db => db.names.put("ann", "Ann"))
+  expect broken(each("ann", "olga"), db => db.names.put("ann", "Ann")) is none
+  expect broken("bo", db => db.names.put("ann", "Ann"))
+    == "only organizers can set someone else's name"
 }
+
+const only_organizers = "only organizers change the districts and their officers"
 
 test "only organizers change the districts" {
   id = each("harbor", "docks")
-  expect is_allowed("olga", db => db.districts.put(id, District { name: "Docks" }))
-  expect not is_allowed("ann", db => db.districts.put(id, District { name: "Docks" }))
+  expect broken("olga", db => db.districts.put(id, District { name: "Docks" })) is none
+  expect broken("ann", db => db.districts.put(id, District { name: "Docks" })) == only_organizers
 }
 
 const after_the_race = Moment.from_ms(1_900_000_000_000)
 
 test "only organizers change the plan, and not for a day that has passed" {
-  longer = plan_of([segment("Quay", 6, "harbor")])
-  expect is_allowed("olga", db => { db.race = longer })
-  expect not is_allowed("ann", db => { db.race = longer })
-  expect not is_allowed("olga", now: after_the_race, db => { db.race = longer })
+  race = plan_of([segment("Quay", 6, "harbor")])
+  expect broken("olga", db => { db.race = race }) is none
+  expect broken("ann", db => { db.race = race }) == "only organizers change the plan"
+  expect broken("olga", now: after_the_race, db => { db.race = race })
+    == "nobody plans a race for a day that has passed"
 }
 
 test "every segment is in a district that exists" {
-  expect not is_allowed("olga", db => { db.race = plan_of([segment("Quay", 5, "nowhere")]) })
-  expect not is_allowed("olga", db => {
+  rule = "every segment is in a district that exists"
+  expect broken("olga", db => { db.race = plan_of([segment("Quay", 5, "nowhere")]) }) == rule
+  expect broken("olga", db => {
     for id in ["hal", "olga"] { db.posts.remove(id) }
     db.districts.remove("harbor")
-  })
+  }) == rule
 }
 
 test "only organizers appoint officers, and only to districts that exist" {
-  expect is_allowed("olga", db => db.posts.put("ann", "harbor"))
-  expect not is_allowed("ann", db => db.posts.put("ann", "harbor"))
-  expect not is_allowed("olga", db => db.posts.put("ann", "nowhere"))
-  expect not is_allowed("olga", db => db.districts.remove("hills"))
+  expect broken("olga", db => db.posts.put("ann", "harbor")) is none
+  expect broken("ann", db => db.posts.put("ann", "harbor")) == only_organizers
+  expect broken("olga", db => db.posts.put("ann", "nowhere")) == "an officer's district exists"
+  expect broken("olga", db => db.districts.remove("hills")) == "an officer's district exists"
 }
 
 test "the history is never changed" {
-  user_id = each("hal", "olga")
-  expect is_allowed(user_id, db => note(edit db, "harbor", "2"))
-  expect not is_allowed(user_id, db => note(edit db, "harbor", "1", message: "Goodbye"))
-  expect not is_allowed(user_id, db => db.history.remove(("harbor", "1")))
+  (user_id, rule) = (each("hal", "olga"), "the history is never changed")
+  expect broken(user_id, db => note(edit db, :wrote("Goodbye"), by: user_id)) is none
+  expect broken(user_id, db => note(edit db, :wrote("Goodbye"), id: "1", by: user_id)) == rule
+  expect broken(user_id, db => db.history.remove(("harbor", "1"))) == rule
 }
 
-// Accepts what Harbor is asked to, with that many minutes added.
-fn accept_for_harbor(edit db: State, extra: Int = 0, is_recorded: Bool = true) {
-  accepted = db.closures_of("harbor").map(it => Closure { ..it, reopens: it.reopens + extra })
-  db.consents.put("harbor", Consent { accepted })
-  if is_recorded { note(edit db, "harbor", "2") }
+test "an entry has its own district, author and time" {
+  rule = "an entry has its own district, author and time"
+  expect broken("olga", db => note(edit db, :wrote("Hi"), by: "hal")) == rule
+  expect broken("hal", db => note(edit db, :wrote("Hi"), at: Moment.epoch() + 1s)) == rule
+  expect broken("hal", db => {
+    entry = Entry { author_id: "hal", at: Moment.epoch(), event: :wrote("Hi") }
+    db.history.put(("harbor", "2"), Private("hills", entry))
+  }) == rule
+}
+
+fn planned() -> List<Closure> { sample_state().closures_of("harbor") }
+
+fn longer() -> List<Closure> {
+  planned().map(it => Closure { ..it, reopens: it.reopens + 1 })
+}
+
+fn agreeing() -> Consent { Consent { accepted: [long_ago] + planned() } }
+
+fn objection(times: [Closure], took_back: Bool) -> Event {
+  :objected(Objection { reason: "No.", closures: times, took_back })
+}
+
+// Saves this consent for Harbor, with this entry in its history.
+fn broken_by_answer(
+  answered: Consent,
+  event: Event?,
+  by: Str = "hal",
+  now: Moment = Moment.epoch(),
+) -> Text? {
+  broken(by, now: now, db => {
+    db.consents.put("harbor", answered)
+    if event is some(it) { note(edit db, it, by: by, at: now) }
+  })
 }
 
 test "only a district's own officer answers for it" {
-  expect is_allowed("hal", db => accept_for_harbor(edit db))
-  expect not is_allowed(each("ann", "bo", "olga"), db => accept_for_harbor(edit db))
+  expect broken_by_answer(agreeing(), :accepted(planned())) is none
+  expect broken_by_answer(agreeing(), :accepted(planned()), by: each("ann", "bo", "olga"))
+    == "only a district's own officer answers for it"
 }
 
 test "a district only accepts closures that are in the plan" {
-  expect not is_allowed("hal", db => accept_for_harbor(edit db, extra: 1))
+  expect broken_by_answer(Consent { accepted: [long_ago] + longer() }, :accepted(planned()))
+    == "a district only accepts closures that are in the plan"
 }
 
 test "every answer is in its district's history" {
-  expect not is_allowed("hal", db => accept_for_harbor(edit db, is_recorded: false))
+  event: Event? = each(none, some(Event.wrote("Yes")), some(Event.replanned(:agreed)))
+  expect broken_by_answer(agreeing(), event) == "every answer is in its district's history"
+}
+
+const as_given = "an answer in the history is the one that was given"
+
+test "an acceptance in the history is the one that was given" {
+  event = each(Event.accepted(longer()), objection(planned(), false))
+  expect broken_by_answer(agreeing(), event) == as_given
+
+  wrong = each(
+    Consent { accepted: [long_ago] },
+    Consent { accepted: planned() },
+    Consent { ..agreeing(), objected_to: [long_ago] },
+  )
+
+  expect broken_by_answer(wrong, :accepted(planned())) == as_given
+}
+
+test "an objection in the history is the one that was given" {
+  took_back = each(true, false)
+  objecting = Consent { accepted: if took_back { [] } else { [long_ago] }, objected_to: planned() }
+  expect broken_by_answer(objecting, objection(planned(), took_back)) is none
+  expect broken_by_answer(objecting, objection(planned(), not took_back)) == as_given
+  expect broken_by_answer(objecting, objection(longer(), took_back)) == as_given
+
+  to_others = Consent { ..objecting, objected_to: longer() }
+  expect broken_by_answer(to_others, objection(planned(), took_back)) == as_given
+}
+
+test "only its own officer, in time, gives a district's objection a new reason" {
+  var before = sample_state()
+  before.consents.put("harbor", Consent { objected_to: planned() })
+  (event, other, late) = (objection(planned(), false), each("ann", "olga"), after_the_race)
+  expect broken("hal", before: before, db => note(edit db, event)) is none
+  expect broken(other, before: before, db => note(edit db, event, by: other))
+    == "only a district's own officer answers for it"
+  expect broken("hal", now: late, before: before, db => note(edit db, event, at: late))
+    == "nobody answers for a race that's over"
 }
 
 test "nobody answers for a race that's over" {
-  expect not is_allowed("hal", now: after_the_race, db => accept_for_harbor(edit db))
+  expect broken_by_answer(agreeing(), :accepted(planned()), now: after_the_race)
+    == "nobody answers for a race that's over"
 }
