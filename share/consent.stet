@@ -1,7 +1,7 @@
 // What a district has answered, and where that leaves it. A standing is never saved. It's worked
 // out from the closures as they are now, so no change to the plan can leave it out of date.
 import json { Json }
-import ./closures { Closure }
+import ./closures { Closure, Stretch }
 
 // `accepted` keeps the times as the officer saw them. They aren't narrowed when the plan shrinks,
 // so it can grow back without asking.
@@ -29,6 +29,23 @@ pub spec fn was_accepted(closure: Closure, consent: Consent) -> Bool {
 
 pub spec fn has_agreed_to(current: [Closure], consent: Consent) -> Bool {
   not current.is_empty() and every closure in current { was_accepted(closure, consent) }
+}
+
+// A closure is outside what the district accepted, and it hasn't objected to these very closures.
+pub spec fn is_asked_about(current: [Closure], consent: Consent) -> Bool {
+  any closure in current { not was_accepted(closure, consent) }
+    and not (consent.objected_to is some(refused) and refused == current)
+}
+
+// A change from one course to another asks the district, which wasn't being asked already.
+pub spec fn change_asks(
+  before: [Stretch],
+  after: [Stretch],
+  district_id: Str,
+  consent: Consent,
+) -> Bool {
+  is_asked_about(closures.in_district(after, district_id), consent)
+    and not is_asked_about(closures.in_district(before, district_id), consent)
 }
 
 pub fn Consent.covers(self, closure: Closure) -> Bool {

@@ -6,6 +6,7 @@ import smtp
 import server/backend { Tx }
 import server/jobs
 import server/mail
+import ../share/consent { is_asked_about }
 import ./mail_settings
 import ./officers
 import ./roles { Role }
@@ -30,6 +31,26 @@ pub fn tell(edit tx: Tx, user_id: Str, district_id: Str, topic: Topic) {
 
 pub fn tell_officers(db: State, edit tx: Tx, district_id: Str, topic: Topic) {
   for id in officers.of_district(db, district_id) { tell(edit tx, id, district_id, topic) }
+}
+
+// Each officer of these districts gets one mail, and nobody else gets any.
+pub fn ask_officers(db: State, edit tx: Tx, district_ids: [Text]) {
+  claim before tell(_, user_id, id, topic) {
+    topic is :asked and db.posts.row(user_id) == id and district_ids.has(id)
+  }
+
+  claim before tell(_, user_id, _, _) { not tell(user_id: user_id) called }
+  claim every user_id: Text {
+    if db.posts.row(user_id) is some(id) and district_ids.has(id) {
+      tell(user_id: user_id, district_id: id, topic: :asked) called
+    }
+  }
+
+  for user_id in db.posts.all().keys() {
+    if db.posts.get(user_id) is some(id) and district_ids.has(id) {
+      tell(edit tx, user_id, id, :asked)
+    }
+  }
 }
 
 pub fn tell_organizers(edit tx: Tx, district_id: Str, topic: Topic) {
@@ -64,6 +85,12 @@ fn send(mailer: mail_settings.Mailer, site_url: Href, notice: Notice) {
 
 // A mail can wait for days, and by then they may have answered, or left the district.
 fn is_still_news(db: State, notice: Notice, role: Int) -> Bool {
+  spec is_theirs =
+    role >= Role.organizer.rank() or db.posts.row(notice.user_id) == notice.district_id
+  spec is_asked =
+    is_asked_about(db.closures_of(notice.district_id), db.consent_of(notice.district_id))
+  claim result == (is_theirs and (notice.topic is not :asked or is_asked))
+
   id = notice.district_id
   if role < Role.organizer.rank() and db.posts.get(notice.user_id) != id { return false }
   notice.topic is not :asked or db.standing_of(id).needs_answer()

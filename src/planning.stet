@@ -13,20 +13,55 @@ export query current(_: Staff, db: State) -> Plan? { db.race }
 
 // allow(mass-assignment): every part of a plan is the organizers' to set.
 export mutation save(_: Staff, edit db: State, edit tx: Tx, change: Edit<Plan?>) -> Plan? {
+  claim if succeeds {
+    change.over((old db).race) returns some(entered)
+      and db.race == entered.tidied()
+      and result == db.race
+  }
+
+  // It mails only the officers whose district this change asks.
+  claim if succeeds {
+    every notices.tell(_, user_id, id, topic) returned _ {
+      topic is :asked and db.posts.row(user_id) == id and asks(old db, db, id)
+    }
+  }
+
+  // It mails every one of them, and nobody twice.
+  claim if succeeds {
+    every user_id: Text {
+      if db.posts.row(user_id) is some(id)
+          and db.districts.row(id) is not none
+          and asks(old db, db, id) {
+        notices.tell(user_id: user_id, district_id: id, topic: :asked) called
+      }
+    }
+  }
+
+  claim before notices.tell(_, user_id, _, _) { not notices.tell(user_id: user_id) called }
+
   typed = change.over(db.race) else fail calls.invalid("Fill in the plan first.")
   check_ids_differ(typed)
   adopt(edit db, edit tx, typed.tidied())
   db.race
 }
 
+spec fn asks(before: State, after: State, district_id: Str) -> Bool {
+  consent.change_asks(before.course(), after.course(), district_id, before.consent_of(district_id))
+}
+
 // Replaces the plan, and tells each district whose closures that changes.
 pub fn adopt(edit db: State, edit tx: Tx, take race: Plan) {
-  old_course = if db.race is some(earlier) { closures.stretches(earlier) } else { [] }
+  old_course = db.course()
   new_course = closures.stretches(race)
   db.race = race
   check(db, tx.now)
 
-  for id in db.districts.all().keys() {
+  var asked = List<Text>()
+  ids = db.districts.all().keys()
+  for done, id in ids {
+    invariant asked == ids[..done].filter(
+      it => consent.change_asks(old_course, new_course, it, (old db).consent_of(it))
+    )
     invariant tx.user_id == old tx.user_id and tx.now == old tx.now
     invariant every key: (Text, Text) {
       db.history.row(key) == (old db).history.row(key) or any it in Standing.all {
@@ -39,10 +74,10 @@ pub fn adopt(edit db: State, edit tx: Tx, take race: Plan) {
     answered = db.consent_of(id)
     standing = answered.standing(after)
     history.record(edit db, edit tx, id, :replanned(standing))
-    if consent.is_newly_asked(answered.standing(before), standing) {
-      notices.tell_officers(db, edit tx, id, :asked)
-    }
+    if consent.is_newly_asked(answered.standing(before), standing) { asked.push(id) }
   }
+
+  notices.ask_officers(db, edit tx, asked)
 }
 
 fn check(db: State, now: Moment) {

@@ -4,7 +4,7 @@ import server/members
 import server/private_rows { Private }
 import server/saved_state
 import server/store
-import ../share/closures { Closure }
+import ../share/closures { Closure, Stretch }
 import ../share/consent { Consent, Standing }
 import ../share/plan { has_passed, Plan }
 import ./roles { Role }
@@ -233,9 +233,12 @@ pub fn State.consent_of(self, district_id: Str) -> Consent {
   @consents.get(district_id) else Consent {}
 }
 
+pub fn State.course(self) -> List<Stretch> {
+  if @race is some(race) { closures.stretches(race) } else { [] }
+}
+
 pub fn State.closures_of(self, district_id: Str) -> List<Closure> {
-  race = @race else return []
-  closures.in_district(closures.stretches(race), district_id)
+  closures.in_district(@course(), district_id)
 }
 
 pub fn State.standing_of(self, district_id: Str) -> Standing {
