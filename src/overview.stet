@@ -7,6 +7,7 @@ import ./account
 import ./districts
 import ./history
 import ./officers
+import ./roles { Role }
 import ./state { State }
 
 pub data Officer { key id: Text, name: Text }
@@ -26,10 +27,24 @@ pub data DistrictStatus {
 pub data Overview { race: Plan?, districts: List<DistrictStatus>, is_over: Bool, may_manage: Bool }
 
 export query get(user: User, db: State, now: Now) -> Overview {
+  claim succeeds == (user.role >= Role.organizer.rank() or db.posts.row(user.id) is not none)
+
+  // The page is given the saved plan, and every district with its saved consent.
+  claim if succeeds {
+    result.race == db.race
+      and result.is_over == db.is_over(now)
+      and result.districts.map(it => copy it.id) == db.districts.entries().map(it => copy it.0)
+      and every it in result.districts {
+        db.districts.row(it.id)?.name == it.name and it.consent == db.consent_of(it.id)
+      }
+  }
+
   access.check_may_see_course(db, user)
   Overview {
     race: db.race,
-    districts: db.districts.all().map(row => status(db, user, row.key(), row.value().name)),
+    districts: db.districts.all()
+      .to_list()
+      .map(((id, district)) => status(db, user, id, district.name)),
     is_over: db.is_over(now),
     may_manage: access.is_organizer(user),
   }

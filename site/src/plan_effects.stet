@@ -2,14 +2,14 @@
 import locale
 import ../../share/closures { Stretch }
 import ../../share/consent { Standing }
-import ../../src/overview { Overview }
+import ../../src/overview { DistrictStatus, Overview }
 import ./standings
 
-data Effect { key id: Text, name: Text, before: Standing, after: Standing }
+data Effect { key id: Text, name: Text, before: Standing, after: Standing, is_asked: Bool }
 
 pub view PlanEffects(all: Overview, typed: List<Stretch>, is_changed: Bool) {
   live effects = effects_of(all, typed)
-  live newly_asked = @effects.filter(it => consent.is_newly_asked(it.before, it.after))
+  live newly_asked = @effects.filter(it => it.is_asked)
 
   if is_changed {
     if @newly_asked.is_empty() {
@@ -38,16 +38,48 @@ pub view PlanEffects(all: Overview, typed: List<Stretch>, is_changed: Bool) {
   </ul>
 }
 
+// It goes by `change_asks`, as the claims on the server's mail do, so the two can't disagree.
 fn effects_of(all: Overview, typed: [Stretch]) -> List<Effect> {
+  spec saved_course = if all.race is some(race) { closures.stretches(race) } else { [] }
+  claim every effect in result {
+    any it in all.districts { tells_of(effect, it, saved_course, typed) }
+  }
+
+  claim every it in all.districts {
+    if consent.change_asks(saved_course, typed, it.id, it.consent) {
+      any effect in result { tells_of(effect, it, saved_course, typed) }
+    }
+  }
+
   saved = standings.saved_course(all)
-  effects = all.districts.map(district => Effect {
+  effects = all.districts.map(district => effect_on(district, saved, typed))
+  effects.filter(it => it.before is not :off_course or it.after is not :off_course)
+}
+
+spec fn tells_of(
+  effect: Effect,
+  district: DistrictStatus,
+  saved: [Stretch],
+  typed: [Stretch],
+) -> Bool {
+  effect.id == district.id
+    and effect.name == district.name
+    and effect.before == district.consent.standing(closures.in_district(saved, district.id))
+    and effect.after == district.consent.standing(closures.in_district(typed, district.id))
+    and effect.is_asked == consent.change_asks(saved, typed, district.id, district.consent)
+}
+
+fn effect_on(district: DistrictStatus, saved: [Stretch], typed: [Stretch]) -> Effect {
+  claim tells_of(result, district, saved, typed)
+
+  (before, after) = (standings.standing_of(district, saved), standings.standing_of(district, typed))
+  Effect {
     id: district.id,
     name: district.name,
-    before: standings.standing_of(district, saved),
-    after: standings.standing_of(district, typed),
-  })
-
-  effects.filter(it => it.before is not :off_course or it.after is not :off_course)
+    before,
+    after,
+    is_asked: consent.is_newly_asked(before, after),
+  }
 }
 
 table outcome(before: Standing, after: Standing) -> Str {
