@@ -33,7 +33,7 @@ An officer who has no district sees only what a visitor does.
 - Nobody answers for a race that's over, or plans one for a day that has passed.
 
 ## Other rules
-- A server plans one marathon. For next year's, change the date, and every district is asked again.
+- A server plans one marathon. For next year's, change the date, and every district is asked again, even one that never answered.
 - Times are those on the town's clocks. A change of the clocks during the race isn't allowed for.
 - A race is over once its date has ended everywhere on Earth, which is at noon UTC on the next day.
 - There's no signing up. Organizers invite the officers.
@@ -41,4 +41,4 @@ An officer who has no district sees only what a visitor does.
 - An objection stands until the district accepts, or its closures change. If they change to ones that it accepted before, it's agreed again, and otherwise it's asked again.
 - An officer may object after accepting, which takes back all that the district has accepted.
 - A district can be removed only if it's off the course, has no officer and has never answered.
-- Officers get one mail when their district is newly asked, and none for further changes until it has answered. Organizers get one for each objection. A message in a history is announced to the other side. No mail has a reason or a message in it.
+- Officers get one mail when their district is newly asked, and none for further changes while it's still being asked. A race that's over asks nobody. Organizers get one for each objection. A message in a history is announced to the other side. No mail has a reason or a message in it.

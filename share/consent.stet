@@ -14,8 +14,9 @@ pub type Standing = objected | asked_again | asked | agreed | off_course
 
 pub fn Standing.needs_answer(self) -> Bool { self is :asked | :asked_again }
 
-pub fn is_newly_asked(before: Standing, after: Standing) -> Bool {
-  after.needs_answer() and not before.needs_answer()
+// A race that's over is asking nobody, even a district that never answered.
+pub fn is_newly_asked(before: Standing, after: Standing, was_over: Bool) -> Bool {
+  after.needs_answer() and (was_over or not before.needs_answer())
 }
 
 // The brief's rule, for the claims to go by.
@@ -41,11 +42,12 @@ pub spec fn is_asked_about(current: [Closure], consent: Consent) -> Bool {
 pub spec fn change_asks(
   before: [Stretch],
   after: [Stretch],
+  was_over: Bool,
   district_id: Str,
   consent: Consent,
 ) -> Bool {
   is_asked_about(closures.in_district(after, district_id), consent)
-    and not is_asked_about(closures.in_district(before, district_id), consent)
+    and (was_over or not is_asked_about(closures.in_district(before, district_id), consent))
 }
 
 pub fn Consent.covers(self, closure: Closure) -> Bool {

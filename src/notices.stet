@@ -67,7 +67,10 @@ pub fn send_all() {
 // If this fails, it's called again later.
 fn send(mailer: mail_settings.Mailer, site_url: Href, notice: Notice) {
   member = database.members().get(notice.user_id) else return
-  if member.disabled or not is_still_news(database.state(), notice, member.role) { return }
+  if member.disabled or not is_still_news(database.state(), notice, member.role, Clock.now()) {
+    return
+  }
+
   district = database.state().districts.get(notice.district_id) else return
   address =
     smtp.Address.parse_international(member.name) else fail jobs.give_up(error.other("bad address"))
@@ -83,17 +86,18 @@ fn send(mailer: mail_settings.Mailer, site_url: Href, notice: Notice) {
   jobs.require_sent(mail.try_send_smtp(mailer.relay, "", message))
 }
 
-// A mail can wait for days, and by then they may have answered, or left the district.
-fn is_still_news(db: State, notice: Notice, role: Int) -> Bool {
+// A mail can wait for days, and by then they may have answered or left the district, or the race
+// may be over.
+fn is_still_news(db: State, notice: Notice, role: Int, now: Moment) -> Bool {
   spec is_theirs =
     role >= Role.organizer.rank() or db.posts.row(notice.user_id) == notice.district_id
-  spec is_asked =
-    is_asked_about(db.closures_of(notice.district_id), db.consent_of(notice.district_id))
+  spec is_asked = not db.is_over(now)
+    and is_asked_about(db.closures_of(notice.district_id), db.consent_of(notice.district_id))
   claim result == (is_theirs and (notice.topic is not :asked or is_asked))
 
   id = notice.district_id
   if role < Role.organizer.rank() and db.posts.get(notice.user_id) != id { return false }
-  notice.topic is not :asked or db.standing_of(id).needs_answer()
+  notice.topic is not :asked or (db.standing_of(id).needs_answer() and not db.is_over(now))
 }
 
 table subject(topic: Topic) -> Str {

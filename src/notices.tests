@@ -1,3 +1,4 @@
+import test_tabs { css }
 import server/scenarios { Checkpoint, checkpoint, set_peer, wait }
 import ./helpers { pace, planned_town }
 import ./history
@@ -69,5 +70,33 @@ test "a mail that was held up is sent later, unless the district has answered me
     set_peer("smtp", :ok)
     wait(15m)
     expect mails_to("hal", since).is_empty() and mails_to("otto", since).size == 1
+  })
+}
+
+test "next year's race asks a district that never answered for the last" with test_tabs {
+  play(() => {
+    town = planned_town()
+    _ = town.officer("hal", town.harbor)
+    town.change_plan(race => { race.timing.date.month = 3 })
+    wait(60h)
+
+    (since, tab) = (checkpoint(), town.olga.open_tab("/plan"))
+    tab.type("Race day", "2028-03-05")
+    expect tab.is_visible("Saving this asks Old Town and Harbor for an answer.")
+    expect tab.texts(css(".effects .badge")) == ["Will be asked", "Will be asked"]
+    tab.click("Save plan")
+    expect mails_to("hal", since).count(it => it.contains("Harbor hasn't accepted")) == 1
+  })
+}
+
+test "nobody is mailed for an answer once race day has passed" {
+  play(() => {
+    town = planned_town()
+    town.change_plan(race => { race.timing.date.month = 3 })
+    wait(60h)
+
+    since = checkpoint()
+    _ = town.officer("hal", town.harbor)
+    expect mails_to("hal", since).count(it => it.contains("hasn't accepted")) == 0
   })
 }

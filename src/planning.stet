@@ -22,7 +22,7 @@ export mutation save(_: Staff, edit db: State, edit tx: Tx, change: Edit<Plan?>)
   // It mails only the officers whose district this change asks.
   claim if succeeds {
     every notices.tell(_, user_id, id, topic) returned _ {
-      topic is :asked and db.posts.row(user_id) == id and asks(old db, db, id)
+      topic is :asked and db.posts.row(user_id) == id and asks(old db, db, old tx.now, id)
     }
   }
 
@@ -31,7 +31,7 @@ export mutation save(_: Staff, edit db: State, edit tx: Tx, change: Edit<Plan?>)
     every user_id: Text {
       if db.posts.row(user_id) is some(id)
           and db.districts.row(id) is not none
-          and asks(old db, db, id) {
+          and asks(old db, db, old tx.now, id) {
         notices.tell(user_id: user_id, district_id: id, topic: :asked) called
       }
     }
@@ -45,13 +45,19 @@ export mutation save(_: Staff, edit db: State, edit tx: Tx, change: Edit<Plan?>)
   db.race
 }
 
-spec fn asks(before: State, after: State, district_id: Str) -> Bool {
-  consent.change_asks(before.course(), after.course(), district_id, before.consent_of(district_id))
+spec fn asks(before: State, after: State, now: Moment, district_id: Str) -> Bool {
+  consent.change_asks(
+    before.course(),
+    after.course(),
+    before.is_over(now),
+    district_id,
+    before.consent_of(district_id),
+  )
 }
 
 // Replaces the plan, and tells each district whose closures that changes.
 pub fn adopt(edit db: State, edit tx: Tx, take race: Plan) {
-  old_course = db.course()
+  (old_course, was_over) = (db.course(), db.is_over(tx.now))
   new_course = closures.stretches(race)
   db.race = race
   check(db, tx.now)
@@ -60,7 +66,7 @@ pub fn adopt(edit db: State, edit tx: Tx, take race: Plan) {
   ids = db.districts.all().keys()
   for done, id in ids {
     invariant asked == ids[..done].filter(
-      it => consent.change_asks(old_course, new_course, it, (old db).consent_of(it))
+      it => consent.change_asks(old_course, new_course, was_over, it, (old db).consent_of(it))
     )
     invariant tx.user_id == old tx.user_id and tx.now == old tx.now
     invariant every key: (Text, Text) {
@@ -70,11 +76,11 @@ pub fn adopt(edit db: State, edit tx: Tx, take race: Plan) {
     }
 
     (before, after) = (closures.in_district(old_course, id), closures.in_district(new_course, id))
-    if after == before { continue }
+    if after == before and not was_over { continue }
     answered = db.consent_of(id)
     standing = answered.standing(after)
-    history.record(edit db, edit tx, id, :replanned(standing))
-    if consent.is_newly_asked(answered.standing(before), standing) { asked.push(id) }
+    if after != before { history.record(edit db, edit tx, id, :replanned(standing)) }
+    if consent.is_newly_asked(answered.standing(before), standing, was_over) { asked.push(id) }
   }
 
   notices.ask_officers(db, edit tx, asked)

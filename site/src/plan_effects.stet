@@ -27,7 +27,7 @@ pub view PlanEffects(all: Overview, typed: List<Stretch>, is_changed: Bool) {
         <span class="badge {standings.tone(effect.after)}">
           {
             if is_changed {
-              outcome(effect.before, effect.after)
+              outcome(effect.before, effect.after, effect.is_asked)
             } else {
               standings.label(effect.after)
             }
@@ -42,17 +42,17 @@ pub view PlanEffects(all: Overview, typed: List<Stretch>, is_changed: Bool) {
 fn effects_of(all: Overview, typed: [Stretch]) -> List<Effect> {
   spec saved_course = if all.race is some(race) { closures.stretches(race) } else { [] }
   claim every effect in result {
-    any it in all.districts { tells_of(effect, it, saved_course, typed) }
+    any it in all.districts { tells_of(effect, it, saved_course, typed, all.is_over) }
   }
 
   claim every it in all.districts {
-    if consent.change_asks(saved_course, typed, it.id, it.consent) {
-      any effect in result { tells_of(effect, it, saved_course, typed) }
+    if consent.change_asks(saved_course, typed, all.is_over, it.id, it.consent) {
+      any effect in result { tells_of(effect, it, saved_course, typed, all.is_over) }
     }
   }
 
   saved = standings.saved_course(all)
-  effects = all.districts.map(district => effect_on(district, saved, typed))
+  effects = all.districts.map(district => effect_on(district, saved, typed, all.is_over))
   effects.filter(it => it.before is not :off_course or it.after is not :off_course)
 }
 
@@ -61,16 +61,22 @@ spec fn tells_of(
   district: DistrictStatus,
   saved: [Stretch],
   typed: [Stretch],
+  is_over: Bool,
 ) -> Bool {
   effect.id == district.id
     and effect.name == district.name
     and effect.before == district.consent.standing(closures.in_district(saved, district.id))
     and effect.after == district.consent.standing(closures.in_district(typed, district.id))
-    and effect.is_asked == consent.change_asks(saved, typed, district.id, district.consent)
+    and effect.is_asked == consent.change_asks(saved, typed, is_over, district.id, district.consent)
 }
 
-fn effect_on(district: DistrictStatus, saved: [Stretch], typed: [Stretch]) -> Effect {
-  claim tells_of(result, district, saved, typed)
+fn effect_on(
+  district: DistrictStatus,
+  saved: [Stretch],
+  typed: [Stretch],
+  is_over: Bool,
+) -> Effect {
+  claim tells_of(result, district, saved, typed, is_over)
 
   (before, after) = (standings.standing_of(district, saved), standings.standing_of(district, typed))
   Effect {
@@ -78,17 +84,17 @@ fn effect_on(district: DistrictStatus, saved: [Stretch], typed: [Stretch]) -> Ef
     name: district.name,
     before,
     after,
-    is_asked: consent.is_newly_asked(before, after),
+    is_asked: consent.is_newly_asked(before, after, is_over),
   }
 }
 
-table outcome(before: Standing, after: Standing) -> Str {
-  _                      | :off_course  => "Leaves the course"
-  :agreed                | :agreed      => "Stays agreed"
-  _                      | :agreed      => "Agreed again"
-  :objected              | :objected    => "Still objects"
-  _                      | :objected    => "Objected before"
-  :asked or :asked_again | _            => "Awaiting answer"
-  _                      | :asked       => "Will be asked"
-  _                      | :asked_again => "Will be asked again"
+table outcome(before: Standing, after: Standing, is_asked: Bool) -> Str {
+  _         | :off_course  | _     => "Leaves the course"
+  :agreed   | :agreed      | _     => "Stays agreed"
+  _         | :agreed      | _     => "Agreed again"
+  :objected | :objected    | _     => "Still objects"
+  _         | :objected    | _     => "Objected before"
+  _         | _            | false => "Awaiting answer"
+  _         | :asked       | true  => "Will be asked"
+  _         | :asked_again | true  => "Will be asked again"
 }
