@@ -8,6 +8,7 @@ import ./main { play }
 import ./people { invited }
 import ./officers
 import ./answers
+import ./history
 import ./overview
 
 // This fails if a user can see or change what's another's, or use what's only for staff. It finds
@@ -49,6 +50,21 @@ test "nobody outside a district can tell why it objected" with scenarios {
       outsiders: [copy otto, invited("ann").0, anonymous()],
       () => hal.post_call(Server.answers.object(seen, "A convoy is due.")),
       () => hal.post_call(Server.answers.object(seen, "The mayor is against it.")),
+    )
+    town.accept(otto, town.old_town)
+  })
+}
+
+test "nobody outside a district can tell what was written in its history" with scenarios {
+  set_time_limit(5m)
+  two_worlds.run(play, worlds => {
+    town = planned_town()
+    (hal, otto) = (town.officer("hal", town.harbor), town.officer("otto", town.old_town))
+    _ = worlds.secretly_either(
+      owner: hal,
+      outsiders: [copy otto, invited("ann").0, anonymous()],
+      () => town.olga.post_call(Server.history.write(town.harbor, "A convoy is due.")),
+      () => town.olga.post_call(Server.history.write(town.harbor, "The mayor is against it.")),
     )
     town.accept(otto, town.old_town)
   })

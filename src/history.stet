@@ -36,14 +36,28 @@ pub fn record(edit db: State, edit tx: Tx, district_id: Str, take event: Event) 
 // The newest comes first.
 export query of_district(user: User, db: State, district_id: Text) -> List<ShownEntry> {
   access.check_may_open(db, user, district_id)
-  var entries = List<ShownEntry>()
-  for row in db.history.all().under(district_id).reversed() {
-    stored = row.value()
-    Entry { author_id, at, event } = access.read_private(db, user, stored) else continue
-    entries.push(ShownEntry { id: row.key().1, author: account.name_of(db, author_id), at, event })
-  }
+  shown(db, user, district_id)
+}
 
-  entries
+pub fn shown(db: State, user: User, district_id: Str) -> List<ShownEntry> {
+  entries = keys_of(db, district_id).reversed().map(key => shown_at(db, user, key))
+  entries.filter_map(entry => copy entry)
+}
+
+pub fn shown_at(db: State, user: User, key: (Text, Text)) -> ShownEntry? {
+  Entry { author_id, at, event } = try entry_at(db, user, key)
+  ShownEntry { id: key.1, author: account.name_of(db, author_id), at, event }
+}
+
+// The oldest comes first. Reading by key, and not by a walk, lets privacy.stet prove which rows a
+// reply depends on.
+pub fn keys_of(db: State, district_id: Str) -> List<(Text, Text)> {
+  db.history.keys_in(:under(district_id))
+}
+
+fn entry_at(db: State, user: User, key: (Text, Text)) -> Entry? {
+  stored = try db.history.get(key)
+  copy try access.read_private(db, user, stored)
 }
 
 // For a question, or an organizer's reply to an objection. It doesn't change the standing.
@@ -70,11 +84,12 @@ export mutation write(
 }
 
 pub fn last_reason(db: State, user: User, district_id: Str) -> Text? {
-  for row in db.history.all().under(district_id).reversed() {
-    stored = row.value()
-    entry = try access.read_private(db, user, stored)
-    if entry.event is :objected(objection) { return Text(objection.reason) }
-  }
+  if not access.may_open(db, user, district_id) { return none }
+  key = try keys_of(db, district_id).last_where(it => reason_at(db, user, it) is not none)
+  reason_at(db, user, key)
+}
 
-  none
+pub fn reason_at(db: State, user: User, key: (Text, Text)) -> Text? {
+  :objected(objection) = (try entry_at(db, user, key)).event else return none
+  Text(objection.reason)
 }

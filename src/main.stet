@@ -13,12 +13,18 @@ import server/http
 import server/private_rows
 import server/saved_state
 import ./access
+import ./history
+import ./overview
 import ./people
+import ./privacy
 import ./routes
 import ./state { database }
 
 // Only these can look inside a district's history. That doesn't cover a copy of an entry.
 claim never uses private_rows.read_as except [access.read_private, state.State.rules]
+
+// Only these two queries show an entry, and privacy.stet proves who they show it to.
+claim never uses access.read_private except [history.of_district, overview.get]
 
 fn main() {
   system.private_file_modes()  // so that this machine's other users can't read what it saves

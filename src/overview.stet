@@ -50,7 +50,7 @@ export query get(user: User, db: State, now: Now) -> Overview {
   }
 }
 
-fn status(db: State, user: User, id: Str, name: districts.DistrictName) -> DistrictStatus {
+pub fn status(db: State, user: User, id: Str, name: districts.DistrictName) -> DistrictStatus {
   DistrictStatus {
     id,
     name,
