@@ -1,7 +1,7 @@
-// Plays random negotiations against the server, and compares the public schedule with a plain model
-// that shares no code with it.
+// Plays random negotiations against the server, and compares the public schedule and the mail with
+// a plain model that shares no code with it.
 import calls { Seen }
-import server/scenarios { anonymous }
+import server/scenarios { anonymous, checkpoint, wait }
 import ../share/plan { Kilometers }
 import ./answers
 import ./helpers { pace, planned_town, race_day }
@@ -19,6 +19,7 @@ type Step =
   | length(Position, Nudge)
   | district(Position, Bool)
   | accept(Bool)
+  | object(Bool)
   | take_back(Bool)
 
 type Steps = List<Step> where it.size <= 20
@@ -33,6 +34,7 @@ data Model {
   meters: List<Int> = [2_300, 4_100, 3_600],
   in_harbor: List<Bool> = [false, true, false],
   accepted: List<(Bool, Times)> = [],
+  objected_to: Map<Bool, List<Times>> = Map(),
 }
 
 // It counts the minutes off one by one, so it does no rounding of its own.
@@ -56,6 +58,10 @@ fn Model.has_agreed(self, is_harbor: Bool) -> Bool {
   })
 }
 
+fn Model.is_asked(self, is_harbor: Bool) -> Bool {
+  not @has_agreed(is_harbor) and @objected_to.get(is_harbor) != @wanted(is_harbor)
+}
+
 fn Model.apply(edit self, step: Step) {
   match step {
     :start(nudge) => @start = 30 + nudge
@@ -65,8 +71,12 @@ fn Model.apply(edit self, step: Step) {
     :district(position, is_harbor) => @in_harbor[position] = is_harbor
     :accept(by) => if not @has_agreed(by) {
       @accepted.extend(@wanted(by).map(times => (by, times)))
+      _ = @objected_to.swap_remove(by)
     }
-    :take_back(by) => if not @wanted(by).is_empty() { @accepted.retain(it => it.0 != by) }
+    :object(by) | :take_back(by) => if not @wanted(by).is_empty() {
+      if step is :take_back(_) or @has_agreed(by) { @accepted.retain(it => it.0 != by) }
+      @objected_to[by] = @wanted(by)
+    }
   }
 }
 
@@ -96,28 +106,58 @@ fn published() -> List<Times> {
   })
 }
 
-test "visitors see just what a plain model says has been agreed" (steps: Steps) with scenarios {
-  set_time_limit(3m)
-  play(() => {
-    town = planned_town()
-    (hal, otto) = (town.officer("hal", town.harbor), town.officer("otto", town.old_town))
-    var model = Model {}
-    for step in [Step.accept(true), :accept(false)] + steps {
-      model.apply(step)
-      model.save(town)
-      if step is :accept(by) | :take_back(by) and not model.wanted(by).is_empty() {
-        seen = Seen.of(town.question(if by { town.harbor } else { town.old_town }))
-        answer = if step is :accept(_) {
-          Server.answers.accept(seen)
-        } else {
-          Server.answers.object(seen, "No.", true)
-        }
-
-        (if by { hal } else { otto }).send(answer)
+fn negotiate(steps: [Step]) {
+  town = planned_town()
+  (hal, otto) = (town.officer("hal", town.harbor), town.officer("otto", town.old_town))
+  var model = Model {}
+  wait(5s)
+  for step in [Step.accept(true), :accept(false)] + steps {
+    (before, since) = (copy model, checkpoint())
+    model.apply(step)
+    model.save(town)
+    if step is :accept(by) | :object(by) | :take_back(by) and not model.wanted(by).is_empty() {
+      seen = Seen.of(town.question(if by { town.harbor } else { town.old_town }))
+      answer = if step is :accept(_) {
+        Server.answers.accept(seen)
+      } else {
+        Server.answers.object(seen, "No.", step is :take_back(_))
       }
 
-      agreed = [0, 1, 2].filter(position => model.has_agreed(model.in_harbor[position]))
-      expect published() == agreed.map(position => model.times(position))
+      (if by { hal } else { otto }).send(answer)
     }
-  })
+
+    agreed = [0, 1, 2].filter(position => model.has_agreed(model.in_harbor[position]))
+    expect published() == agreed.map(position => model.times(position))
+
+    wait(5s)
+    for (name, is_harbor) in [("hal", true), ("otto", false)] {
+      is_newly_asked = model.is_asked(is_harbor) and not before.is_asked(is_harbor)
+      expect since.outgoing_calls("MAIL {name}@example.com").size
+        == if is_newly_asked { 1 } else { 0 }
+    }
+  }
+}
+
+test "visitors see, and officers are mailed, just what a plain model says" (steps: Steps)
+    with scenarios {
+  set_time_limit(3m)
+  play(() => negotiate(steps))
+}
+
+// Random steps seldom come back to the very same times.
+test "the model agrees when the plan goes back and forth around an objection" with scenarios {
+  (slower, slowest, back) = (Step.slowest(2), Step.slowest(3), Step.slowest(0))
+  objection = each(Step.object(true), :take_back(true))
+  play(() => negotiate([
+    slowest,
+    objection,
+    back,
+    slowest,
+    slower,
+    slowest,
+    slower,
+    :accept(true),
+    slowest,
+    back,
+  ]))
 }
