@@ -35,6 +35,8 @@ pub fn record(edit db: State, edit tx: Tx, district_id: Str, take event: Event) 
 
 // The newest comes first.
 export query of_district(user: User, db: State, district_id: Text) -> List<ShownEntry> {
+  claim succeeds == (user.role >= Role.organizer.rank() or db.posts.row(user.id) == district_id)
+
   access.check_may_open(db, user, district_id)
   shown(db, user, district_id)
 }

@@ -3,6 +3,7 @@ import server/scenarios { Checkpoint, checkpoint, set_peer, wait }
 import ./helpers { pace, planned_town }
 import ./history
 import ./main { play }
+import ./overview
 
 with scenarios
 
@@ -98,5 +99,25 @@ test "nobody is mailed for an answer once race day has passed" {
     since = checkpoint()
     _ = town.officer("hal", town.harbor)
     expect mails_to("hal", since).count(it => it.contains("hasn't accepted")) == 0
+  })
+}
+
+test "a mail that was held up goes to each of a district's officers, but not to one who has left" {
+  play(() => {
+    town = planned_town()
+    town.accept(town.officer("hal", town.harbor), town.harbor)
+    _ = (town.officer("hana", town.harbor), town.officer("hugo", town.harbor))
+    wait(30s)
+
+    set_peer("smtp", :down)
+    town.change_plan(race => { race.timing.start.hour = 8 })
+    serving = town.olga.send(Server.overview.get()).districts[1].officers
+    hugo = serving.first_where(it => it.name == "hugo") else panic("he was appointed")
+    town.olga.send(Server.officers.dismiss(town.harbor, hugo.id))
+    wait(5s)
+    since = checkpoint()
+    set_peer("smtp", :ok)
+    wait(15m)
+    expect ["hal", "hana", "hugo"].map(name => mails_to(name, since).size) == [1, 1, 0]
   })
 }

@@ -91,3 +91,32 @@ test "an officer who has left can't answer, and what they accepted stands" {
     expect town.standings() == [:asked, :agreed]
   })
 }
+
+test "an officer whose invitation is withdrawn leaves their district, and their link ends" {
+  play(() => {
+    (town, since) = (planned_town(), checkpoint())
+    town.olga.send(Server.officers.invite(town.harbor, "Hal", "hal@example.com"))
+    code = mailed_code("hal", since)
+    hal = copy town.olga.send(Server.overview.get()).districts[1].officers[0]
+    town.olga.send(Server.people.withdraw(hal.id))
+
+    expect town.olga.send(Server.overview.get()).districts[1].officers.is_empty()
+    expect town.olga.send(Server.history.of_district(town.harbor))[0].event is :dismissed("Hal")
+    expect anonymous().send(Server.reset.set_password(code, "a-password")) fails e
+      and e.kind is :invalid
+  })
+}
+
+test "an officer who moves to another district can no longer read the first one's reasons" {
+  play(() => {
+    (town, (hal, id)) = (planned_town(), invited("hal"))
+    town.olga.send(Server.officers.appoint(town.harbor, id))
+    town.object(hal, town.harbor, "The ferry docks at nine.")
+    expect hal.send(Server.overview.get()).districts[1].last_reason == "The ferry docks at nine."
+
+    town.olga.send(Server.officers.dismiss(town.harbor, id))
+    town.olga.send(Server.officers.appoint(town.old_town, id))
+    expect hal.send(Server.overview.get()).districts[1].last_reason is none
+    expect hal.send(Server.history.of_district(town.harbor)) fails e and e.kind is :forbidden
+  })
+}

@@ -160,6 +160,15 @@ pub State is saved_state.Stored {
     kept_record = tx.keeps_rule("every answer is in its district's history", is_recorded)
     proved require kept_record
 
+    kept_answered = tx.keeps_rule(
+      "a district that has answered is kept",
+      districts.all_changes(
+        before.districts,
+        (id, _, _) => districts.has(id) or not consents.has(id),
+      ),
+    )
+    proved require kept_answered
+
     kept_in_time = tx.keeps_rule(
       "nobody answers for a race that's over",
       all_who_answered(before, after, _ => not before.is_over(tx.now)),

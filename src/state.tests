@@ -65,10 +65,21 @@ test "only organizers change the plan, and not for a day that has passed" {
 test "every segment is in a district that exists" {
   rule = "every segment is in a district that exists"
   expect broken("olga", db => { db.race = plan_of([segment("Quay", 5, "nowhere")]) }) == rule
-  expect broken("olga", db => {
-    for id in ["hal", "olga"] { db.posts.remove(id) }
-    db.districts.remove("harbor")
-  }) == rule
+
+  var unanswered = sample_state()
+  unanswered.consents.remove("harbor")
+  expect broken("olga", before: unanswered, db => remove_harbor(edit db)) == rule
+}
+
+fn remove_harbor(edit db: State) {
+  for id in ["hal", "olga"] { db.posts.remove(id) }
+  db.districts.remove("harbor")
+}
+
+test "a district that has answered is kept, even off the course" {
+  before = State { ..sample_state(), race: none }
+  expect broken("olga", before: before, db => remove_harbor(edit db))
+    == "a district that has answered is kept"
 }
 
 test "only organizers appoint officers, and only to districts that exist" {
