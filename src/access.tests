@@ -1,14 +1,16 @@
-import calls { Seen }
+import calls { Edit, Seen }
 import server/access_test { Customer }
 import server/scenarios { TestClient, anonymous }
 import server/two_worlds
 import ./account { joined, signed_in }
-import ./helpers { Town, planned_town }
+import ./helpers { Town, plan_of, planned_town }
 import ./main { play }
 import ./people { invited }
 import ./officers
 import ./answers
+import ./example
 import ./history
+import ./planning
 import ./overview
 
 // This fails if a user can see or change what's another's, or use what's only for staff. It finds
@@ -36,6 +38,12 @@ test "only organizers can tell what an officer's email address is" with scenario
       () => admin.post_call(Server.people.invite("Ann", "ann@example.com", :officer)),
       () => admin.post_call(Server.people.invite("Ann", "amy@example.com", :officer)),
     )
+
+    // The test can't make these two calls up.
+    for outsider in [copy bo, anonymous()] {
+      _ = outsider.post_call(Server.planning.save(Edit.of(none, some(plan_of([])))))
+      _ = outsider.post_call(Server.example.load())
+    }
   })
 }
 
