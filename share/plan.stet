@@ -36,6 +36,13 @@ pub fn meters(course: [Segment]) -> Int { course.sum(segment => segment.length.u
 
 // Consent goes by a street's name, so a stray space mustn't make it another street.
 pub fn Plan.tidied(take self) -> Plan {
+  claim result.name == @name and result.timing == @timing and result.course.size == @course.size
+  claim every i, typed in @course {
+    kept = result.course[i]
+    kept == Segment { ..typed, street: kept.street }
+      and (kept.street == typed.street or kept.street == unicode.trim(typed.street))
+  }
+
   for edit segment in @course {
     if Street.of(Text(unicode.trim(segment.street))) is some(trimmed) { segment.street = trimmed }
   }

@@ -19,6 +19,10 @@ export mutation save(_: Staff, edit db: State, edit tx: Tx, change: Edit<Plan?>)
       and result == db.race
   }
 
+  claim if change.over((old db).race) returns some(entered) {
+    if may_be_saved(old db, old tx.now, entered) { succeeds }
+  }
+
   // It mails only the officers whose district this change asks.
   claim if succeeds {
     every notices.tell(_, user_id, id, topic) returned _ {
@@ -43,6 +47,12 @@ export mutation save(_: Staff, edit db: State, edit tx: Tx, change: Edit<Plan?>)
   check_ids_differ(typed)
   adopt(edit db, edit tx, typed.tidied())
   db.race
+}
+
+spec fn may_be_saved(db: State, now: Moment, race: Plan) -> Bool {
+  not plan.has_passed(race.timing.date, now)
+    and race.course.all_distinct(segment => segment.id)
+    and every segment in race.course { db.districts.row(segment.district_id) is not none }
 }
 
 spec fn asks(before: State, after: State, now: Moment, district_id: Str) -> Bool {
