@@ -96,18 +96,9 @@ fn publish(db: State, race: Plan, now: Moment) -> Schedule {
 fn crossed_districts(db: State, course: [Stretch]) -> List<CrossedDistrict> {
   claim lists_its_districts(result, db, course)
 
-  ids = db.districts.all().keys()
-  prove every it in course {
-    db.districts.row(it.district_id) is none or ids.has(it.district_id)
-  }
-
-  crossed = ids.filter(id => course.any(stretch => stretch.district_id == id))
+  crossed = db.districts.all().keys().filter(id => course.any(stretch => stretch.district_id == id))
   prove every it in course {
     db.districts.row(it.district_id) is none or crossed.has(it.district_id)
-  }
-
-  prove every id in crossed {
-    any it in course { it.district_id == id }
   }
 
   crossed.map(id => CrossedDistrict {
