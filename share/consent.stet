@@ -79,6 +79,7 @@ pub fn Consent.standing(self, current: [Closure]) -> Standing {
 pub fn Consent.accepting(self, current: [Closure]) -> Consent {
   claim every closure in current { was_accepted(closure, result) }
   claim every earlier in @accepted { result.accepted.has(earlier) }
+  claim result.accepted.size >= @accepted.size and result.accepted[..@accepted.size] == @accepted
   claim every closure in result.accepted { @accepted.has(closure) or current.has(closure) }
   claim result.objected_to is none
 

@@ -30,6 +30,11 @@ export mutation accept(user: User, edit db: State, edit tx: Tx, seen: Seen<Quest
   claim succeeds == may_be_answered(old db, user, old tx.now, seen.value)
   claim if succeeds { db.standing_of(id) is :agreed }
 
+  // It adds to what was accepted before.
+  spec earlier = (old db).consent_of(id).accepted
+  claim db.consent_of(id).accepted.size >= earlier.size
+    and db.consent_of(id).accepted[..earlier.size] == earlier
+
   // Accepting what's already agreed isn't a new answer.
   claim if succeeds {
     if seen.value.standing is :agreed {

@@ -226,7 +226,8 @@ fn tells_the_change(answer: Event, before: State, after: State, district_id: Str
     :accepted(times) => times == planned
       and now.objected_to is none
       and times.all(closure => now.covers(closure))
-      and was.accepted.all(closure => now.accepted.has(closure))
+      and was.accepted.size <= now.accepted.size
+      and now.accepted[..was.accepted.size] == was.accepted
     :objected(objection) => objection.closures == planned
       and now.objected_to == planned
       and if objection.took_back {
