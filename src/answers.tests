@@ -87,6 +87,20 @@ test "an officer can't accept times that they weren't shown, or that they've mad
   })
 }
 
+test "an officer can't accept over an objection that's newer than the one they saw" {
+  play(() => {
+    town = planned_town()
+    (hal, hana) = (town.officer("hal", town.harbor), town.officer("hana", town.harbor))
+    town.object(hal, town.harbor, "The ferry docks at nine.")
+    seen = Seen.of(town.question(town.harbor))
+    if each(true, false) { town.accept(hal, town.harbor) }
+    town.object(hal, town.harbor, "The quay has started to sink.")
+
+    expect hana.send(Server.answers.accept(seen)) fails e and e.message.contains("Look again")
+    expect town.question(town.harbor).standing is :objected
+  })
+}
+
 test "an objection stands through a change elsewhere, and going back to what was accepted ends it" {
   play(() => {
     town = planned_town()
