@@ -82,6 +82,9 @@ export mutation object(
     }
   }
 
+  // Whoever saw the same question has to look again.
+  claim if succeeds { not may_be_answered(db, user, old tx.now, seen.value) }
+
   // The history has the officer's own words.
   claim if succeeds {
     history.has_added(db, old db, old tx, id, :objected(state.Objection {

@@ -3,7 +3,7 @@
 import calls { Seen }
 import server/scenarios { anonymous, checkpoint, wait }
 import ../share/plan { Kilometers }
-import ./answers
+import ./answers { Question }
 import ./helpers { pace, planned_town, race_day }
 import ./main { play }
 import ./schedule
@@ -109,7 +109,7 @@ fn published() -> List<Times> {
 fn negotiate(steps: [Step]) {
   town = planned_town()
   (hal, otto) = (town.officer("hal", town.harbor), town.officer("otto", town.old_town))
-  var model = Model {}
+  var model = Model {}, answered = List<Question>()
   wait(5s)
   for step in [Step.accept(true), :accept(false)] + steps {
     (before, since) = (copy model, checkpoint())
@@ -124,6 +124,16 @@ fn negotiate(steps: [Step]) {
       }
 
       (if by { hal } else { otto }).send(answer)
+      if not (step is :accept(_) and before.has_agreed(by)) { answered.push(seen.value) }
+    }
+
+    // A screen from before a district's latest answer never answers, whatever has happened since.
+    for question in answered {
+      (officer, stale) =
+        (if question.district_id == town.harbor { hal } else { otto }, Seen.of(question))
+      for answer in [Server.answers.accept(stale), Server.answers.object(stale, "Late.")] {
+        expect officer.send(answer) fails e and e.kind is :invalid
+      }
     }
 
     agreed = [0, 1, 2].filter(position => model.has_agreed(model.in_harbor[position]))
