@@ -14,7 +14,7 @@ Who may see and do what:
 | | Sees | Does |
 |-|-|-|
 | A visitor | The race's name and date, and the agreed schedule | Nothing |
-| An officer | That, the whole course with each district's standing, officers and accepted times, and their own district's history | Accepts or objects for their own district, and writes in its history |
+| An officer | That, the whole course with each district's standing, officers, accepted times and number of answers, and their own district's history | Accepts or objects for their own district, and writes in its history |
 | An organizer | Everything | Edits the plan and the districts, invites and appoints officers, and writes in any district's history |
 | An admin | Everything | What an organizer does, and gives out roles |
 
@@ -22,7 +22,7 @@ An officer who has no district sees only what a visitor does.
 
 - A street is closed from when the first runner enters it until the last runner leaves it, rounded outward to whole minutes. No runner is ever on an open street.
 - Only a district's own officer answers for it. An organizer never does.
-- An officer only ever accepts the times that they were shown.
+- An officer only ever accepts the times that they were shown, and never answers from a screen that's older than their district's latest answer.
 - An objection always has a reason, which only that district's officers and the organizers can read.
 - A district counts as agreed only while each of its closures is within one that it has accepted for that street.
 - A district that has agreed is asked again only if a closure falls outside what it accepted.

@@ -4,8 +4,13 @@ import json { Json }
 import ./closures { Closure, Stretch }
 
 // `accepted` keeps the times as the officer saw them. They aren't narrowed when the plan shrinks,
-// so it can grow back without asking.
-pub data Consent { accepted: List<Closure> = [], objected_to: List<Closure>? = none }
+// so it can grow back without asking. Each answer raises `revision`, even one that leaves the rest
+// as it was, such as a new reason for an objection.
+pub data Consent {
+  accepted: List<Closure> = [],
+  objected_to: List<Closure>? = none,
+  revision: Int = 0,
+}
 
 // Every officer is sent all of this, so an objection's reason is kept in the history.
 pub Consent is Json
@@ -68,7 +73,9 @@ pub fn Consent.standing(self, current: [Closure]) -> Standing {
     == (not is_all_accepted and not (@objected_to is some(refused) and refused == current))
 
   // Nobody is asked "again" who has never answered.
-  claim if result.needs_answer() { (result is :asked) == (self == Consent {}) }
+  claim if result.needs_answer() {
+    (result is :asked) == (self == Consent { revision: @revision })
+  }
 
   if current.is_empty() { return :off_course }
   if current.all(closure => @covers(closure)) { return :agreed }
@@ -81,9 +88,12 @@ pub fn Consent.accepting(self, current: [Closure]) -> Consent {
   claim every earlier in @accepted { result.accepted.has(earlier) }
   claim result.accepted.size >= @accepted.size and result.accepted[..@accepted.size] == @accepted
   claim every closure in result.accepted { @accepted.has(closure) or current.has(closure) }
-  claim result.objected_to is none
+  claim result.objected_to is none and result.revision == @revision + 1
 
-  Consent { accepted: @accepted + current.filter(closure => not @covers(closure)) }
+  Consent {
+    accepted: @accepted + current.filter(closure => not @covers(closure)),
+    revision: @revision + 1,
+  }
 }
 
 // An objection to a change leaves what was accepted before, so the organizers can go back to that.
@@ -91,6 +101,7 @@ pub fn Consent.accepting(self, current: [Closure]) -> Consent {
 pub fn Consent.objecting(self, current: [Closure], takes_back: Bool) -> Consent {
   claim current.is_empty() or result.standing(current) is :objected
   claim result.objected_to is some(refused) and refused == current
+  claim result.revision == @revision + 1
   claim if takes_back or has_agreed_to(current, self) {
     result.accepted.is_empty()
   } else {
@@ -98,7 +109,11 @@ pub fn Consent.objecting(self, current: [Closure], takes_back: Bool) -> Consent 
   }
 
   is_taken_back = takes_back or @standing(current) is :agreed
-  Consent { accepted: if is_taken_back { [] } else { @accepted }, objected_to: current.list() }
+  Consent {
+    accepted: if is_taken_back { [] } else { @accepted },
+    objected_to: current.list(),
+    revision: @revision + 1,
+  }
 }
 
 // What to compare a closure with: the times accepted for its street that it's least outside.

@@ -12,17 +12,18 @@ import ./state { State }
 pub type Reason = state.Reason
 
 // What the officer was looking at. An answer passes it back, and is refused if it has changed.
-pub data Question { district_id: Text, closures: List<Closure>, standing: Standing }
+pub data Question { district_id: Text, closures: List<Closure>, standing: Standing, revision: Int }
 
 // The district's own officer answers, before the race is over, the question as it is now.
 spec fn may_be_answered(db: State, user: User, now: Moment, question: Question) -> Bool {
-  Question { district_id, closures: shown, standing } = question
+  Question { district_id, closures: shown, standing, revision } = question
   user.role < Role.organizer.rank()
     and db.posts.row(user.id) == district_id
     and not db.is_over(now)
     and not shown.is_empty()
     and shown == db.closures_of(district_id)
     and standing == db.standing_of(district_id)
+    and revision == db.consent_of(district_id).revision
 }
 
 export mutation accept(user: User, edit db: State, edit tx: Tx, seen: Seen<Question>) {
@@ -41,6 +42,7 @@ export mutation accept(user: User, edit db: State, edit tx: Tx, seen: Seen<Quest
       identical(db, old db)
     } else {
       history.has_added(db, old db, old tx, id, :accepted(seen.value.closures))
+        and db.consent_of(id).revision > seen.value.revision
     }
   }
 
@@ -53,7 +55,7 @@ export mutation accept(user: User, edit db: State, edit tx: Tx, seen: Seen<Quest
     every it in seen.value.closures { was_accepted(it, db.consent_of(id)) }
   }
 
-  Question { district_id, closures: current, standing } = open_question(db, user, tx.now, seen)
+  Question { district_id, closures: current, standing, .. } = open_question(db, user, tx.now, seen)
   if standing is :agreed { return }
   db.consents.put(district_id, db.consent_of(district_id).accepting(current))
   history.record(edit db, edit tx, district_id, :accepted(current))
@@ -124,10 +126,12 @@ fn open_question(db: State, user: User, now: Moment, seen: Seen<Question>) -> Qu
     fail calls.invalid("The course doesn't run through your district now.")
   }
 
+  answered = db.consent_of(district_id)
   question = Question {
     district_id,
     closures: current,
-    standing: db.consent_of(district_id).standing(current),
+    standing: answered.standing(current),
+    revision: answered.revision,
   }
 
   seen.check_unchanged(

@@ -69,6 +69,22 @@ test "Accept is refused once if the closures changed while the officer was away"
   })
 }
 
+test "Accept is refused once if a colleague changed the objection while the officer was away" {
+  play(() => {
+    town = planned_town()
+    hal = town.officer("hal", town.harbor)
+    town.object(hal, town.harbor, "The ferry docks at nine.")
+    tab = town.officer("hana", town.harbor).open_tab("/")
+    tab.hide()
+    town.object(hal, town.harbor, "The quay has started to sink.")
+    tab.show()
+    tab.click("Accept these closures")
+    expect standing(tab) == "Objected" and tab.texts(css("q")) == ["The quay has started to sink."]
+    tab.click("Accept these closures")
+    expect standing(tab) == "Agreed"
+  })
+}
+
 test "an objection needs a reason, the organizer replies, and the officer then accepts" {
   play(() => {
     town = planned_town()

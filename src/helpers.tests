@@ -76,7 +76,12 @@ pub fn Town.question(self, district_id: Str) -> Question {
   districts_now = @olga.send(Server.overview.get()).districts
   district = districts_now.first_where(it => it.id == district_id) else panic("it's listed")
   current = closures.in_district(closures.stretches(@saved_plan()), district_id)
-  Question { district_id, closures: current, standing: district.consent.standing(current) }
+  Question {
+    district_id,
+    closures: current,
+    standing: district.consent.standing(current),
+    revision: district.consent.revision,
+  }
 }
 
 // Old Town's, and then Harbor's.

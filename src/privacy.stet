@@ -79,6 +79,11 @@ pub fn a_reason_stays_in_its_history(
 
   first = ending(copy db, copy tx, user, :object(seen, reasons.0, takes_back))
   second = ending(copy db, copy tx, user, :object(seen, reasons.1, takes_back))
+  prove if first is not :saved(_) { identical(first, second) }
+  prove if first is :saved(left) and second is :saved(right) {
+    identical(left.consents, right.consents)
+  }
+
   proof_only(end_alike(first, second, seen.value.district_id))
 }
 

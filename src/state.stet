@@ -174,6 +174,17 @@ pub State is saved_state.Stored {
       all_who_answered(before, after, _ => not before.is_over(tx.now)),
     )
     proved require kept_in_time
+
+    // An answer names the revision that it saw, so this puts every older screen out of date.
+    kept_revision = tx.keeps_rule(
+      "every answer raises its district's revision",
+      all_who_answered(
+        before,
+        after,
+        id => after.consent_of(id).revision > before.consent_of(id).revision,
+      ),
+    )
+    proved require kept_revision
   }
 
   // A new release also tests these on all the rows that it starts with, from an empty `before`.
@@ -208,8 +219,7 @@ fn answer_in(row: Private<Entry>?, district_id: Str) -> Event? {
   if event is :accepted(_) | :objected(_) { event } else { none }
 }
 
-// Tests each district that has answered in this change. An objection that only has a new reason
-// changes no consent, but is an answer too.
+// Tests each district that has answered in this change, by its consent or by its history.
 fn all_who_answered(before: State, after: State, rule: fn(Text) -> Bool) -> Bool {
   after.consents.all_changes(before.consents, (id, _, _) => rule(id))
     and after.history.all_changes(

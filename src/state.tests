@@ -112,7 +112,7 @@ fn longer() -> List<Closure> {
   planned().map(it => Closure { ..it, reopens: it.reopens + 1 })
 }
 
-fn agreeing() -> Consent { Consent { accepted: [long_ago] + planned() } }
+fn agreeing() -> Consent { Consent { accepted: [long_ago] + planned(), revision: 1 } }
 
 fn objection(times: [Closure], took_back: Bool) -> Event {
   :objected(Objection { reason: "No.", closures: times, took_back })
@@ -164,7 +164,12 @@ test "an acceptance in the history is the one that was given" {
 
 test "an objection in the history is the one that was given" {
   took_back = each(true, false)
-  objecting = Consent { accepted: if took_back { [] } else { [long_ago] }, objected_to: planned() }
+  objecting = Consent {
+    accepted: if took_back { [] } else { [long_ago] },
+    objected_to: planned(),
+    revision: 1,
+  }
+
   expect broken_by_answer(objecting, objection(planned(), took_back)) is none
   expect broken_by_answer(objecting, objection(planned(), not took_back)) == as_given
   expect broken_by_answer(objecting, objection(longer(), took_back)) == as_given
@@ -177,7 +182,11 @@ test "only its own officer, in time, gives a district's objection a new reason" 
   var before = sample_state()
   before.consents.put("harbor", Consent { objected_to: planned() })
   (event, other, late) = (objection(planned(), false), each("ann", "olga"), after_the_race)
-  expect broken("hal", before: before, db => note(edit db, event)) is none
+  expect broken("hal", before: before, db => {
+    db.consents.put("harbor", Consent { objected_to: planned(), revision: 1 })
+    note(edit db, event)
+  }) is none
+
   expect broken(other, before: before, db => note(edit db, event, by: other))
     == "only a district's own officer answers for it"
   expect broken("hal", now: late, before: before, db => note(edit db, event, at: late))
@@ -187,4 +196,14 @@ test "only its own officer, in time, gives a district's objection a new reason" 
 test "nobody answers for a race that's over" {
   expect broken_by_answer(agreeing(), :accepted(planned()), now: after_the_race)
     == "nobody answers for a race that's over"
+}
+
+test "every answer raises its district's revision" {
+  rule = "every answer raises its district's revision"
+  expect broken_by_answer(Consent { ..agreeing(), revision: each(0, -1) }, :accepted(planned()))
+    == rule
+
+  var before = sample_state()
+  before.consents.put("harbor", Consent { objected_to: planned() })
+  expect broken("hal", before: before, db => note(edit db, objection(planned(), false))) == rule
 }

@@ -72,7 +72,8 @@ def agree_ten_times():
         saved = admin("planning/save", change={"was": saved, "now": plan(district, minute)})
         assert client()("schedule/get")["stretches"] == []
         standing = "asked_again" if minute else "asked"
-        officer("answers/accept", seen={"district_id": district, "closures": closures(minute), "standing": standing})
+        seen = {"district_id": district, "closures": closures(minute), "standing": standing, "revision": minute}
+        officer("answers/accept", seen=seen)
 
 
 def check_schedule():

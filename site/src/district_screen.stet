@@ -64,7 +64,12 @@ view District(all: Overview, district: DistrictStatus) {
       }
       if district.may_answer and not all.is_over {
         <AnswerForm
-          question={Question { district_id: district.id, closures: @current, standing: @standing }}
+          question={Question {
+            district_id: district.id,
+            closures: @current,
+            standing: @standing,
+            revision: district.consent.revision,
+          }}
           has_accepted={not district.consent.accepted.is_empty()}
         />
       }
