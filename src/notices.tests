@@ -1,9 +1,11 @@
 import test_tabs { css }
 import server/scenarios { Checkpoint, checkpoint, set_peer, wait }
+import ./account { signed_in }
 import ./helpers { pace, planned_town }
 import ./history
 import ./main { play }
 import ./overview
+import ./people { invited }
 
 with scenarios
 
@@ -119,5 +121,24 @@ test "a mail that was held up goes to each of a district's officers, but not to 
     set_peer("smtp", :ok)
     wait(15m)
     expect ["hal", "hana", "hugo"].map(name => mails_to(name, since).size) == [1, 1, 0]
+  })
+}
+
+test "a mail that was held up doesn't ask an officer who has become an organizer" {
+  play(() => {
+    (town, (hal, id)) = (planned_town(), invited("hal"))
+    town.olga.send(Server.officers.appoint(town.harbor, id))
+    _ = town.officer("hana", town.harbor)
+    town.accept(hal, town.harbor)
+    wait(30s)
+
+    set_peer("smtp", :down)
+    town.change_plan(race => { race.timing.start.hour = 8 })
+    signed_in("admin").send(Server.people.set_role(id, :organizer))
+    wait(5s)
+    since = checkpoint()
+    set_peer("smtp", :ok)
+    wait(15m)
+    expect ["hana", "hal"].map(name => mails_to(name, since).size) == [1, 0]
   })
 }
