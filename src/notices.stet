@@ -89,11 +89,13 @@ fn send(mailer: mail_settings.Mailer, site_url: Href, notice: Notice) {
 // A mail can wait for days, and by then they may have answered or left the district, or the race
 // may be over.
 fn is_still_news(db: State, notice: Notice, role: Int, now: Moment) -> Bool {
-  spec is_theirs =
+  spec may_read =
     role >= Role.organizer.rank() or db.posts.row(notice.user_id) == notice.district_id
+  spec may_answer =
+    role < Role.organizer.rank() and db.posts.row(notice.user_id) == notice.district_id
   spec is_asked = not db.is_over(now)
     and is_asked_about(db.closures_of(notice.district_id), db.consent_of(notice.district_id))
-  claim result == (is_theirs and (notice.topic is not :asked or is_asked))
+  claim result == if notice.topic is :asked { may_answer and is_asked } else { may_read }
 
   id = notice.district_id
   if role < Role.organizer.rank() and db.posts.get(notice.user_id) != id { return false }
