@@ -97,8 +97,9 @@ fn is_still_news(db: State, notice: Notice, role: Int, now: Moment) -> Bool {
     and is_asked_about(db.closures_of(notice.district_id), db.consent_of(notice.district_id))
   claim result == if notice.topic is :asked { may_answer and is_asked } else { may_read }
 
+  if role >= Role.organizer.rank() { return notice.topic is not :asked }
   id = notice.district_id
-  if role < Role.organizer.rank() and db.posts.get(notice.user_id) != id { return false }
+  if db.posts.get(notice.user_id) != id { return false }
   notice.topic is not :asked or (db.standing_of(id).needs_answer() and not db.is_over(now))
 }
 
