@@ -142,3 +142,19 @@ test "a mail that was held up doesn't ask an officer who has become an organizer
     expect ["hana", "hal"].map(name => mails_to(name, since).size) == [1, 0]
   })
 }
+
+test "an officer is still asked after the mail has been down for four days" {
+  play(() => {
+    town = planned_town()
+    town.accept(town.officer("hal", town.harbor), town.harbor)
+    wait(30s)
+
+    set_peer("smtp", :down)
+    town.change_plan(race => { race.timing.start.hour = 8 })
+    wait(96h)
+    since = checkpoint()
+    set_peer("smtp", :ok)
+    wait(15m)
+    expect mails_to("hal", since).count(it => it.contains("Harbor hasn't accepted")) == 1
+  })
+}
