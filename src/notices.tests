@@ -158,3 +158,19 @@ test "an officer is still asked after the mail has been down for four days" {
     expect mails_to("hal", since).count(it => it.contains("Harbor hasn't accepted")) == 1
   })
 }
+
+// 550 is an unknown address, 552 a full mailbox and 535 a wrong login.
+test "however the mail fails, a waiting district's officer gets one once it works again" {
+  play(() => {
+    town = planned_town()
+    (_, id) = invited("hal")
+    set_peer("smtp", each(:down, :drop, :status(451), :status(535), :status(550), :status(552)))
+    town.olga.send(Server.officers.appoint(town.harbor, id))
+    wait(each(1m, 100h))
+
+    since = checkpoint()
+    set_peer("smtp", :ok)
+    wait(15m)
+    expect mails_to("hal", since).count(it => it.contains("Harbor hasn't accepted")) == 1
+  })
+}
