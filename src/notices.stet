@@ -25,8 +25,22 @@ Notices is jobs.Queue {
   Value = Notice
 }
 
+// A district is only asked once, so that mail is never given up. It's tried until it's sent or is
+// no longer news, which is when the race is over at the latest.
+data Requests {}
+
+Requests is jobs.Queue {
+  name = "requests"
+  Value = Notice
+}
+
 pub fn tell(edit tx: Tx, user_id: Str, district_id: Str, topic: Topic) {
-  Notices {}.add(edit tx, user_id, Notice { user_id, district_id, topic })
+  notice = Notice { user_id, district_id, topic }
+  if topic is :asked {
+    Requests {}.add(edit tx, user_id, notice)
+  } else {
+    Notices {}.add(edit tx, user_id, notice)
+  }
 }
 
 pub fn tell_officers(db: State, edit tx: Tx, district_id: Str, topic: Topic) {
@@ -58,10 +72,21 @@ pub fn tell_organizers(edit tx: Tx, district_id: Str, topic: Topic) {
   for member in organizers { tell(edit tx, member.id, district_id, topic) }
 }
 
-// Sends them until the server stops. account_mail logs what's wrong with the settings.
-pub fn send_all() {
+// These send until the server stops. account_mail logs what's wrong with the settings.
+pub fn send_notices() {
   (mailer, site_url) = (mail_settings.mailer(), mail_settings.site_url()) catch _ { return }
   Notices {}.run_calls(database, :one_peer, job => send(mailer, site_url, job.value))
+}
+
+pub fn send_requests() {
+  (mailer, site_url) = (mail_settings.mailer(), mail_settings.site_url()) catch _ { return }
+  options = jobs.Options { give_up: :not_ever }
+  Requests {}.run_calls(
+    database,
+    :one_peer,
+    job => send(mailer, site_url, job.value),
+    options: options,
+  )
 }
 
 // If this fails, it's called again later.
