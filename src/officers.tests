@@ -1,5 +1,5 @@
 import test_tabs { css }
-import server/scenarios { anonymous, checkpoint }
+import server/scenarios { anonymous, checkpoint, wait }
 import ./account { mailed_code, signed_in }
 import ./helpers { planned_town }
 import ./main { play }
@@ -16,6 +16,19 @@ test "an officer who is invited to a district has it as soon as they sign in" {
     anonymous().send(Server.reset.set_password(mailed_code("hal", since), "a-password"))
     expect signed_in("hal").send(Server.account.me()).district_id == town.harbor
     expect town.olga.send(Server.history.of_district(town.harbor))[0].event is :appointed("Hal")
+  })
+}
+
+test "someone who is appointed after their invitation has expired is invited again" {
+  play(() => {
+    town = planned_town()
+    town.olga.send(Server.people.invite("Hal", "hal@example.com", :officer))
+    wait(200h)
+
+    (olga, since) = (signed_in("olga"), checkpoint())
+    olga.send(Server.officers.appoint(town.harbor, olga.send(Server.officers.available())[0].id))
+    anonymous().send(Server.reset.set_password(mailed_code("hal", since), "a-password"))
+    expect signed_in("hal").send(Server.account.me()).district_id == town.harbor
   })
 }
 
