@@ -1,7 +1,7 @@
 import test_tabs { css }
 import server/scenarios { anonymous, checkpoint, wait }
 import ./account { mailed_code, signed_in }
-import ./helpers { planned_town }
+import ./helpers { planned_town, Town }
 import ./main { play }
 import ./people { invited }
 import ./reset
@@ -29,6 +29,32 @@ test "someone who is appointed after their invitation has expired is invited aga
     olga.send(Server.officers.appoint(town.harbor, olga.send(Server.officers.available())[0].id))
     anonymous().send(Server.reset.set_password(mailed_code("hal", since), "a-password"))
     expect signed_in("hal").send(Server.account.me()).district_id == town.harbor
+  })
+}
+
+test "whatever their account's state, a waiting district's new officer is mailed a way to answer" {
+  play(() => {
+    (town, account) = (planned_town(), each("none", "invited", "joined"))
+    if account == "invited" {
+      town.olga.send(Server.people.invite("hal", "hal@example.com", :officer))
+    }
+
+    if account == "joined" { _ = invited("hal") }
+    wait(each(1m, 200h))
+
+    (olga, since) = (signed_in("olga"), checkpoint())
+    olga.send(match olga.send(Server.officers.available()).first() {
+      some(hal) => Server.officers.appoint(town.harbor, hal.id)
+      none => Server.officers.invite(town.harbor, "hal", "hal@example.com")
+    })
+
+    wait(30s)
+    expect since.outgoing_calls("MAIL hal@example.com").size == 1
+    if account != "joined" {
+      anonymous().send(Server.reset.set_password(mailed_code("hal", since), "a-password"))
+    }
+
+    Town { ..town, olga }.accept(signed_in("hal"), town.harbor)
   })
 }
 
