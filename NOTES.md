@@ -36,7 +36,7 @@ An officer who has no district sees only what a visitor does.
 - A server plans one marathon. For next year's, change the date, and every district is asked again, even one that never answered.
 - Times are those on the town's clocks. A change of the clocks during the race isn't allowed for.
 - A race is over once its date has ended everywhere on Earth, which is at noon UTC on the next day.
-- There's no signing up. Organizers invite the officers.
+- There's no signing up. Organizers invite the officers. An invitation lasts a week. Inviting or appointing someone who has no password yet sends a new one, which ends the old.
 - A district may have several officers, and any of them answers for it. An officer has one district. They lose it if their account is disabled, or becomes an organizer's. An answer stays with the district when its officer leaves.
 - An objection stands until the district accepts, or its closures change. If they change to ones that it accepted before, it's agreed again, and otherwise it's asked again.
 - An officer may object after accepting, which takes back all that the district has accepted.

@@ -30,8 +30,16 @@ export query available(_: Staff) -> List<Candidate> {
   })
 }
 
-export mutation appoint(_: Staff, edit db: State, edit tx: Tx, district_id: Text, user_id: Text) {
+export mutation appoint(
+  staff: Staff,
+  edit db: State,
+  edit tx: Tx,
+  district_id: Text,
+  user_id: Text,
+) {
+  if db.posts.get(user_id) == district_id { return }
   give_post(edit db, edit tx, district_id, user_id)
+  people.renew_invitation(staff, edit tx, user_id)
 }
 
 // Invites someone who has no account yet, and appoints them.
@@ -77,7 +85,8 @@ fn give_post(edit db: State, edit tx: Tx, district_id: Str, user_id: Str) {
   db.posts.put(user_id, district_id)
   history.record(edit db, edit tx, district_id, :appointed(name))
 
-  // Someone who has only been invited already has a mail, and can't sign in until they use that.
+  // Someone who has no password yet gets an invitation instead, since they can't sign in without
+  // it.
   if not member.invited and db.standing_of(district_id).needs_answer() {
     notices.tell(edit tx, user_id, district_id, :asked)
   }

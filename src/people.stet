@@ -84,6 +84,13 @@ pub fn add_invited(
   member.id
 }
 
+// Mails a new link to someone who still has no password, since the one that they have may have expired.
+pub fn renew_invitation(staff: Staff, edit tx: Tx, id: Str) {
+  if tx.members.get(id) is some(member) and member.invited {
+    _ = password_reset.invite(edit tx, member.name, members.as_staff(staff), database)
+  }
+}
+
 // Nobody both plans the closures and answers for them.
 fn give_role(staff: Staff, edit db: State, edit tx: Tx, id: Str, role: Role) {
   members.set_role(edit tx, id, role.rank(), members.as_staff(staff), database)
