@@ -85,6 +85,17 @@ test "an organizer can't be appointed, and an officer who becomes one loses thei
   })
 }
 
+test "inviting an officer at an invited organizer's address is refused, and doesn't demote them" {
+  play(() => {
+    (town, admin) = (planned_town(), signed_in("admin"))
+    admin.send(Server.people.invite("Ora", "ora@example.com", each(:organizer, :admin)))
+    before = admin.send(Server.people.list())
+    expect admin.send(Server.officers.invite(town.harbor, "Ora", "ora@example.com")) fails e
+      and e.message == "An organizer can't also answer for a district."
+    expect admin.send(Server.people.list()) == before
+  })
+}
+
 test "only a district's officers and the organizers read or write its history" {
   play(() => {
     town = planned_town()
