@@ -10,6 +10,7 @@ import server/compression
 import server/config
 import server/earlier_pages
 import server/http
+import server/members
 import server/private_rows
 import server/saved_state
 import ./access
@@ -25,6 +26,9 @@ claim never uses private_rows.read_as except [access.read_private, state.State.r
 
 // Only these two queries show an entry, and privacy.stet proves who they show it to.
 claim never uses access.read_private except [history.of_district, overview.get]
+
+// A role only changes where someone has chosen it, on the People screen.
+claim never uses members.set_role except [people.set_role, people.Invitation.save]
 
 fn main() {
   system.private_file_modes()  // so that this machine's other users can't read what it saves
