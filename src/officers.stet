@@ -57,7 +57,7 @@ data NewOfficer { district_id: Text, name: UserName, email: Text }
 
 NewOfficer is backend.Change {
   fn save(self, staff: Staff, edit db: State, edit tx: Tx) {
-    user_id = people.add_invited(staff, edit db, edit tx, @name, @email, :officer)
+    user_id = people.add_invited(staff, edit db, edit tx, @name, @email)
     give_post(edit db, edit tx, @district_id, user_id)
   }
 }

@@ -64,27 +64,22 @@ pub data Invitation { name: UserName, email: Text, role: Role }
 
 Invitation is backend.Change {
   fn save(self, staff: Staff, edit db: State, edit tx: Tx) {
-    _ = add_invited(staff, edit db, edit tx, @name, @email, @role)
+    if @role is not :officer { roles.check_at_least(staff.role, :admin) }
+    id = add_invited(staff, edit db, edit tx, @name, @email)
+    give_role(staff, edit db, edit tx, id, @role)
   }
 }
 
-// Returns their account's id.
-pub fn add_invited(
-  staff: Staff,
-  edit db: State,
-  edit tx: Tx,
-  name: UserName,
-  email: Str,
-  role: Role,
-) -> Text {
-  if role is not :officer { roles.check_at_least(staff.role, :admin) }
+// Returns their account's id. A new one is an officer's, and someone who was already invited keeps
+// their role.
+pub fn add_invited(staff: Staff, edit db: State, edit tx: Tx, name: UserName, email: Str) -> Text {
   member = password_reset.invite(edit tx, email, members.as_staff(staff), database)
   db.names.put(member.id, name)
-  give_role(staff, edit db, edit tx, member.id, role)
   member.id
 }
 
-// Mails a new link to someone who still has no password, since the one that they have may have expired.
+// Mails a new link to someone who still has no password, since the one that they have may have
+// expired.
 pub fn renew_invitation(staff: Staff, edit tx: Tx, id: Str) {
   if tx.members.get(id) is some(member) and member.invited {
     _ = password_reset.invite(edit tx, member.name, members.as_staff(staff), database)
