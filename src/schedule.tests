@@ -1,4 +1,4 @@
-import test_tabs { becomes_true, css, open_tab }
+import test_tabs { becomes_true, css, open_tab, wait }
 import time
 import server/scenarios { anonymous }
 import ./districts
@@ -102,6 +102,33 @@ test "the spreadsheet has the agreed closures, and no others" {
     tab.click("Spreadsheet")
     expect tab.downloads()[0].text().replace(`"`, "").lines()[1..]
       == ["Quay,Harbor,2.3,6.4,2027-05-02 09:06,2027-05-02 09:52"]
+  })
+}
+
+test "the spreadsheet says that a district's closures are missing" {
+  play(() => {
+    town = planned_town()
+    town.accept(town.officer("hal", town.harbor), town.harbor)
+    tab = open_tab("/")
+    tab.click("Spreadsheet")
+    expect tab.downloads()[0].text().contains("Old Town")
+  })
+}
+
+test "a night race's schedule still says what's missing while its last streets are closed" {
+  play(() => {
+    town = planned_town()
+    town.change_plan(race => {
+      race.timing.date = time.Date { year: 2027, month: 3, day: 1 }
+      race.timing.start.hour = 23
+      race.course[2].length = 35.795
+    })
+
+    town.accept(town.officer("hal", town.harbor), town.harbor)
+
+    // It's then 04:05 in Los Angeles, and Old Town's Mill Lane is closed until 04:38.
+    wait(27h + 5m)
+    expect open_tab("/").has_text(css(".alert"), "Old Town")
   })
 }
 
