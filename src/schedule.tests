@@ -132,6 +132,36 @@ test "a night race's schedule still says what's missing while its last streets a
   })
 }
 
+test "every copy of the schedule has a district's closures, or else says that they're missing" {
+  play(() => {
+    town = planned_town()
+    town.change_plan(race => { race.timing.date.month = 3 })
+    answers = [
+      ("hal", copy town.harbor, "Harbor", "Quay", each(true, false)),
+      ("otto", copy town.old_town, "Old Town", "Mill Lane", each(true, false)),
+    ]
+
+    for (officer, id, _, _, agrees) in answers {
+      if agrees { town.accept(town.officer(officer, id), id) }
+    }
+
+    wait(each(1m, 60h))
+    tab = open_tab("/")
+    var copies = [(tab.screen(), tab.texts(css(".alert")).join(" "))].list()
+    if tab.is_visible("Spreadsheet") {
+      tab.click("Spreadsheet")
+      sheet = tab.downloads()[0].text()
+      copies.push((copy sheet, sheet.lines().filter(it => it.contains("Not agreed")).join(" ")))
+    }
+
+    for (whole, warning) in copies {
+      for (_, _, district, street, agrees) in answers {
+        expect whole.contains(street) == agrees and warning.contains(district) == not agrees
+      }
+    }
+  })
+}
+
 test "a visitor's open screen follows the districts' answers" {
   play(() => {
     town = planned_town()
