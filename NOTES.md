@@ -5,7 +5,7 @@ The brief leaves these open. Each says what the app does today.
 
 1. **Is a longer segment a bigger closure?** Today a closure is a street's name and its times. Changing a length only asks a district again if it moves a time outside what was accepted. Changing a street's name always asks, since it may be another street.
 2. **Does a new acceptance replace the one before?** Today it adds to it. If the race moves and then moves back, even to another day, the districts aren't asked about the first times again. An officer who wants to take those back objects, and says so.
-3. **What do visitors see while some districts haven't agreed?** Today they see the closures of each district that has, and only the names of the others, with a warning that more streets will close.
+3. **What do visitors see while some districts haven't agreed?** Today they see the closures of each district that has, and only the names of the others, with a warning that more streets will close. The spreadsheet ends with a row for each of those, which has no times.
 4. **Who vouches for an officer?** Today the organizers appoint them. An organizer's account can't answer, but nothing stops an organizer from inviting a second address of their own. The district's history shows who was appointed and who answered.
 
 ## Rules that must always hold

@@ -100,8 +100,10 @@ test "the spreadsheet has the agreed closures, and no others" {
     town.accept(town.officer("hal", town.harbor), town.harbor)
     tab = open_tab("/")
     tab.click("Spreadsheet")
-    expect tab.downloads()[0].text().replace(`"`, "").lines()[1..]
-      == ["Quay,Harbor,2.3,6.4,2027-05-02 09:06,2027-05-02 09:52"]
+    expect tab.downloads()[0].text().replace(`"`, "").lines()[1..] == [
+      "Quay,Harbor,2.3,6.4,2027-05-02 09:06,2027-05-02 09:52",
+      "Not agreed: more closures are planned here,Old Town,,,,",
+    ]
   })
 }
 

@@ -36,10 +36,16 @@ view Banner(shown: Schedule) {
 
 // A street that isn't listed mustn't be taken for one that stays open.
 view Progress(shown: Schedule) {
-  live waiting = shown.districts.filter(it => not it.has_agreed).map(it => copy it.name)
+  live waiting = not_agreed(shown)
 
   if shown.is_over {
-    <p class="alert">"Race day has passed."</p>
+    // A night race may still have streets closed.
+    <p class="alert">
+      "Race day has passed."
+      if not @waiting.is_empty() {
+        " This schedule leaves out the closures in {locale.list(@waiting)}, which weren't agreed."
+      }
+    </p>
   } else if @waiting.is_empty() {
     <p class="alert success">"Every district has agreed. These are all the closures."</p>
   } else {
@@ -70,7 +76,7 @@ view Streets(shown: Schedule, edit search: Text) {
           "Show all"
         </button>
       }
-      <button class="ghost end wide-only" on.click={spreadsheet.download(@all_bars)}>
+      <button class="ghost end wide-only" on.click={spreadsheet.download(@all_bars, not_agreed(shown))}>
         <Icon name={icons.download}/>"Spreadsheet"
       </button>
       <button class="ghost wide-only" on.click={Window.print()}>
@@ -86,6 +92,10 @@ view Streets(shown: Schedule, edit search: Text) {
       <Chart bars={@found} race_day={shown.date} detail={:districts}/>
     }
   </section>
+}
+
+fn not_agreed(shown: Schedule) -> List<Text> {
+  shown.districts.filter(it => not it.has_agreed).map(it => copy it.name)
 }
 
 fn bars_of(shown: Schedule) -> List<Bar> {

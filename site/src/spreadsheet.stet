@@ -5,7 +5,8 @@ import ../../share/closures { Minute }
 import ../../share/wording
 import ./chart { Bar }
 
-pub fn download(bars: [Bar]) {
+// The file is passed on without the screen's warning, so it names the districts that are missing.
+pub fn download(bars: [Bar], not_agreed: [Text]) {
   var sheet = csv.Writer.for_people(',', [:words, :words])
   sheet.write_row(["Street", "District", "From km", "To km", "Closes", "Reopens"])
   for bar in bars {
@@ -18,6 +19,10 @@ pub fn download(bars: [Bar]) {
       date_and_time(closure.closes),
       date_and_time(closure.reopens),
     ])
+  }
+
+  for district in not_agreed {
+    sheet.write_row(["Not agreed: more closures are planned here", district, "", "", "", ""])
   }
 
   // Excel needs this mark to read the text as UTF-8.
