@@ -57,6 +57,42 @@ test "segments are moved and removed, and changes can be discarded" {
   })
 }
 
+test "a course that's being typed is still there after a visit to another screen, or a reload" {
+  play(() => {
+    town = planned_town()
+    tab = town.olga.open_tab("/plan")
+    tab.click("Remove segment 1")
+    add_segment(tab, 3, "Park Rd", "2")
+    tab.type("District 3", "Harbor")
+    if each(true, false) {
+      tab.click("Districts")
+      tab.type("New district", "Hills")
+      tab.click("Add district")
+      tab.click("Plan")
+    } else {
+      tab.reload()
+    }
+
+    tab.click("Save plan")
+    course = town.saved_plan().course
+    expect course.map(it => Text(it.street)) == ["Quay", "Mill Lane", "Park Rd"]
+    expect course[2].length == 2 and course[2].district_id == town.harbor
+  })
+}
+
+test "a first plan that's being typed is still there after a reload" {
+  play(() => {
+    admin = signed_in("admin")
+    _ = admin.send(Server.districts.add("Harbor"))
+    tab = admin.open_tab("/plan")
+    tab.type("Name", "Night Run")
+    add_segment(tab, 1, "Quay", "4")
+    tab.reload()
+    expect ["Name", "Street 1", "Length 1"].map(field => tab.value(field))
+      == ["Night Run", "Quay", "4"]
+  })
+}
+
 test "a mistake in the plan is explained, and isn't saved" {
   play(() => {
     town = planned_town()
