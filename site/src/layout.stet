@@ -1,5 +1,6 @@
 // What the screens share.
 import avatar { Avatar }
+import drafts
 import icons { Icon }
 import router
 import widgets/dialog
@@ -43,7 +44,7 @@ pub view Shell(children: view()) in Layout {
         <div class="row end"><a class="button small" href="/sign-in">"Sign in"</a></div>
       }
     </header>
-    <main class="flow">children()</main>
+    <main class="flow"><drafts.UnsavedDrafts/>children()</main>
   </div>
 }
 

@@ -1,4 +1,5 @@
 // Where the organizers edit the plan, and see what it comes to before they save it.
+import drafts
 import editing { Draft }
 import widgets/toasts
 import ../../share/closures { Stretch }
@@ -74,6 +75,7 @@ view PlanForm(saved: Plan?, all: Overview) {
           "Once every field is filled in correctly, this shows who will be asked."
         </p>
       }
+      <drafts.Autosave name="plan"/>
       <footer>
         <button class="primary">"Save plan"</button>
         if @typed != saved {
