@@ -142,6 +142,17 @@ test "a district only accepts closures that are in the plan" {
     == "a district only accepts closures that are in the plan"
 }
 
+// Comparing each of these with the others would take far longer than a test may.
+test "an answer is checked quickly, however much the district has accepted before" {
+  earlier = List.filled_by(200_000, i => Closure { street: "Quay", closes: i, reopens: i + 1 })
+  var before = sample_state()
+  before.consents.put("harbor", Consent { accepted: earlier })
+  expect broken("hal", before: before, db => {
+    db.consents.put("harbor", db.consent_of("harbor").accepting(planned()))
+    note(edit db, :accepted(planned()))
+  }) is none
+}
+
 test "every answer is in its district's history" {
   event: Event? = each(none, some(Event.wrote("Yes")), some(Event.replanned(:agreed)))
   expect broken_by_answer(agreeing(), event) == "every answer is in its district's history"
