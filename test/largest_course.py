@@ -1,5 +1,6 @@
 #!/usr/bin/env python3
-"""Takes the largest course through the built server: ten changes, each accepted, and a restart.
+"""Takes the largest course through the built server: sixty changes, each objected to
+and then accepted, and a restart. No call may keep the server busy for long, however much is saved.
 
 The closures are worked out here with fractions, and the server refuses an answer whose closures
 aren't exactly its own.
@@ -10,7 +11,9 @@ from fractions import Fraction
 PASSWORD = "a-long-password"
 RACE_DAY = datetime.date.today() + datetime.timedelta(days=90)
 METERS = [50 + number * 37 % 71 for number in range(500)]
-STREETS = [f"{number:03} " + "ß" * 116 for number in range(500)]
+STREETS = ["ß" * 116 + f" {number:03}" for number in range(500)]  # the slowest to tell apart
+CHANGES = 60
+MOST_CPU_SECONDS = 2
 
 
 def wait_for(pattern):
@@ -27,6 +30,11 @@ def start_server():
     return subprocess.Popen([os.environ["PROGRAM"]], env=os.environ | settings, stdout=log, stderr=log)
 
 
+def cpu_seconds():
+    user, system = open(f"/proc/{server.pid}/stat").read().split()[13:15]
+    return (int(user) + int(system)) / os.sysconf("SC_CLK_TCK")
+
+
 def client():
     opener = urllib.request.build_opener(urllib.request.HTTPCookieProcessor(http.cookiejar.CookieJar()))
 
@@ -34,8 +42,12 @@ def client():
         body = json.dumps(arguments).encode()
         url = f"{os.environ['URL']}/_calls/{path}"
         request = urllib.request.Request(url, body, {"content-type": "application/json"})
+        began = cpu_seconds()
         with opener.open(request, timeout=60) as reply:
-            return json.load(reply)
+            result = json.load(reply)
+        used = cpu_seconds() - began
+        assert used < MOST_CPU_SECONDS, f"{path} used {used:.1f} s of CPU"
+        return result
 
     return call
 
@@ -59,7 +71,7 @@ def closures(start_minute):
     return found
 
 
-def agree_ten_times():
+def agree_many_times():
     admin, officer = client(), client()
     admin("account/sign_in", email="admin@example.com", password=PASSWORD)
     district = admin("districts/add", name="Everywhere")
@@ -68,19 +80,22 @@ def agree_ten_times():
     officer("account/sign_in", email="hal@example.com", password=PASSWORD)
 
     saved = None
-    for minute in range(10):
+    for minute in range(CHANGES):
         saved = admin("planning/save", change={"was": saved, "now": plan(district, minute)})
         assert client()("schedule/get")["stretches"] == []
         standing = "asked_again" if minute else "asked"
-        seen = {"district_id": district, "closures": closures(minute), "standing": standing, "revision": minute}
-        officer("answers/accept", seen=seen)
+        seen = {"district_id": district, "closures": closures(minute), "standing": standing, "revision": 2 * minute}
+        officer("answers/object", seen=seen, reason="No.", takes_back=False)
+        officer("answers/accept", seen=seen | {"standing": "objected", "revision": 2 * minute + 1})
+
+    assert len(admin("overview/get")["districts"][0]["consent"]["accepted"]) == 500 * CHANGES
 
 
 def check_schedule():
-    assert [it["closure"] for it in client()("schedule/get")["stretches"]] == closures(9)
+    assert [it["closure"] for it in client()("schedule/get")["stretches"]] == closures(CHANGES - 1)
 
 
-for step in [agree_ten_times, check_schedule]:
+for step in [agree_many_times, check_schedule]:
     server = start_server()
     try:
         wait_for("ready")
