@@ -61,8 +61,9 @@ pub fn Consent.covers(self, closure: Closure) -> Bool {
   @accepted.any(it => contains(it, closure))
 }
 
+// The times come first, since they're much quicker to compare.
 pub fn contains(outer: Closure, inner: Closure) -> Bool {
-  outer.street == inner.street and outer.closes <= inner.closes and inner.reopens <= outer.reopens
+  outer.closes <= inner.closes and inner.reopens <= outer.reopens and outer.street == inner.street
 }
 
 pub fn Consent.standing(self, current: [Closure]) -> Standing {
@@ -88,6 +89,7 @@ pub fn Consent.accepting(self, current: [Closure]) -> Consent {
   claim every earlier in @accepted { result.accepted.has(earlier) }
   claim result.accepted.size >= @accepted.size and result.accepted[..@accepted.size] == @accepted
   claim every closure in result.accepted { @accepted.has(closure) or current.has(closure) }
+  claim every closure in result.accepted[@accepted.size..] { current.has(closure) }
   claim result.objected_to is none and result.revision == @revision + 1
 
   Consent {

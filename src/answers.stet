@@ -47,9 +47,7 @@ export mutation accept(user: User, edit db: State, edit tx: Tx, seen: Seen<Quest
   }
 
   // Nothing is newly accepted that the officer wasn't shown, and all that they were shown is.
-  claim every it in db.consent_of(id).accepted {
-    (old db).consent_of(id).accepted.has(it) or seen.value.closures.has(it)
-  }
+  claim every it in db.consent_of(id).accepted[earlier.size..] { seen.value.closures.has(it) }
 
   claim if succeeds {
     every it in seen.value.closures { was_accepted(it, db.consent_of(id)) }

@@ -122,8 +122,12 @@ pub State is saved_state.Stored {
     proved require kept_own_answers
 
     only_planned = consents.all_changes(before.consents, (id, _, _) => {
-      (accepted, planned) = (before.consent_of(id).accepted, before.closures_of(id))
-      after.consent_of(id).accepted.all(closure => accepted.has(closure) or planned.has(closure))
+      (was, now) = (before.consent_of(id).accepted, after.consent_of(id).accepted)
+      planned = before.closures_of(id)
+
+      // What was accepted only grows at its end, and is too long to search for each closure.
+      kept = if now.starts_with(was) { was.size } else { 0 }
+      now[kept..].all(closure => planned.has(closure))
     })
 
     kept_planned =
