@@ -1,6 +1,7 @@
 #!/usr/bin/env python3
 """Takes the largest course through the built server: sixty changes, each objected to
-and then accepted, and a restart. No call may keep the server busy for long, however much is saved.
+and then accepted, a restart, and a flood of objections. No call may keep the server busy for long,
+however much is saved.
 
 The closures are worked out here with fractions, and the server refuses an answer whose closures
 aren't exactly its own.
@@ -95,7 +96,22 @@ def check_schedule():
     assert [it["closure"] for it in client()("schedule/get")["stretches"]] == closures(CHANGES - 1)
 
 
-for step in [agree_many_times, check_schedule]:
+def outlast_a_flood():
+    admin, officer = client(), client()
+    admin("account/sign_in", email="admin@example.com", password=PASSWORD)
+    officer("account/sign_in", email="hal@example.com", password=PASSWORD)
+    district = admin("overview/get")["districts"][0]["id"]
+    seen = {"district_id": district, "closures": closures(CHANGES - 1), "standing": "agreed", "revision": 2 * CHANGES}
+    for _ in range(1200):
+        officer("answers/object", seen=seen, reason="No.", takes_back=False)
+        seen |= {"standing": "objected", "revision": seen["revision"] + 1}
+
+    # The district's screen needs both of these.
+    assert admin("overview/get")["districts"][0]["last_reason"] == "No."
+    assert admin("history/of_district", district_id=district)
+
+
+for step in [agree_many_times, check_schedule, outlast_a_flood]:
     server = start_server()
     try:
         wait_for("ready")
