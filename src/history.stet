@@ -33,9 +33,14 @@ pub fn record(edit db: State, edit tx: Tx, district_id: Str, take event: Event) 
   db.history.insert((district_id, tx.new_id()), Private(district_id, entry))
 }
 
+pub const page_size = 50
+
 // The newest comes first.
 export query of_district(user: User, db: State, district_id: Text) -> List<ShownEntry> {
   claim succeeds == (user.role >= Role.organizer.rank() or db.posts.row(user.id) == district_id)
+
+  // However long a history gets, its reply doesn't grow.
+  claim if succeeds { result.size <= page_size }
 
   access.check_may_open(db, user, district_id)
   shown(db, user, district_id)
