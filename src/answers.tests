@@ -172,7 +172,7 @@ test "an objection is saved once, even if the server crashes or its disk fails" 
     hal.send(objection)
     kill()
     start([])
-    entries = town.olga.send(Server.history.of_district(town.harbor))
+    entries = town.olga.send(Server.history.of_district(town.harbor)).entries
     expect entries.count(entry => entry.event is :objected(_)) == 1
     expect town.question(town.harbor).standing is :objected
   })

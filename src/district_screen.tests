@@ -132,8 +132,8 @@ test "the history notes a change to the plan only where it moved a closure" {
   play(() => {
     town = planned_town()
     town.change_plan(race => { race.course[2].length = 3 })
-    expect town.olga.send(Server.history.of_district(town.old_town)).size == 2
-    expect town.olga.send(Server.history.of_district(town.harbor)).size == 1
+    expect town.olga.send(Server.history.of_district(town.old_town)).entries.size == 2
+    expect town.olga.send(Server.history.of_district(town.harbor)).entries.size == 1
   })
 }
 
@@ -154,6 +154,34 @@ test "the history keeps the times that were accepted, whatever the plan becomes"
     tab.click(css("summary", text: "The times, on Sunday, May 2, 2027"))
     expect tab.texts(css("details li")) == ["Quay, 09:06–09:52"]
     expect tab.texts(css(".summary"))[0] == "olga changed the plan. The district is asked again."
+  })
+}
+
+test "a long history is read a page at a time, with each entry once, while more are written" {
+  play(() => {
+    // The plan's own entry is the oldest, so these fill two pages, or run one over.
+    (town, count) = (planned_town(), each(99, 100))
+    for number in 0..count {
+      town.olga.send(Server.history.write(town.harbor, "{number}"))
+    }
+
+    tab = town.olga.open_tab("/districts/{town.harbor}")
+    var messages = tab.texts(css("blockquote")), pages = 1
+    while tab.is_visible("Older entries") {
+      tab.click("Older entries")
+      town.olga.send(Server.history.write(town.harbor, "Meanwhile"))
+      wait(15s)
+      messages.append(tab.texts(css("blockquote")))
+      pages += 1
+    }
+
+    expect messages == List.filled_by(count, i => "{count - 1 - i}")
+    expect pages == (if count == 99 { 2 } else { 3 })
+      and tab.has_text(css(".history"), "changed the plan")
+
+    tab.type("Message", "Read it all.")
+    tab.click("Send")
+    expect tab.texts(css("blockquote"))[0] == "Read it all."
   })
 }
 

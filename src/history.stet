@@ -35,20 +35,36 @@ pub fn record(edit db: State, edit tx: Tx, district_id: Str, take event: Event) 
 
 pub const page_size = 50
 
-// The newest comes first.
-export query of_district(user: User, db: State, district_id: Text) -> List<ShownEntry> {
+// The newest entry comes first. If there are older ones, pass `older` as `before` to get them.
+pub data HistoryPage { entries: List<ShownEntry>, older: Text? }
+
+export query of_district(
+  user: User,
+  db: State,
+  district_id: Text,
+  before: Text? = none,
+) -> HistoryPage {
   claim succeeds == (user.role >= Role.organizer.rank() or db.posts.row(user.id) == district_id)
 
   // However long a history gets, its reply doesn't grow.
-  claim if succeeds { result.size <= page_size }
+  claim if succeeds { result.entries.size <= page_size }
 
   access.check_may_open(db, user, district_id)
-  shown(db, user, district_id)
+  (keys, older) = page_of(keys_of(db, district_id), before)
+  HistoryPage { entries: shown(db, user, keys), older }
 }
 
-pub fn shown(db: State, user: User, district_id: Str) -> List<ShownEntry> {
-  entries = keys_of(db, district_id).reversed().map(key => shown_at(db, user, key))
-  entries.filter_map(entry => copy entry)
+// One page's keys, newest first, and the id that the next page is before.
+pub fn page_of(keys: [(Text, Text)], before: Text?) -> (List<(Text, Text)>, Text?) {
+  claim result.0.size <= page_size and every key in result.0 { keys.has(key) }
+
+  end = keys.find_where(key => before is some(id) and key.1 >= id) else keys.size
+  start = max(0, end - page_size)
+  (keys[start..end].reversed(), if start > 0 { some(copy keys[start].1) } else { none })
+}
+
+pub fn shown(db: State, user: User, keys: [(Text, Text)]) -> List<ShownEntry> {
+  keys.map(key => shown_at(db, user, key)).filter_map(entry => copy entry)
 }
 
 pub fn shown_at(db: State, user: User, key: (Text, Text)) -> ShownEntry? {

@@ -15,7 +15,8 @@ test "an officer who is invited to a district has it as soon as they sign in" {
     town.olga.send(Server.officers.invite(town.harbor, "Hal", "hal@example.com"))
     anonymous().send(Server.reset.set_password(mailed_code("hal", since), "a-password"))
     expect signed_in("hal").send(Server.account.me()).district_id == town.harbor
-    expect town.olga.send(Server.history.of_district(town.harbor))[0].event is :appointed("Hal")
+    expect town.olga.send(Server.history.of_district(town.harbor)).entries[0].event
+      is :appointed("Hal")
   })
 }
 
@@ -101,7 +102,7 @@ test "only a district's officers and the organizers read or write its history" {
     town = planned_town()
     (hal, otto) = (town.officer("hal", town.harbor), town.officer("otto", town.old_town))
     hal.send(Server.history.write(town.harbor, "Is the ferry affected?"))
-    newest = copy town.olga.send(Server.history.of_district(town.harbor))[0]
+    newest = copy town.olga.send(Server.history.of_district(town.harbor)).entries[0]
     expect newest.author == "hal" and newest.event is :wrote("Is the ferry affected?")
     expect otto.send(Server.history.of_district(town.harbor)) fails e and e.kind is :forbidden
     expect otto.send(Server.history.write(town.harbor, "Hi")) fails e and e.kind is :forbidden
@@ -151,7 +152,8 @@ test "an officer whose invitation is withdrawn leaves their district, and their 
     town.olga.send(Server.people.withdraw(hal.id))
 
     expect town.olga.send(Server.overview.get()).districts[1].officers.is_empty()
-    expect town.olga.send(Server.history.of_district(town.harbor))[0].event is :dismissed("Hal")
+    expect town.olga.send(Server.history.of_district(town.harbor)).entries[0].event
+      is :dismissed("Hal")
     expect anonymous().send(Server.reset.set_password(code, "a-password")) fails e
       and e.kind is :invalid
   })

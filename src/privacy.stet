@@ -193,13 +193,14 @@ pub fn no_history_tells(
   district_id: Str,
   user: User,
   asked_id: Text,
+  before: Text?,
 ) -> ProofOnly<Bool> fails nothing {
   proved require are_alike(one, other, district_id) and is_outsider(one, user, district_id)
   claim result
 
-  proof if asked_id != district_id { same_shown(one, other, district_id, user, asked_id) }
-  first = outcome(() => history.of_district(user, one, asked_id))
-  second = outcome(() => history.of_district(user, other, asked_id))
+  proof if asked_id != district_id { same_shown(one, other, district_id, user, asked_id, before) }
+  first = outcome(() => history.of_district(user, one, asked_id, before))
+  second = outcome(() => history.of_district(user, other, asked_id, before))
   proof_only(identical(first, second))
 }
 
@@ -215,12 +216,22 @@ proof fn same_reason(one: State, other: State, district_id: Str, user: User, id:
   }
 }
 
-proof fn same_shown(one: State, other: State, district_id: Str, user: User, id: Str) {
+proof fn same_shown(
+  one: State,
+  other: State,
+  district_id: Str,
+  user: User,
+  id: Str,
+  before: Text?,
+) {
   require are_alike(one, other, district_id) and id != district_id
-  claim identical(history.shown(one, user, id), history.shown(other, user, id))
+
+  spec keys = history.page_of(history.keys_of(one, id), before).0
+  claim identical(history.keys_of(one, id), history.keys_of(other, id))
+  claim identical(history.shown(one, user, keys), history.shown(other, user, keys))
 
   same_keys(one, other, district_id, id)
-  prove every key in history.keys_of(one, id).reversed() {
+  prove every key in keys {
     identical(history.shown_at(one, user, key), history.shown_at(other, user, key))
   }
 }

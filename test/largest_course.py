@@ -108,7 +108,7 @@ def outlast_a_flood():
 
     # The district's screen needs both of these.
     assert admin("overview/get")["districts"][0]["last_reason"] == "No."
-    assert admin("history/of_district", district_id=district)
+    assert len(admin("history/of_district", district_id=district)["entries"]) == 50
 
 
 for step in [agree_many_times, check_schedule, outlast_a_flood]:

@@ -14,15 +14,15 @@ import ./history_list { HistoryList }
 import ./layout { Shell }
 import ./standings { StandingBadge }
 
-view DistrictScreen(id: Text) at "/districts/{id}" in Shell {
+view DistrictScreen(id: Text, before: Text? = none) at "/districts/{id}" in Shell {
   live all = await Server.overview.get()
-  live entries = await Server.history.of_district(id)
+  live page = await Server.history.of_district(id, before)
 
   if @all.districts.first_where(it => it.id == id) is some(district) {
     <title>{district.name}</title>
     <District all={@all} district={district}/>
     <div class={if @all.may_manage { "with-aside" } else { "stack" }}>
-      <HistoryList district_id={id} entries={@entries}/>
+      <HistoryList district_id={id} page={@page} is_newest={before is none}/>
       if @all.may_manage {
         <aside class="stack">
           <OfficersCard district={district}/>

@@ -1,12 +1,13 @@
 // A district's history, and the box for adding a message to it.
 import icons { Icon }
+import router
 import widgets/relative_time { RelativeTime }
 import ../../share/closures { Closure }
 import ../../share/consent { Standing }
 import ../../share/wording
-import ../../src/history { Event, ShownEntry }
+import ../../src/history { Event, HistoryPage, ShownEntry }
 
-pub view HistoryList(district_id: Text, entries: List<ShownEntry>) {
+pub view HistoryList(district_id: Text, page: HistoryPage, is_newest: Bool) {
   <section class="card stack">
     <hgroup>
       <h2>"History"</h2>
@@ -17,6 +18,7 @@ pub view HistoryList(district_id: Text, entries: List<ShownEntry>) {
       on.submit={
         await Server.history.write(district_id, form)
         form.reset()
+        if not is_newest { router.push("/districts/{district_id}") }
       }
     >
       <div>
@@ -30,10 +32,17 @@ pub view HistoryList(district_id: Text, entries: List<ShownEntry>) {
       </div>
       <button>"Send"</button>
     </form>
-    if entries.is_empty() { <p class="muted">"Nothing has happened here yet."</p> }
+    if not is_newest {
+      <a href="/districts/{district_id}">"Newest entries"</a>
+    } else if page.entries.is_empty() {
+      <p class="muted">"Nothing has happened here yet."</p>
+    }
     <ol class="history">
-      for entry in entries { <HistoryEntry entry={entry}/> }
+      for entry in page.entries { <HistoryEntry entry={entry}/> }
     </ol>
+    if page.older is some(id) {
+      <a href="/districts/{district_id}?before={id}">"Older entries"</a>
+    }
   </section>
 }
 
