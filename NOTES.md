@@ -1,12 +1,14 @@
 # Notes
 
 ## Open questions
-The brief leaves these open. Each says what the app does today.
+The brief leaves these open. Each says what the app does today. **Settle 1 and 4 before a release,** since each lets a street be published as agreed when its district's officer never agreed to it.
 
-1. **Is a longer segment a bigger closure?** Today a closure is a street's name and its times. Changing a length only asks a district again if it moves a time outside what was accepted. Changing a street's name always asks, since it may be another street.
-2. **Does a new acceptance replace the one before?** Today it adds to it. If the race moves and then moves back, even to another day, the districts aren't asked about the first times again. An officer who wants to take those back objects, and says so.
+1. **Is a longer segment a bigger closure?** Today a closure is a street's name and its times. Changing a length only asks a district again if it moves a time outside what was accepted. So 4.1 km of a street can become 6.5 km, at a faster pace, and stay agreed, and two parts of a street that have one name share their consent. The alternative is to ask whenever a segment gets longer, or a street gets another segment. Changing a street's name always asks, since it may be another street, even if only a capital or a space inside it differs.
+2. **Does a new acceptance replace the one before?** Today it adds to it. If the race moves and then moves back, even to another day, the districts aren't asked about the first times again. An officer who wants to take those back objects, and says so. They can't while their district is off the course, so a course that returns to it is agreed and published with no mail. The alternative is for a district's consent to lapse when it leaves the course.
 3. **What do visitors see while some districts haven't agreed?** Today they see the closures of each district that has, and only the names of the others, with a warning that more streets will close. The spreadsheet ends with a row for each of those, which has no times.
-4. **Who vouches for an officer?** Today the organizers appoint them. An organizer's account can't answer, but nothing stops an organizer from inviting a second address of their own. The district's history shows who was appointed and who answered.
+4. **Who vouches for an officer?** Today the organizers appoint them. An organizer's account can't answer, but nothing stops an organizer from inviting a second address of their own. The district's history shows who was appointed and who answered, but only by the name that the organizer typed, and its other officers get no mail. So an organizer can overturn an objection under the real officer's name. The alternatives are to show addresses in the history and mail a district's officers about each appointment, or to let only admins appoint.
+5. **When is a race over?** Today it's at noon UTC on the next day, since the server doesn't know the town's time zone. So answers and changes are still taken for a while after most races, and a night race in the Americas is called over while its last streets are closed. Times also ignore a change of the clocks during the race. The alternative is to give the plan a time zone, and end the race when its last street reopens.
+6. **How much may an officer write?** Today there's no limit. A script that's signed in as one can add hundreds of messages a second, each of which is kept for good and mails every organizer, until the account is disabled or the server is full. The alternative is a limit for each day.
 
 ## Rules that must always hold
 Who may see and do what:
@@ -34,11 +36,10 @@ An officer who has no district sees only what a visitor does.
 
 ## Other rules
 - A server plans one marathon. For next year's, change the date, and every district is asked again, even one that never answered.
-- Times are those on the town's clocks. A change of the clocks during the race isn't allowed for.
-- A race is over once its date has ended everywhere on Earth, which is at noon UTC on the next day.
-- There's no signing up. Organizers invite the officers. An invitation lasts a week. Inviting or appointing someone who has no password yet sends a new one, which ends the old.
+- Times are those on the town's clocks.
+- There's no signing up. Organizers invite the officers. An invitation lasts a week. Inviting or appointing someone who has no password yet sends a new one, which ends the old. Nothing else does, so an officer who has let theirs expire has to ask an organizer.
 - A district may have several officers, and any of them answers for it. An officer has one district. They lose it if their account is disabled, or becomes an organizer's. An answer stays with the district when its officer leaves.
-- An objection stands until the district accepts, or its closures change. If they change to ones that it accepted before, it's agreed again, and otherwise it's asked again.
+- An objection stands until the district accepts, or its closures change. If they change to ones that it accepted before, it's agreed again, and otherwise it's asked again. If they come back to the very ones that it objected to, and it hasn't answered since, the objection stands again.
 - An officer may object after accepting, which takes back all that the district has accepted.
 - An organizer's unsaved plan stays on their device, even through a sign-out, until they save or discard it.
 - A history is shown 50 entries at a time, newest first.
