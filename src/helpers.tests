@@ -6,7 +6,7 @@
 //     Mill Lane   Old Town   6.4 to 10     09:19 to 10:20
 import calls { Edit, Seen }
 import time
-import server/scenarios { TestClient }
+import server/scenarios { Checkpoint, TestClient, wait }
 import ../share/closures
 import ../share/consent { Standing }
 import ../share/pace { Pace }
@@ -95,4 +95,20 @@ pub fn Town.accept(self, officer: TestClient, district_id: Str) {
 
 pub fn Town.object(self, officer: TestClient, district_id: Str, reason: Reason) {
   officer.send(Server.answers.object(Seen.of(@question(district_id)), reason))
+}
+
+// The town once both districts have accepted, with Harbor's Hal and Old Town's Otto. No mail is
+// waiting.
+pub fn agreed_town() -> (Town, TestClient, TestClient) {
+  town = planned_town()
+  (hal, otto) = (town.officer("hal", town.harbor), town.officer("otto", town.old_town))
+  town.accept(hal, town.harbor)
+  town.accept(otto, town.old_town)
+  wait(30s)
+  (town, hal, otto)
+}
+
+pub fn mails_to(name: Str, since: Checkpoint) -> List<Text> {
+  wait(30s)
+  since.outgoing_calls("MAIL {name}@example.com").map(call => copy call.body)
 }

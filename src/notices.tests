@@ -1,18 +1,13 @@
 import test_tabs { css }
-import server/scenarios { Checkpoint, checkpoint, set_peer, wait }
+import server/scenarios { checkpoint, set_peer, wait }
 import ./account { signed_in }
-import ./helpers { pace, planned_town }
+import ./helpers { mails_to, pace, planned_town }
 import ./history
 import ./main { play }
 import ./overview
 import ./people { invited }
 
 with scenarios
-
-fn mails_to(name: Str, since: Checkpoint) -> List<Text> {
-  wait(30s)
-  since.outgoing_calls("MAIL {name}@example.com").map(call => copy call.body)
-}
 
 test "an officer who is appointed is told that their district is waiting" {
   play(() => {

@@ -2,17 +2,10 @@ import test_tabs { becomes_true, css, open_tab, wait }
 import time
 import server/scenarios { anonymous }
 import ./districts
-import ./helpers { pace, planned_town, Town }
+import ./helpers { agreed_town, pace, planned_town }
 import ./main { play }
 
 with scenarios, test_tabs
-
-fn agreed_town() -> Town {
-  town = planned_town()
-  town.accept(town.officer("hal", town.harbor), town.harbor)
-  town.accept(town.officer("otto", town.old_town), town.old_town)
-  town
-}
 
 test "a visitor is told when there's no course, or nothing has been agreed" {
   play(() => {
@@ -26,7 +19,7 @@ test "a visitor is told when there's no course, or nothing has been agreed" {
 
 test "a visitor sees the times as they are now, and not the wider ones that were accepted" {
   play(() => {
-    agreed_town().change_plan(race => { race.timing.slowest = pace(420) })
+    agreed_town().0.change_plan(race => { race.timing.slowest = pace(420) })
     tab = open_tab("/")
     expect tab.is_visible("Every district has agreed. These are all the closures.")
     expect tab.is_visible("Sunday, May 2, 2027")
@@ -37,7 +30,7 @@ test "a visitor sees the times as they are now, and not the wider ones that were
 
 test "a district leaves the schedule when it's asked again, or takes back its acceptance" {
   play(() => {
-    town = agreed_town()
+    (town, _, _) = agreed_town()
     if each(true, false) {
       town.change_plan(race => { race.course[2].length = 4 })
     } else {
@@ -53,7 +46,7 @@ test "a district leaves the schedule when it's asked again, or takes back its ac
 
 test "a district that's off the course isn't listed, and doesn't hold the schedule up" {
   play(() => {
-    town = agreed_town()
+    (town, _, _) = agreed_town()
     _ = town.olga.send(Server.districts.add("Hills"))
     town.change_plan(race => race.course.truncate(1))
     shown = anonymous().send(Server.schedule.get()) else panic("there's a course")
