@@ -8,7 +8,9 @@ pub type Minute = Int
 pub const minutes_a_day = 1_440
 const ms_a_minute = 60_000
 
-pub data Closure { street: Text, closes: Minute, reopens: Minute }
+// `street_meters` is the length of the whole street in its district, however many segments that
+// is. It's only none in an answer from before lengths were saved, which goes by its times alone.
+pub data Closure { street: Text, closes: Minute, reopens: Minute, street_meters: Int? = none }
 
 // A segment in its place on the course. `from` and `to` are in meters from the start.
 pub data Stretch { district_id: Text, from: Int, to: Int, closure: Closure }
@@ -29,6 +31,15 @@ spec fn is_rounded_outward(timing: Timing, stretch: Stretch) -> Bool {
     and (reopens - 1) * 60_000 < last_leaves <= reopens * 60_000
 }
 
+// A street's length is the sum of the district's segments that have its name.
+pub spec fn length_of(course: [Segment], district_id: Str, street: Str) -> Int {
+  course.sum(it => if it.district_id == district_id and it.street == street {
+    it.length.units
+  } else {
+    0
+  })
+}
+
 // The stretch is the segment at this position, and begins where the ones before it end.
 spec fn is_segment_at(course: [Segment], position: Size, stretch: Stretch) -> Bool {
   position < course.size
@@ -47,6 +58,10 @@ pub fn stretches(race: Plan) -> List<Stretch> {
   claim result.size == race.course.size
   claim every i in 0..result.size { is_segment_at(race.course, i, result[i]) }
   claim every stretch in result { is_rounded_outward(race.timing, stretch) }
+  claim every it in result {
+    it.closure.street_meters is some(meters)
+      and meters == length_of(race.course, it.district_id, it.closure.street)
+  }
 
   var placed = List<Stretch>(), from = 0
   for segment in race.course {

@@ -24,12 +24,17 @@ pub fn is_newly_asked(before: Standing, after: Standing, was_over: Bool) -> Bool
   after.needs_answer() and (was_over or not before.needs_answer())
 }
 
-// The brief's rule, for the claims to go by.
+// The rule, for the claims to go by. One acceptance has to hold both the times and the length.
 pub spec fn was_accepted(closure: Closure, consent: Consent) -> Bool {
   any earlier in consent.accepted {
     earlier.street == closure.street
       and earlier.closes <= closure.closes
       and closure.reopens <= earlier.reopens
+      and if earlier.street_meters is some(most) {
+        closure.street_meters is some(meters) and meters <= most
+      } else {
+        true
+      }
   }
 }
 

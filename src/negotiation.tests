@@ -2,7 +2,7 @@
 // a plain model that shares no code with it.
 import calls { Seen }
 import server/scenarios { anonymous, checkpoint, wait }
-import ../share/plan { Kilometers }
+import ../share/plan { Kilometers, Street }
 import ./answers { Question }
 import ./helpers { pace, planned_town, race_day }
 import ./main { play }
@@ -17,6 +17,7 @@ type Step =
   | fastest(Nudge)
   | slowest(Nudge)
   | length(Position, Nudge)
+  | street(Position, Position)  // It gives a segment one of the three names.
   | district(Position, Bool)
   | accept(Bool)
   | object(Bool)
@@ -24,14 +25,17 @@ type Step =
 
 type Steps = List<Step> where it.size <= 20
 
-// A street's position, and the minutes of the day at which it closes and reopens.
-type Times = (Int, Int, Int)
+const street_names: List<Street> = ["High St", "Quay", "Mill Lane"]
+
+// A street's number, the minutes of the day at which it closes and reopens, and its whole length.
+type Times = (Int, Int, Int, Int)
 
 data Model {
   start: Int = 30,
   fastest: Int = 180,
   slowest: Int = 480,
   meters: List<Int> = [2_300, 4_100, 3_600],
+  streets: List<Int> = [0, 1, 2],
   in_harbor: List<Bool> = [false, true, false],
   accepted: List<(Bool, Times)> = [],
   objected_to: Map<Bool, List<Times>> = Map(),
@@ -43,7 +47,12 @@ fn Model.times(self, position: Int) -> Times {
   var closes = 0, reopens = 0
   while (closes + 1) * 60_000 <= from * @fastest { closes += 1 }
   while reopens * 60_000 < to * @slowest { reopens += 1 }
-  (position, 540 + @start + closes, 540 + @start + reopens)
+  same_street = [0, 1, 2].filter(
+    it => @streets[it] == @streets[position] and @in_harbor[it] == @in_harbor[position]
+  )
+
+  whole = same_street.sum(it => @meters[it])
+  (@streets[position], 540 + @start + closes, 540 + @start + reopens, whole)
 }
 
 fn Model.wanted(self, is_harbor: Bool) -> List<Times> {
@@ -53,7 +62,11 @@ fn Model.wanted(self, is_harbor: Bool) -> List<Times> {
 fn Model.has_agreed(self, is_harbor: Bool) -> Bool {
   @wanted(is_harbor).all(now => {
     @accepted.any(
-      ((by, then)) => by == is_harbor and then.0 == now.0 and then.1 <= now.1 and now.2 <= then.2
+      ((by, then)) => by == is_harbor
+        and then.0 == now.0
+        and then.1 <= now.1
+        and now.2 <= then.2
+        and now.3 <= then.3
     )
   })
 }
@@ -68,6 +81,7 @@ fn Model.apply(edit self, step: Step) {
     :fastest(nudge) => @fastest = 180 + nudge * 7
     :slowest(nudge) => @slowest = 480 + nudge * 7
     :length(position, nudge) => @meters[position] += nudge * 31
+    :street(position, street) => @streets[position] = street
     :district(position, is_harbor) => @in_harbor[position] = is_harbor
     :accept(by) => if not @has_agreed(by) {
       @accepted.extend(@wanted(by).map(times => (by, times)))
@@ -86,6 +100,7 @@ fn Model.save(self, town: helpers.Town) {
     race.timing.fastest = pace(@fastest)
     race.timing.slowest = pace(@slowest)
     for position in 0..3 {
+      race.course[position].street = street_names[@streets[position]]
       race.course[position].length = Kilometers.units(@meters[position])
       race.course[position].district_id = if @in_harbor[position] {
         town.harbor
@@ -100,9 +115,15 @@ fn published() -> List<Times> {
   midnight = race_day.day_number() * 1_440
   shown = anonymous().send(Server.schedule.get()) else panic("there's a course")
   shown.stretches.map(it => {
-    position =
-      ["High St", "Quay", "Mill Lane"].find(it.closure.street) else panic("it's on the course")
-    (Int(position), it.closure.closes - midnight, it.closure.reopens - midnight)
+    street =
+      street_names.find_where(name => name == it.closure.street) else panic("it's one of them")
+    whole = shown.stretches
+      .filter(
+        other => other.district_id == it.district_id and other.closure.street == it.closure.street
+      )
+      .sum(other => other.to - other.from)
+
+    (Int(street), it.closure.closes - midnight, it.closure.reopens - midnight, whole)
   })
 }
 
@@ -169,5 +190,22 @@ test "the model agrees when the plan goes back and forth around an objection" wi
     :accept(true),
     slowest,
     back,
+  ]))
+}
+
+// Nor do they often give Old Town's two segments one name, and then change its length.
+test "the model agrees when a street of two segments shrinks, grows and leaves" with scenarios {
+  (shorter, longer) = (Step.length(0, -1), Step.length(2, 1))
+  play(() => negotiate([
+    :street(2, 0),
+    :accept(false),
+    :slowest(-3),
+    shorter,
+    longer,
+    longer,
+    each(Step.accept(false), :object(false)),
+    :district(2, true),
+    :district(2, false),
+    shorter,
   ]))
 }

@@ -33,6 +33,20 @@ export query get(db: State, now: Now) -> Schedule? by anyone {
     every it in shown.stretches { was_accepted(it.closure, db.consent_of(it.district_id)) }
   }
 
+  // Nor more of a street than was accepted for those times, however the plan divides it.
+  claim if succeeds and result is some(shown) and db.race is some(planned) {
+    every it in shown.stretches {
+      any earlier in db.consent_of(it.district_id).accepted {
+        earlier.street == it.closure.street
+          and earlier.closes <= it.closure.closes
+          and it.closure.reopens <= earlier.reopens
+          and if earlier.street_meters is some(most) {
+            closures.length_of(planned.course, it.district_id, earlier.street) <= most
+          }
+      }
+    }
+  }
+
   // A visitor who is told that every district has agreed is shown every closure.
   claim if succeeds
       and result is some(shown)
