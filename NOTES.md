@@ -1,9 +1,8 @@
 # Notes
 
 ## Open questions
-The brief leaves these open. Each says what the app does today. **Settle 1 and 4 before a release,** since each lets a street be published as agreed when its district's officer never agreed to it.
+The brief leaves these open. Each says what the app does today. **Settle 4 before a release,** since it lets a street be published as agreed when its district's officer never agreed to it.
 
-1. **Is a longer segment a bigger closure?** Today a closure is a street's name and its times. Changing a length only asks a district again if it moves a time outside what was accepted. So 4.1 km of a street can become 6.5 km, at a faster pace, and stay agreed, and two parts of a street that have one name share their consent. The alternative is to ask whenever a segment gets longer, or a street gets another segment. Changing a street's name always asks, since it may be another street, even if only a capital or a space inside it differs.
 2. **Does a new acceptance replace the one before?** Today it adds to it. If the race moves and then moves back, even to another day, the districts aren't asked about the first times again. An officer who wants to take those back objects, and says so. They can't while their district is off the course, so a course that returns to it is agreed and published with no mail. The alternative is for a district's consent to lapse when it leaves the course.
 3. **What do visitors see while some districts haven't agreed?** Today they see the closures of each district that has, and only the names of the others, with a warning that more streets will close. The spreadsheet ends with a row for each of those, which has no times.
 4. **Who vouches for an officer?** Today the organizers appoint them. An organizer's account can't answer, but nothing stops an organizer from inviting a second address of their own. The district's history shows who was appointed and who answered, but only by the name that the organizer typed, and its other officers get no mail. So an organizer can overturn an objection under the real officer's name. The alternatives are to show addresses in the history and mail a district's officers about each appointment, or to let only admins appoint.
@@ -24,11 +23,11 @@ An officer who has no district sees only what a visitor does.
 
 - A street is closed from when the first runner enters it until the last runner leaves it, rounded outward to whole minutes. No runner is ever on an open street.
 - Only a district's own officer answers for it. An organizer never does.
-- An officer only ever accepts the times that they were shown, and never answers from a screen that's older than their district's latest answer.
+- An officer only ever accepts the times and lengths that they were shown, and never answers from a screen that's older than their district's latest answer.
 - An objection always has a reason, which only that district's officers and the organizers can read.
-- A district counts as agreed only while each of its closures is within one that it has accepted for that street.
+- A district counts as agreed only while each of its closures is within one that it has accepted for that street. That one acceptance has to hold its times, and be for at least the street's present length.
 - A district that has agreed is asked again only if a closure falls outside what it accepted.
-- Visitors never see a closure that its district hasn't accepted.
+- Visitors never see more of a street closed, or closed for longer, than its district accepted.
 - Only organizers change the plan, the districts and who their officers are.
 - Every segment is in a district that exists.
 - Every answer is in its district's history, and nobody can change or remove it.
@@ -37,6 +36,10 @@ An officer who has no district sees only what a visitor does.
 ## Other rules
 - A server plans one marathon. For next year's, change the date, and every district is asked again, even one that never answered.
 - Times are those on the town's clocks.
+- A street's length is the sum of the district's segments that have its name. One meter more than was accepted asks again. Shortening a street, splitting it or growing it back asks nobody, so long as the times are covered.
+- A change of a street's length is a change of its closures: in the preview, the mail and the history, for whether an objection stands, and for whether a screen is too old to answer from.
+- An acceptance or an objection from before lengths were saved goes by its times alone.
+- Any change to a street's name asks again, even if only a capital or a space inside it differs.
 - There's no signing up. Organizers invite the officers. An invitation lasts a week. Inviting or appointing someone who has no password yet sends a new one, which ends the old. Nothing else does, so an officer who has let theirs expire has to ask an organizer.
 - A district may have several officers, and any of them answers for it. An officer has one district. They lose it if their account is disabled, or becomes an organizer's. An answer stays with the district when its officer leaves.
 - An objection stands until the district accepts, or its closures change. If they change to ones that it accepted before, it's agreed again, and otherwise it's asked again. If they come back to the very ones that it objected to, and it hasn't answered since, the objection stands again.

@@ -63,9 +63,11 @@ pub fn stretches(race: Plan) -> List<Stretch> {
       and meters == length_of(race.course, it.district_id, it.closure.street)
   }
 
+  lengths = street_lengths(race.course)
   var placed = List<Stretch>(), from = 0
   for segment in race.course {
-    stretch = place(race.timing, segment, from)
+    street_meters = lengths.get((segment.district_id, segment.street)) else panic("it was added")
+    stretch = place(race.timing, segment, from, street_meters)
     from = stretch.to
     placed.push(stretch)
   }
@@ -73,7 +75,23 @@ pub fn stretches(race: Plan) -> List<Stretch> {
   placed
 }
 
-fn place(timing: Timing, segment: Segment, from: Int) -> Stretch {
+// In meters, by district and street.
+fn street_lengths(course: [Segment]) -> Map<(Text, Text), Int> {
+  claim every key: (Text, Text) { (result.get(key) else 0) == length_of(course, key.0, key.1) }
+
+  var lengths = Map<(Text, Text), Int>()
+  for done, segment in course {
+    invariant every key: (Text, Text) {
+      (lengths.get(key) else 0) == length_of(course[..done], key.0, key.1)
+    }
+
+    lengths.get_or_insert((segment.district_id, segment.street), 0) += segment.length.units
+  }
+
+  lengths
+}
+
+fn place(timing: Timing, segment: Segment, from: Int, street_meters: Int) -> Stretch {
   claim is_rounded_outward(timing, result)
 
   (start, to) = (start_minute(timing), from + segment.length.units)
@@ -81,6 +99,7 @@ fn place(timing: Timing, segment: Segment, from: Int) -> Stretch {
     street: segment.street,
     closes: start + (from * timing.fastest.seconds).floor_div(ms_a_minute),
     reopens: start + (to * timing.slowest.seconds).ceil_div(ms_a_minute),
+    street_meters,
   }
 
   Stretch { district_id: segment.district_id, from, to, closure }

@@ -41,3 +41,10 @@ test "a night race reopens its streets on the next day" {
 }
 
 expect stretches(race_at("09:00", 180, 480, [])).is_empty()
+
+test "a street's length is that of all its segments in one district" {
+  var race = race_at("09:00", 180, 480, [1, 2, 4, 8])
+  race.course[1].street = "high st"
+  race.course[2].district_id = "b"
+  expect stretches(race).map(it => it.closure.street_meters else 0) == [9_000, 2_000, 4_000, 9_000]
+}

@@ -3,9 +3,9 @@
 import json { Json }
 import ./closures { Closure, Stretch }
 
-// `accepted` keeps the times as the officer saw them. They aren't narrowed when the plan shrinks,
-// so it can grow back without asking. Each answer raises `revision`, even one that leaves the rest
-// as it was, such as a new reason for an objection.
+// `accepted` keeps the closures as the officer saw them. They aren't narrowed when the plan
+// shrinks, so it can grow back without asking. Each answer raises `revision`, even one that leaves
+// the rest as it was, such as a new reason for an objection.
 pub data Consent {
   accepted: List<Closure> = [],
   objected_to: List<Closure>? = none,
@@ -42,10 +42,16 @@ pub spec fn has_agreed_to(current: [Closure], consent: Consent) -> Bool {
   not current.is_empty() and every closure in current { was_accepted(closure, consent) }
 }
 
+// It has objected to these very closures, or to their times if the objection has no lengths.
+pub spec fn has_objected_to(current: [Closure], consent: Consent) -> Bool {
+  consent.objected_to is some(refused)
+    and (refused == current or refused == current.map(it => Closure { ..it, street_meters: none }))
+}
+
 // A closure is outside what the district accepted, and it hasn't objected to these very closures.
 pub spec fn is_asked_about(current: [Closure], consent: Consent) -> Bool {
   any closure in current { not was_accepted(closure, consent) }
-    and not (consent.objected_to is some(refused) and refused == current)
+    and not has_objected_to(current, consent)
 }
 
 // A change from one course to another asks the district, which wasn't being asked already.
@@ -63,20 +69,31 @@ pub spec fn change_asks(
 pub fn Consent.covers(self, closure: Closure) -> Bool {
   claim result == was_accepted(closure, self)
 
-  @accepted.any(it => contains(it, closure))
+  @accepted.any(it => holds_times(it, closure) and holds_length(it, closure))
 }
 
 // The times come first, since they're much quicker to compare.
-pub fn contains(outer: Closure, inner: Closure) -> Bool {
+pub fn holds_times(outer: Closure, inner: Closure) -> Bool {
   outer.closes <= inner.closes and inner.reopens <= outer.reopens and outer.street == inner.street
+}
+
+pub fn holds_length(accepted: Closure, closure: Closure) -> Bool {
+  most = accepted.street_meters else return true
+  closure.street_meters is some(meters) and meters <= most
+}
+
+fn Consent.objects_to(self, current: [Closure]) -> Bool {
+  claim result == has_objected_to(current, self)
+
+  refused = @objected_to else return false
+  refused == current or refused == current.map(it => Closure { ..it, street_meters: none })
 }
 
 pub fn Consent.standing(self, current: [Closure]) -> Standing {
   spec is_all_accepted = every closure in current { was_accepted(closure, self) }
   claim (result is :off_course) == current.is_empty()
   claim (result is :agreed) == (not current.is_empty() and is_all_accepted)
-  claim result.needs_answer()
-    == (not is_all_accepted and not (@objected_to is some(refused) and refused == current))
+  claim result.needs_answer() == (not is_all_accepted and not has_objected_to(current, self))
 
   // Nobody is asked "again" who has never answered.
   claim if result.needs_answer() {
@@ -85,7 +102,7 @@ pub fn Consent.standing(self, current: [Closure]) -> Standing {
 
   if current.is_empty() { return :off_course }
   if current.all(closure => @covers(closure)) { return :agreed }
-  if @objected_to is some(refused) and refused == current { return :objected }
+  if @objects_to(current) { return :objected }
   if @accepted.is_empty() and @objected_to is none { :asked } else { :asked_again }
 }
 
@@ -146,7 +163,10 @@ pub proof fn no_minute_is_taken(consent: Consent, current: [Closure], at: Size, 
 pub proof fn shrinking_never_asks(consent: Consent, shown: [Closure], later: [Closure]) {
   require every small in later {
     any big in shown {
-      big.street == small.street and big.closes <= small.closes and small.reopens <= big.reopens
+      big.street == small.street
+        and big.closes <= small.closes
+        and small.reopens <= big.reopens
+        and if big.street_meters is some(most) { small.street_meters is some(it) and it <= most }
     }
   }
 

@@ -50,3 +50,23 @@ test "a closure is compared with the accepted times that fit it best" {
   expect twice.nearest(high_street(65, 90)) == high_street(70, 90)
   expect twice.nearest(Closure { street: "Mill Lane", closes: 10, reopens: 50 }) is none
 }
+
+fn quay(meters: Int?, reopens: Int = 50) -> Closure {
+  Closure { street: "Quay", closes: 10, reopens, street_meters: meters }
+}
+
+test "a street can shrink and grow back, but not by a meter more" {
+  consent = Consent {}.accepting([quay(4_100)])
+  expect consent.standing([quay(each(1, 4_099, 4_100))]) is :agreed
+  expect consent.standing([quay(4_101, reopens: 20)]) is :asked_again
+}
+
+test "an answer that was saved with no lengths goes by its times alone" {
+  (accepted, objected) = (Consent { accepted: [quay(none)] }, Consent { objected_to: [quay(none)] })
+  meters = each(1, 100_000)
+  expect accepted.standing([quay(meters)]) is :agreed
+  expect objected.standing([quay(meters)]) is :objected
+  for consent in [accepted, objected] {
+    expect consent.standing([quay(meters, reopens: 51)]) is :asked_again
+  }
+}

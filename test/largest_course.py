@@ -68,7 +68,8 @@ def closures(start_minute):
     for street, meters in zip(STREETS, METERS):
         closes = math.floor(start + km * Fraction(173, 60))
         km += Fraction(meters, 1000)
-        found.append({"street": street, "closes": closes, "reopens": math.ceil(start + km * Fraction(517, 60))})
+        reopens = math.ceil(start + km * Fraction(517, 60))
+        found.append({"street": street, "closes": closes, "reopens": reopens, "street_meters": meters})
     return found
 
 

@@ -88,10 +88,11 @@ view Span(kind: Literal, scale: Axis, from: Minute, to: Minute) {
 
 // It only explains the kinds of bar that are drawn.
 view Legend(bars: List<Bar>) {
-  live unaccepted =
-    bars.filter(bar => not (bar.accepted is some(it) and consent.contains(it, bar.stretch.closure)))
+  live unaccepted = bars.filter(
+    bar => not (bar.accepted is some(it) and consent.holds_times(it, bar.stretch.closure))
+  )
   live has_spare =
-    bars.any(bar => bar.accepted is some(it) and not consent.contains(bar.stretch.closure, it))
+    bars.any(bar => bar.accepted is some(it) and not consent.holds_times(bar.stretch.closure, it))
 
   <figcaption>
     if bars.any(bar => bar.accepted is not none) { <span><i class="granted"></i>"Accepted"</span> }
