@@ -38,6 +38,7 @@ An officer who has no district sees only what a visitor does.
 - Times are those on the town's clocks.
 - A street's length is the sum of the district's segments that have its name. One meter more than was accepted asks again. Shortening a street, splitting it or growing it back asks nobody, so long as the times are covered.
 - A change of a street's length is a change of its closures: in the preview, the mail and the history, for whether an objection stands, and for whether a screen is too old to answer from.
+- "Outside what was accepted" compares a closure with one acceptance: of those that overlap it in time, one that's long enough if there is one. It gives both lengths where the street is longer, and the chart then draws none of that closure as accepted. The history gives the lengths that each answer was for.
 - An acceptance or an objection from before lengths were saved goes by its times alone.
 - Any change to a street's name asks again, even if only a capital or a space inside it differs.
 - There's no signing up. Organizers invite the officers. An invitation lasts a week. Inviting or appointing someone who has no password yet sends a new one, which ends the old. Nothing else does, so an officer who has let theirs expire has to ask an organizer.

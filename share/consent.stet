@@ -140,10 +140,22 @@ pub fn Consent.objecting(self, current: [Closure], takes_back: Bool) -> Consent 
   }
 }
 
-// What to compare a closure with: the times accepted for its street that it's least outside.
+// What to compare a closure with: the acceptance of its street that it's least outside. One that
+// overlaps it in time comes first, and then one that's long enough.
 pub fn Consent.nearest(self, closure: Closure) -> Closure? {
   same_street = @accepted.filter(it => it.street == closure.street)
-  same_street.reversed().min_by(it => minutes_outside(closure, it))
+  same_street.reversed().min_by(
+    it => (not overlaps(it, closure), meters_outside(closure, it), minutes_outside(closure, it))
+  )
+}
+
+pub fn overlaps(one: Closure, other: Closure) -> Bool {
+  one.closes < other.reopens and other.closes < one.reopens
+}
+
+pub fn meters_outside(closure: Closure, accepted: Closure) -> Int {
+  (some(meters), some(most)) = (closure.street_meters, accepted.street_meters) else return 0
+  max(0, meters - most)
 }
 
 fn minutes_outside(closure: Closure, accepted: Closure) -> Int {

@@ -70,3 +70,13 @@ test "an answer that was saved with no lengths goes by its times alone" {
     expect consent.standing([quay(meters, reopens: 51)]) is :asked_again
   }
 }
+
+test "a closure is compared with an acceptance that's long enough, unless that's for other times" {
+  twice = Consent {}.accepting([quay(6_500, reopens: 49)]).accepting([quay(4_100)])
+  expect twice.nearest(quay(6_500)) == quay(6_500, reopens: 49)
+  expect twice.nearest(quay(4_100)) == quay(4_100)
+
+  next_day = Closure { ..quay(6_500), closes: 1_450, reopens: 1_490 }
+  expect Consent {}.accepting([quay(4_100)]).accepting([next_day]).nearest(quay(6_500))
+    == quay(4_100)
+}

@@ -34,8 +34,12 @@ test "an officer who is asked again is told just what has grown" {
     otto = town.officer("otto", town.old_town)
     town.accept(otto, town.old_town)
     town.change_plan(race => { race.course[2].length = 4.1 })
-    expect otto.open_tab("/").texts(css("tbody td"))
-      == ["Mill Lane", "09:19–10:20", "09:19–10:24", "Reopens 4 min later"]
+    expect otto.open_tab("/").texts(css("tbody td")) == [
+      "Mill Lane",
+      "3.6 km, 09:19–10:20",
+      "4.1 km, 09:19–10:24",
+      "0.5 km longer, reopens 4 min later",
+    ]
 
     town.change_plan(race => {
       race.timing.fastest = pace(150)
@@ -44,9 +48,13 @@ test "an officer who is asked again is told just what has grown" {
 
     changes = css("tbody td:last-child")
     expect otto.open_tab("/").texts(changes)
-      == ["A new street", "Closes 3 min earlier, reopens 4 min later"]
+      == ["A new street", "0.5 km longer, closes 3 min earlier, reopens 4 min later"]
 
-    town.change_plan(race => { race.timing.date.day = 9 })
+    town.change_plan(race => {
+      race.timing.date.day = 9
+      race.course[2].length = 3.6
+    })
+
     tab = otto.open_tab("/")
     expect tab.texts(changes) == ["A new street", "Another day"]
     expect tab.is_visible("09:19 (May 2)–10:20 (May 2)")
@@ -152,7 +160,7 @@ test "the history keeps the times that were accepted, whatever the plan becomes"
     town.change_plan(race => { race.timing.start.hour = 7 })
     tab = town.olga.open_tab("/districts/{town.harbor}")
     tab.click(css("summary", text: "The times, on Sunday, May 2, 2027"))
-    expect tab.texts(css("details li")) == ["Quay, 09:06–09:52"]
+    expect tab.texts(css("details li")) == ["Quay (4.1 km), 09:06–09:52"]
     expect tab.texts(css(".summary"))[0] == "olga changed the plan. The district is asked again."
   })
 }

@@ -37,8 +37,8 @@ test "the chart shows which part of a closure was accepted, as the plan changes"
     town.accept(hal, town.harbor)
     tab = hal.open_tab("/overview")
     town.change_plan(race => {
-      race.course[1].length = 5.2
-      race.course[2].length = 2.5
+      race.timing.slowest = helpers.pace(560)
+      race.course[2].length = 2.1
     })
 
     expect becomes_true(15s, () => tab.texts(css(".tiles .badge"))[1] == "Asked again")
@@ -98,5 +98,14 @@ test "what was accepted for another day isn't drawn" {
     tab = town.olga.open_tab("/overview")
     expect tab.texts(css("figcaption span")) == ["Not accepted yet"]
     expect drawn(tab, 2, "wanted") == "left: 7.5%; width: 57.5%;"
+  })
+}
+
+test "no part of a street that's longer than was accepted is drawn as accepted" {
+  play(() => {
+    town = planned_town()
+    town.accept(town.officer("hal", town.harbor), town.harbor)
+    town.change_plan(race => { race.course[1].length = each(4.101, 5.2) })
+    expect town.olga.open_tab("/overview").texts(css("figcaption span")) == ["Not accepted yet"]
   })
 }

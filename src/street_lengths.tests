@@ -19,7 +19,7 @@ fn lengthen_quay(town: Town) {
 
 test "a longer street asks its district again, though it's closed for less time" {
   play(() => {
-    (town, _, _) = agreed_town()
+    (town, hal, _) = agreed_town()
     (first_plan, since, office) = (town.saved_plan(), checkpoint(), town.olga.open_tab("/plan"))
     office.type("Length 2", "6.5")
     office.type("Slowest pace", "5:45")
@@ -30,6 +30,8 @@ test "a longer street asks its district again, though it's closed for less time"
     office.click("Save plan")
     expect town.standings() == [:agreed, :asked_again]
     expect mails_to("hal", since).size == 1 and mails_to("otto", since).is_empty()
+    expect hal.open_tab("/").texts(css("tbody td"))
+      == ["Quay", "4.1 km, 09:06–09:52", "6.5 km, 09:06–09:51", "2.4 km longer"]
     expect open_tab("/", browser: "visitor").texts(css(".street span")) == ["High St", "Mill Lane"]
 
     since_asked = checkpoint()
@@ -74,7 +76,8 @@ test "one acceptance's times and another's length don't add up" {
     expect town.standings() == [:agreed, :agreed]
 
     town.change_plan(race => { race.timing.slowest = pace(351) })
-    expect hal.open_tab("/").texts(css(".hours")) == ["09:06–09:52"]
+    expect hal.open_tab("/").texts(css("tbody td"))
+      == ["Quay", "09:06–09:51", "09:06–09:52", "Reopens 1 min later"]
     expect town.standings() == [:agreed, :asked_again]
   })
 }
@@ -110,5 +113,22 @@ test "a change of length alone is in the history, and an objection doesn't stand
 
     town.change_plan(race => { race.course[1].length = 4.1 })
     expect town.question(town.harbor).standing is :objected
+  })
+}
+
+test "the history gives the lengths that each answer was for" {
+  play(() => {
+    (town, hal, _) = agreed_town()
+    town.change_plan(race => race.course.insert(2, segment("Quay", 2.4, town.harbor, id: 4)))
+    town.object(hal, town.harbor, "That's the whole waterfront.")
+    lengthen_quay(town)
+
+    tab = hal.open_tab("/")
+    for row in [2, 4] { tab.click(css(".history > li:nth-child({row}) summary")) }
+    expect tab.texts(css("details li")) == [
+      "Quay (6.5 km in all), 09:06–09:52",
+      "Quay (6.5 km in all), 09:19–10:11",
+      "Quay (4.1 km), 09:06–09:52",
+    ]
   })
 }

@@ -6,7 +6,8 @@ import ../../share/wording
 import ./axis { Axis }
 import ./standings { StandingBadge }
 
-// `accepted` is what the district has accepted for this street, if that overlaps the closure.
+// `accepted` is what the district has accepted for this street, if that overlaps the closure and is
+// for a street at least as long.
 pub data Bar { stretch: Stretch, district: Text, standing: Standing, accepted: Closure? }
 
 // What the headings say. Visitors see only agreed closures, so they need no standings.

@@ -1,4 +1,4 @@
-// Tells an officer just what's outside the times that they accepted.
+// Tells an officer just what's outside what they accepted.
 import fields
 import time
 import extra/data_table
@@ -30,11 +30,12 @@ fn grown(current: [Closure], answered: Consent, race_day: time.Date) -> List<Gro
   for position, closure in current {
     if answered.covers(closure) { continue }
     nearest = answered.nearest(closure)
+    is_longer = nearest is some(it) and not consent.holds_length(it, closure)
     rows.push(Growth {
       id: "{position}",
       street: closure.street,
-      accepted: if nearest is some(it) { wording.times_on(race_day, it) } else { "None" },
-      asked: wording.times_on(race_day, closure),
+      accepted: if nearest is some(it) { terms(race_day, it, is_longer) } else { "None" },
+      asked: terms(race_day, closure, is_longer),
       change: if nearest is some(it) { describe(it, closure) } else { "A new street" },
     })
   }
@@ -42,14 +43,29 @@ fn grown(current: [Closure], answered: Consent, race_day: time.Date) -> List<Gro
   rows
 }
 
+fn terms(race_day: time.Date, closure: Closure, with_length: Bool) -> Text {
+  times = wording.times_on(race_day, closure)
+  if with_length and closure.street_meters is some(meters) {
+    "{wording.kilometers(meters)} km, {times}"
+  } else {
+    times
+  }
+}
+
 fn describe(accepted: Closure, asked: Closure) -> Text {
+  var changes = List<Text>()
+  longer = consent.meters_outside(asked, accepted)
+  if longer > 0 { changes.push("{wording.kilometers(longer)} km longer") }
+
   (earlier, later) = (accepted.closes - asked.closes, asked.reopens - accepted.reopens)
   if max(earlier, later) >= 12 * 60
       and wording.date_of(accepted.closes) != wording.date_of(asked.closes) {
-    return "Another day"
+    changes.push("another day")
+  } else {
+    if earlier > 0 { changes.push("closes {wording.duration(earlier)} earlier") }
+    if later > 0 { changes.push("reopens {wording.duration(later)} later") }
   }
 
-  if later <= 0 { return "Closes {wording.duration(earlier)} earlier" }
-  if earlier <= 0 { return "Reopens {wording.duration(later)} later" }
-  "Closes {wording.duration(earlier)} earlier, reopens {wording.duration(later)} later"
+  sentence = changes.join(", ")
+  "{sentence[..1].upper_ascii()}{sentence[1..]}"
 }

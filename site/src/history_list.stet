@@ -100,8 +100,15 @@ view ClosureDetails(shown: List<Closure>) {
     <summary>"The times, on {wording.long_date(day)}"</summary>
     <ul>
       for i, closure in shown key i {
-        <li>"{closure.street}, {wording.times_on(day, closure)}"</li>
+        <li>"{street_and_length(closure, shown)}, {wording.times_on(day, closure)}"</li>
       }
     </ul>
   </details>
+}
+
+// Each segment of a street has the length of them all.
+fn street_and_length(closure: Closure, shown: [Closure]) -> Text {
+  meters = closure.street_meters else return closure.street
+  is_split = shown.count(it => it.street_meters == meters and it.street == closure.street) > 1
+  "{closure.street} ({wording.kilometers(meters)} km{if is_split { " in all" } else { "" }})"
 }

@@ -19,12 +19,13 @@ pub fn bars(districts: [DistrictStatus], course: [Stretch]) -> List<Bar> {
     district = try districts.first_where(it => it.id == stretch.district_id)
     closure = stretch.closure
     nearest = district.consent.nearest(closure)
-    overlaps = nearest is some(it) and it.closes < closure.reopens and closure.closes < it.reopens
+    is_partly_accepted =
+      nearest is some(it) and consent.overlaps(it, closure) and consent.holds_length(it, closure)
     Bar {
       stretch,
       district: district.name,
       standing: try by_id.get(district.id),
-      accepted: if overlaps { nearest } else { none },
+      accepted: if is_partly_accepted { nearest } else { none },
     }
   })
 }
