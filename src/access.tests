@@ -47,6 +47,21 @@ test "only organizers can tell what an officer's email address is" with scenario
   })
 }
 
+test "nobody outside a district can tell what its officers' addresses are" with scenarios {
+  set_time_limit(5m)
+  two_worlds.run(play, worlds => {
+    town = planned_town()
+    (hal, otto) = (town.officer("hal", town.harbor), town.officer("otto", town.old_town))
+    _ = worlds.secretly_either(
+      owner: hal,
+      outsiders: [copy otto, anonymous()],
+      () => town.olga.post_call(Server.officers.invite(town.harbor, "Ann", "ann@example.com")),
+      () => town.olga.post_call(Server.officers.invite(town.harbor, "Ann", "amy@example.com")),
+    )
+    town.accept(otto, town.old_town)
+  })
+}
+
 test "nobody outside a district can tell why it objected" with scenarios {
   set_time_limit(5m)
   two_worlds.run(play, worlds => {
