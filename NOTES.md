@@ -46,6 +46,7 @@ An officer who has no district sees only what a visitor does.
 - An objection stands until the district accepts, or its closures change. If they change to ones that it accepted before, it's agreed again, and otherwise it's asked again. If they come back to the very ones that it objected to, and it hasn't answered since, the objection stands again.
 - An officer may object after accepting, which takes back all that the district has accepted.
 - An organizer's unsaved plan stays on their device, even through a sign-out, until they save or discard it.
+- The history gives the address beside an officer's name, in each answer, message, appointment and removal. It stays even if the invitation is deleted. Entries from before addresses were saved have none, and nor does an organizer's name.
 - A history is shown 50 entries at a time, newest first.
 - A district can be removed only if it's off the course, has no officer and has never answered.
 - Officers get one mail when their district is newly asked, and none for further changes while it's still being asked. A race that's over asks nobody. Organizers get one for each objection. A message in a history is announced to the other side. No mail has a reason or a message in it.

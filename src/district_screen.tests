@@ -21,8 +21,8 @@ test "an officer lands on their own closures, and accepts them once whatever the
     wait(45s)
     expect standing(tab) == "Agreed" and town.standings() == [:agreed, :asked]
     expect tab.texts(css(".summary")) == [
-      "otto accepted 2 closures.",
-      "olga appointed otto as an officer.",
+      "otto (otto@example.com) accepted 2 closures.",
+      "olga appointed otto (otto@example.com) as an officer.",
       "olga changed the plan. The district is asked to accept its closures.",
     ]
   })

@@ -11,11 +11,17 @@ import ./state { Entry, State }
 pub type Event = state.Event
 pub type Message = state.Message
 
-pub data ShownEntry { key id: Text, author: Text, at: Moment, event: Event }
+pub data ShownEntry { key id: Text, author: Text, author_address: Text?, at: Moment, event: Event }
 
 // The row for an event of this change's.
 pub spec fn signed(tx: Tx, district_id: Str, event: Event) -> Private<Entry> {
-  Private(district_id, Entry { author_id: tx.user_id, at: tx.now, event })
+  author_address = if tx.role < Role.organizer.rank() {
+    tx.members.get(tx.user_id)?.name
+  } else {
+    none
+  }
+
+  Private(district_id, Entry { author_id: tx.user_id, author_address, at: tx.now, event })
 }
 
 // The history has this one entry more than it had, and is otherwise the same.
@@ -29,7 +35,9 @@ pub spec fn has_added(db: State, was: State, tx: Tx, district_id: Str, event: Ev
 }
 
 pub fn record(edit db: State, edit tx: Tx, district_id: Str, take event: Event) {
-  entry = Entry { author_id: tx.user_id, at: tx.now, event }
+  is_officer = tx.role < Role.organizer.rank()
+  author_address = if is_officer { tx.members.get(tx.user_id)?.name } else { none }
+  entry = Entry { author_id: tx.user_id, author_address, at: tx.now, event }
   db.history.insert((district_id, tx.new_id()), Private(district_id, entry))
 }
 
@@ -68,8 +76,8 @@ pub fn shown(db: State, user: User, keys: [(Text, Text)]) -> List<ShownEntry> {
 }
 
 pub fn shown_at(db: State, user: User, key: (Text, Text)) -> ShownEntry? {
-  Entry { author_id, at, event } = try entry_at(db, user, key)
-  ShownEntry { id: key.1, author: account.name_of(db, author_id), at, event }
+  Entry { author_id, author_address, at, event } = try entry_at(db, user, key)
+  ShownEntry { id: key.1, author: account.name_of(db, author_id), author_address, at, event }
 }
 
 // The oldest comes first. Reading by key, and not by a walk, lets privacy.stet prove which rows a

@@ -9,7 +9,7 @@ import ./history
 import ./notices
 import ./people
 import ./roles { Role }
-import ./state { database, State }
+import ./state { database, NamedOfficer, State }
 
 pub data Candidate { key id: Text, name: Text, email: Text }
 
@@ -83,7 +83,10 @@ fn give_post(edit db: State, edit tx: Tx, district_id: Str, user_id: Str) {
   }
 
   db.posts.put(user_id, district_id)
-  history.record(edit db, edit tx, district_id, :appointed(name))
+  history.record(edit db, edit tx, district_id, :appointed(NamedOfficer {
+    name,
+    address: member.name,
+  }))
 
   // Someone who has no password yet gets an invitation instead, since they can't sign in without
   // it.
@@ -92,10 +95,13 @@ fn give_post(edit db: State, edit tx: Tx, district_id: Str, user_id: Str) {
   }
 }
 
+// Call this while their account is still there.
 pub fn end_post(edit db: State, edit tx: Tx, user_id: Str) {
   district_id = db.posts.get(user_id) else return
+  member = tx.members.get(user_id) else panic("an officer has an account")
   db.posts.remove(user_id)
-  history.record(edit db, edit tx, district_id, :dismissed(account.name_of(db, user_id)))
+  officer = NamedOfficer { name: account.name_of(db, user_id), address: member.name }
+  history.record(edit db, edit tx, district_id, :dismissed(officer))
 }
 
 // Their account ids.

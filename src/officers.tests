@@ -16,7 +16,7 @@ test "an officer who is invited to a district has it as soon as they sign in" {
     anonymous().send(Server.reset.set_password(mailed_code("hal", since), "a-password"))
     expect signed_in("hal").send(Server.account.me()).district_id == town.harbor
     expect town.olga.send(Server.history.of_district(town.harbor)).entries[0].event
-      is :appointed("Hal")
+      == :appointed(NamedOfficer { name: "Hal", address: "hal@example.com" })
   })
 }
 
@@ -153,7 +153,7 @@ test "an officer whose invitation is withdrawn leaves their district, and their 
 
     expect town.olga.send(Server.overview.get()).districts[1].officers.is_empty()
     expect town.olga.send(Server.history.of_district(town.harbor)).entries[0].event
-      is :dismissed("Hal")
+      == :dismissed(NamedOfficer { name: "Hal", address: "hal@example.com" })
     expect anonymous().send(Server.reset.set_password(code, "a-password")) fails e
       and e.kind is :invalid
   })

@@ -33,19 +33,29 @@ pub type Reason = Text
 
 pub data Objection { reason: Reason, closures: List<Closure>, took_back: Bool }
 
+// An officer as they were then. Organizers choose the name, so only the address tells two apart.
+// Entries from before addresses were saved have none.
+pub data NamedOfficer { name: Text, address: Text? }
+
+pub NamedOfficer is store.Row {
+  version = 2
+  fn upgrade(take old: Text) -> NamedOfficer { NamedOfficer { name: old, address: none } }
+}
+
 pub type Event =
   | accepted(List<Closure>)
   | objected(Objection)
   | replanned(Standing)  // The district's closures changed, which left it standing so.
-  | appointed(Text)      // It has the officer's name.
-  | dismissed(Text)
+  | appointed(NamedOfficer)
+  | dismissed(NamedOfficer)
   | renamed(Text)  // It has the district's old name.
   | wrote(Message)
 
-pub data Entry { author_id: Text, at: Moment, event: Event }
+// `author_address` is only saved for an officer.
+pub data Entry { author_id: Text, author_address: Text? = none, at: Moment, event: Event }
 
 pub type State {
-  // By user id. Show these to others, and not email addresses.
+  // By user id. Show these to other districts, and not email addresses.
   pub names: store.Table<Text, UserName> = store.Table(),
   pub race: Plan? = none,
   pub districts: store.Table<Text, District> = store.Table(),  // by id

@@ -57,7 +57,10 @@ view HistoryEntry(entry: ShownEntry) {
       :wrote(_) => <Icon name={icons.message_square}/>
     }
     <div>
-      <p class="summary"><strong>{entry.author}</strong>" {summary(entry.event)}"</p>
+      <p class="summary">
+        <strong><bdi>{entry.author}</bdi></strong><Address address={entry.author_address}/>
+        <Summary event={entry.event}/>
+      </p>
       match entry.event {
         :accepted(shown) => <ClosureDetails shown={shown}/>
         :objected(objection) => {
@@ -72,17 +75,26 @@ view HistoryEntry(entry: ShownEntry) {
   </li>
 }
 
-fn summary(event: Event) -> Text {
+view Summary(event: Event) {
+  " "
   match event {
     :accepted(shown) => "accepted {shown.size.with_noun("closure", "closures")}."
     :objected(objection) if objection.took_back => "objected, and took back what was accepted."
     :objected(_) => "objected."
     :replanned(standing) => "changed the plan. {effect(standing)}"
-    :appointed(name) => "appointed {name} as an officer."
-    :dismissed(name) => "removed {name} as an officer."
+    :appointed(officer) | :dismissed(officer) => {
+      if event is :appointed(_) { "appointed " } else { "removed " }
+      <bdi>{officer.name}</bdi><Address address={officer.address}/>" as an officer."
+    }
     :renamed(old_name) => "renamed the district, which was {old_name}."
     :wrote(_) => "wrote:"
   }
+}
+
+// A name can be anything, even another's address. So this has its own style, and the <bdi> around
+// the name keeps that from reordering it.
+view Address(address: Text?) {
+  if address is some(it) { " " <span class="muted">"({it})"</span> }
 }
 
 table effect(standing: Standing) -> Str {
