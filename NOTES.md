@@ -1,11 +1,10 @@
 # Notes
 
 ## Open questions
-The brief leaves these open. Each says what the app does today. **Settle 4 before a release,** since it lets a street be published as agreed when its district's officer never agreed to it.
+The brief leaves these open. Each says what the app does today.
 
 2. **Does a new acceptance replace the one before?** Today it adds to it. If the race moves and then moves back, even to another day, the districts aren't asked about the first times again. An officer who wants to take those back objects, and says so. They can't while their district is off the course, so a course that returns to it is agreed and published with no mail. The alternative is for a district's consent to lapse when it leaves the course.
 3. **What do visitors see while some districts haven't agreed?** Today they see the closures of each district that has, and only the names of the others, with a warning that more streets will close. The spreadsheet ends with a row for each of those, which has no times.
-4. **Who vouches for an officer?** Today the organizers appoint them. An organizer's account can't answer, but nothing stops an organizer from inviting a second address of their own. The district's history shows who was appointed and who answered, but only by the name that the organizer typed, and its other officers get no mail. So an organizer can overturn an objection under the real officer's name. The alternatives are to show addresses in the history and mail a district's officers about each appointment, or to let only admins appoint.
 5. **When is a race over?** Today it's at noon UTC on the next day, since the server doesn't know the town's time zone. So answers and changes are still taken for a while after most races, and a night race in the Americas is called over while its last streets are closed. Times also ignore a change of the clocks during the race. The alternative is to give the plan a time zone, and end the race when its last street reopens.
 6. **How much may an officer write?** Today there's no limit. A script that's signed in as one can add hundreds of messages a second, each of which is kept for good and mails every organizer, until the account is disabled or the server is full. The alternative is a limit for each day.
 
@@ -29,6 +28,8 @@ An officer who has no district sees only what a visitor does.
 - A district that has agreed is asked again only if a closure falls outside what it accepted.
 - Visitors never see more of a street closed, or closed for longer, than its district accepted.
 - Only organizers change the plan, the districts and who their officers are.
+- An officer who has a password is always mailed when someone joins their district, or when they lose it.
+- No visitor, and no officer of another district, is sent an officer's address.
 - Every segment is in a district that exists.
 - Every answer is in its district's history, and nobody can change or remove it.
 - Nobody answers for a race that's over, or plans one for a day that has passed.
@@ -50,4 +51,5 @@ An officer who has no district sees only what a visitor does.
 - A history is shown 50 entries at a time, newest first.
 - A district can be removed only if it's off the course, has no officer and has never answered.
 - Officers get one mail when their district is newly asked, and none for further changes while it's still being asked. A race that's over asks nobody. Organizers get one for each objection. A message in a history is announced to the other side. No mail has a reason or a message in it.
-- A mail that asks for an answer is tried until it's sent or the answer is no longer wanted, even if the relay refuses it. Mail about an objection or a message is given up after three days, or when it's refused.
+- When someone is appointed, each of the district's other officers who has a password gets one mail, which names the district, the newcomer and their address. An officer who has a password gets one when they're removed, disabled or promoted. Who gets these, and what they say, is settled at that moment. They're sent even if their reader has since been disabled, or has left for another district.
+- A mail that asks for an answer is tried until it's sent or the answer is no longer wanted, even if the relay refuses it. Mail about an objection, a message or a change of officers is given up after three days, or when it's refused.

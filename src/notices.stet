@@ -1,18 +1,23 @@
-// The mail that tells people to come and look. It only has a link, so a reason or a message never
-// leaves the server.
+// The mail that tells people to come and look, or that a district's officers have changed. A reason
+// or a message never leaves the server.
 import error
 import json { Json }
 import smtp
 import server/backend { Tx }
 import server/jobs
 import server/mail
+import server/members { Member }
 import ../share/consent { is_asked_about }
 import ./mail_settings
 import ./officers
 import ./roles { Role }
 import ./state { database, State }
 
-pub type Topic = asked | objected | message
+pub type Topic = asked | objected | message | joined(Newcomer) | left(district: Text)
+
+// A change of officers carries its own names, since the organizers could delete the invitation or
+// the district while its mail waits.
+pub data Newcomer { district: Text, name: Text, address: Text }
 
 data Notice { user_id: Text, district_id: Text, topic: Topic }
 
@@ -67,6 +72,34 @@ pub fn ask_officers(db: State, edit tx: Tx, district_ids: [Text]) {
   }
 }
 
+// Nobody without a password is told, since they haven't shown that the address is theirs.
+pub spec fn has_password(tx: Tx, user_id: Str) -> Bool {
+  tx.members.get(user_id) is some(member) and not member.invited
+}
+
+// Each of the district's officers who has a password gets one mail, and nobody else gets any.
+pub fn tell_of_newcomer(db: State, edit tx: Tx, district_id: Str, newcomer: Newcomer) {
+  claim before tell(_, user_id, id, topic) {
+    topic == :joined(newcomer)
+      and id == district_id
+      and db.posts.row(user_id) == id
+      and has_password(old tx, user_id)
+  }
+
+  claim before tell(_, user_id, _, _) { not tell(user_id: user_id) called }
+  claim every user_id: Text {
+    if db.posts.row(user_id) == district_id and has_password(old tx, user_id) {
+      tell(user_id: user_id) called
+    }
+  }
+
+  for user_id in db.posts.all().keys() {
+    if db.posts.get(user_id) == district_id and tx.members.get(user_id)?.invited == false {
+      tell(edit tx, user_id, district_id, :joined(newcomer))
+    }
+  }
+}
+
 pub fn tell_organizers(edit tx: Tx, district_id: Str, topic: Topic) {
   organizers = tx.members.list().items.filter(member => member.role >= Role.organizer.rank())
   for member in organizers { tell(edit tx, member.id, district_id, topic) }
@@ -92,52 +125,65 @@ pub fn send_requests() {
 // If this fails, it's called again later.
 fn send(mailer: mail_settings.Mailer, site_url: Href, notice: Notice) {
   member = database.members().get(notice.user_id) else return
-  if member.disabled or not is_still_news(database.state(), notice, member.role, Clock.now()) {
-    return
-  }
-
-  district = database.state().districts.get(notice.district_id) else return
+  if not is_still_news(database.state(), notice, member, Clock.now()) { return }
+  text = words(database.state(), notice, site_url) else return
   address =
     smtp.Address.parse_international(member.name) else fail jobs.give_up(error.other("bad address"))
 
-  link: Href = "{site_url}/districts/{notice.district_id}"
   message = smtp.Mail {
     sender: smtp.Mailbox { name: "", address: mailer.sender },
     to: [smtp.Mailbox { name: "", address }],
     subject: subject(notice.topic),
-    text: "{opening(notice.topic, district.name)}\n\n{link}\n",
+    text,
   }
 
   jobs.require_sent(mail.try_send_smtp(mailer.relay, "", message))
 }
 
 // A mail can wait for days, and by then they may have answered or left the district, or the race
-// may be over.
-fn is_still_news(db: State, notice: Notice, role: Int, now: Moment) -> Bool {
+// may be over. A change of officers is always news, or the organizers could hide it by removing its
+// reader.
+fn is_still_news(db: State, notice: Notice, member: Member, now: Moment) -> Bool {
+  spec role = member.role
   spec may_read =
     role >= Role.organizer.rank() or db.posts.row(notice.user_id) == notice.district_id
   spec may_answer =
     role < Role.organizer.rank() and db.posts.row(notice.user_id) == notice.district_id
   spec is_asked = not db.is_over(now)
     and is_asked_about(db.closures_of(notice.district_id), db.consent_of(notice.district_id))
-  claim result == if notice.topic is :asked { may_answer and is_asked } else { may_read }
+  claim result == match notice.topic {
+    :asked => not member.disabled and may_answer and is_asked
+    :objected | :message => not member.disabled and may_read
+    :joined(_) | :left(_) => true
+  }
 
-  if role >= Role.organizer.rank() { return notice.topic is not :asked }
+  if notice.topic is :joined(_) | :left(_) { return true }
+  if member.disabled { return false }
+  if member.role >= Role.organizer.rank() { return notice.topic is not :asked }
   id = notice.district_id
   if db.posts.get(notice.user_id) != id { return false }
   notice.topic is not :asked or (db.standing_of(id).needs_answer() and not db.is_over(now))
 }
 
 table subject(topic: Topic) -> Str {
-  :asked    => "Road closures need your answer"
-  :objected => "A district has objected"
-  :message  => "A message about the road closures"
+  :asked     => "Road closures need your answer"
+  :objected  => "A district has objected"
+  :message   => "A message about the road closures"
+  :joined(_) => "Your district has a new officer"
+  :left(_)   => "You no longer answer for your district"
 }
 
-fn opening(topic: Topic, district: Str) -> Text {
-  match topic {
-    :asked => "The marathon needs closures that {district} hasn't accepted. Please accept them, or say why not:"
-    :objected => "{district} has objected to its closures. Its reason is here:"
-    :message => "There's a new message about the closures in {district}:"
+// It's none if the mail is about the closures of a district that has been removed.
+fn words(db: State, notice: Notice, site_url: Href) -> Text? {
+  district = db.districts.get(notice.district_id)?.name
+  opening: Text = match notice.topic {
+    :asked => "The marathon needs closures that {try district} hasn't accepted. Please accept them, or say why not:"
+    :objected => "{try district} has objected to its closures. Its reason is here:"
+    :message => "There's a new message about the closures in {try district}:"
+    :joined(it) => "{it.district} has a new officer, who can answer for it: {it.address}, under the name {it.name}."
+    :left(name) => return "You no longer answer for {name}.\n\nIf you didn't expect that, ask the marathon's organizers.\n"
   }
+
+  link: Href = "{site_url}/districts/{notice.district_id}"
+  "{opening}\n\n{link}\n"
 }

@@ -115,7 +115,8 @@ test "a mail that was held up goes to each of a district's officers, but not to 
     since = checkpoint()
     set_peer("smtp", :ok)
     wait(15m)
-    expect ["hal", "hana", "hugo"].map(name => mails_to(name, since).size) == [1, 1, 0]
+    expect ["hal", "hana", "hugo"].map(name => mails_to(name, since).size) == [1, 1, 1]
+    expect mails_to("hugo", since)[0].starts_with("You no longer answer for Harbor.")
   })
 }
 
@@ -134,7 +135,8 @@ test "a mail that was held up doesn't ask an officer who has become an organizer
     since = checkpoint()
     set_peer("smtp", :ok)
     wait(15m)
-    expect ["hana", "hal"].map(name => mails_to(name, since).size) == [1, 0]
+    expect ["hana", "hal"].map(name => mails_to(name, since).size) == [1, 1]
+    expect mails_to("hal", since)[0].starts_with("You no longer answer for Harbor.")
   })
 }
 

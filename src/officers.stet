@@ -68,7 +68,17 @@ export mutation dismiss(_: Staff, edit db: State, edit tx: Tx, district_id: Text
 }
 
 fn give_post(edit db: State, edit tx: Tx, district_id: Str, user_id: Str) {
-  _ = districts.find(db, district_id)
+  // Whoever joins is announced once, by their real address, to the officers who were there before.
+  claim if succeeds and (old db).posts.row(user_id) is none { notices.tell_of_newcomer called }
+  claim before notices.tell_of_newcomer(shown, _, id, newcomer) {
+    not notices.tell_of_newcomer called
+      and identical(shown, old db)
+      and id == district_id
+      and (old db).districts.row(id)?.name == newcomer.district
+      and (old tx).members.get(user_id)?.name == newcomer.address
+  }
+
+  district = districts.find(db, district_id)
   member =
     tx.members.get(user_id) else fail calls.not_found("That person no longer has an account.")
   if member.role >= Role.organizer.rank() {
@@ -82,6 +92,8 @@ fn give_post(edit db: State, edit tx: Tx, district_id: Str, user_id: Str) {
     fail calls.invalid("{name} already answers for {districts.find(db, current).name}.")
   }
 
+  newcomer = notices.Newcomer { district: district.name, name, address: member.name }
+  notices.tell_of_newcomer(db, edit tx, district_id, newcomer)
   db.posts.put(user_id, district_id)
   history.record(edit db, edit tx, district_id, :appointed(NamedOfficer {
     name,
@@ -97,11 +109,20 @@ fn give_post(edit db: State, edit tx: Tx, district_id: Str, user_id: Str) {
 
 // Call this while their account is still there.
 pub fn end_post(edit db: State, edit tx: Tx, user_id: Str) {
+  // They're told exactly if they had a district and a password.
+  claim (any notices.tell(_, reader, _, topic) returned _ {
+    reader == user_id and topic is :left(_)
+  }) == ((old db).posts.row(user_id) is not none and notices.has_password(old tx, user_id))
+
+  claim notices.tell.calls.size <= 1
+
   district_id = db.posts.get(user_id) else return
+  district = district_name(db, user_id) else panic("an officer's district exists")
   member = tx.members.get(user_id) else panic("an officer has an account")
   db.posts.remove(user_id)
   officer = NamedOfficer { name: account.name_of(db, user_id), address: member.name }
   history.record(edit db, edit tx, district_id, :dismissed(officer))
+  if not member.invited { notices.tell(edit tx, user_id, district_id, :left(district)) }
 }
 
 // Their account ids.
