@@ -1,11 +1,12 @@
 // An officer who is asked for an answer has to be able to sign in and give it.
 import test_tabs { css }
-import server/scenarios { anonymous, checkpoint, wait }
+import server/scenarios { anonymous, checkpoint, set_peer, wait }
 import ./account { mailed_code, signed_in }
 import ./districts
 import ./helpers { agreed_town, mails_to, segment, Town }
 import ./main { play }
 import ./officers
+import ./people
 import ./reset
 
 with scenarios, test_tabs
@@ -32,5 +33,48 @@ test "an officer whose invitation has expired gets a new one with the request" {
     tab.click("Accept these closures")
     expect town.question(east).standing is :agreed
     expect mails_to("hal", since).is_empty() and mails_to("otto", since).is_empty()
+  })
+}
+
+// 552 is a full mailbox. An invitation lasts 168 hours, and most mail is given up after 72.
+test "however a district is asked, and whatever the mail does, its officer is sent a way to answer" {
+  set_time_limit(2m)
+  play(() => {
+    ((town, east), has_password) = (town_with_eve(1m), each(false, true))
+    if has_password {
+      since = checkpoint()
+      town.olga.send(Server.people.invite("Eve", "eve@example.com", :officer))
+      anonymous().send(Server.reset.set_password(mailed_code("eve", since), "a-password"))
+    }
+
+    is_asked_again = each(false, true)
+    if is_asked_again {
+      town.change_plan(race => race.course.push(segment("Ring", 2, east, id: 4)))
+      town.accept(town.officer("ed", east), east)
+    }
+
+    wait(each(1m, 192h))
+    var office = Town { ..town, olga: signed_in("olga") }, since = checkpoint()
+    relay = each("works", "is down", "refuses")
+    if relay != "works" {
+      set_peer("smtp", if relay == "is down" { :down } else { :status(552) })
+    }
+
+    office.change_plan(race => race.course.push(segment("Ring", 1, east, id: 5)))
+    if relay != "works" {
+      wait(192h)
+      (office.olga, since) = (signed_in("olga"), checkpoint())
+      set_peer("smtp", :ok)
+      wait(15m)
+    }
+
+    mails = mails_to("eve", since)
+    expect mails.count(it => it.contains("East hasn't accepted")) == 1
+    expect mails.size == if has_password { 1 } else { 2 }
+    if not has_password {
+      anonymous().send(Server.reset.set_password(mailed_code("eve", since), "a-password"))
+    }
+
+    office.accept(signed_in("eve"), east)
   })
 }
