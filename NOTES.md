@@ -29,6 +29,7 @@ An officer who has no district sees only what a visitor does.
 - Visitors never see more of a street closed, or closed for longer, than its district accepted.
 - Only organizers change the plan, the districts and who their officers are.
 - An officer who has a password is always mailed when someone joins their district, or when they lose it.
+- Every officer whose district is newly asked is mailed a way to answer.
 - No visitor, and no officer of another district, is sent an officer's address.
 - Every segment is in a district that exists.
 - Every answer is in its district's history, and nobody can change or remove it.
@@ -42,7 +43,7 @@ An officer who has no district sees only what a visitor does.
 - "Outside what was accepted" compares a closure with one acceptance: of those that overlap it in time, one that's long enough if there is one. It gives both lengths where the street is longer, and the chart then draws none of that closure as accepted. The history gives the lengths that each answer was for.
 - An acceptance or an objection from before lengths were saved goes by its times alone.
 - Any change to a street's name asks again, even if only a capital or a space inside it differs.
-- There's no signing up. Organizers invite the officers. An invitation lasts a week. Inviting or appointing someone who has no password yet sends a new one, which ends the old. Nothing else does, so an officer who has let theirs expire has to ask an organizer.
+- There's no signing up. Organizers invite the officers. An invitation lasts a week. Inviting or appointing someone who has no password yet sends a new one, which ends the old. So does a saved plan that newly asks their district: the invitation follows the request, once that has been sent.
 - A district may have several officers, and any of them answers for it. An officer has one district. They lose it if their account is disabled, or becomes an organizer's. An answer stays with the district when its officer leaves.
 - An objection stands until the district accepts, or its closures change. If they change to ones that it accepted before, it's agreed again, and otherwise it's asked again. If they come back to the very ones that it objected to, and it hasn't answered since, the objection stands again.
 - An officer may object after accepting, which takes back all that the district has accepted.

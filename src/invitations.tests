@@ -1,6 +1,6 @@
 // An officer who is asked for an answer has to be able to sign in and give it.
 import test_tabs { css }
-import server/scenarios { anonymous, checkpoint, set_peer, wait }
+import server/scenarios { anonymous, checkpoint, kill, set_peer, start, wait }
 import ./account { mailed_code, signed_in }
 import ./districts
 import ./helpers { agreed_town, mails_to, segment, Town }
@@ -25,7 +25,8 @@ test "an officer whose invitation has expired gets a new one with the request" {
     ((town, east), since) = (town_with_eve(192h), checkpoint())
     town.change_plan(race => race.course.push(segment("Ring", 2, east, id: 4)))
     mails = mails_to("eve", since)
-    expect mails.size == 2 and mails.count(it => it.contains("East hasn't accepted")) == 1
+    expect mails.size == 2 and mails[0].contains("East hasn't accepted")
+    expect mails[0].contains("You need a password first.")
 
     anonymous().send(Server.reset.set_password(mailed_code("eve", since), "a-password"))
     tab = signed_in("eve").open_tab("/")
@@ -76,5 +77,36 @@ test "however a district is asked, and whatever the mail does, its officer is se
     }
 
     office.accept(signed_in("eve"), east)
+  })
+}
+
+test "a request that's no longer wanted leaves an officer's invitation as it is" {
+  play(() => {
+    first = checkpoint()
+    (town, east) = town_with_eve(1m)
+    (ed, code) = (town.officer("ed", east), mailed_code("eve", first))
+
+    set_peer("smtp", :down)
+    town.change_plan(race => race.course.push(segment("Ring", 2, east, id: 4)))
+    town.accept(ed, east)
+    wait(5s)
+    since = checkpoint()
+    set_peer("smtp", :ok)
+    wait(15m)
+    expect mails_to("eve", since).is_empty()
+    anonymous().send(Server.reset.set_password(code, "a-password"))
+  })
+}
+
+test "an officer is sent a way to answer, even if the server crashes as it mails them" {
+  play(() => {
+    ((town, east), since) = (town_with_eve(192h), checkpoint())
+    town.change_plan(race => race.course.push(segment("Ring", 2, east, id: 4)))
+    wait(each(0ms, 1ms, 3ms, 10ms, 30ms, 100ms, 300ms))
+    kill()
+    start([])
+    wait(15m)
+    anonymous().send(Server.reset.set_password(mailed_code("eve", since), "a-password"))
+    town.accept(signed_in("eve"), east)
   })
 }

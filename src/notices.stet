@@ -7,6 +7,7 @@ import server/backend { Tx }
 import server/jobs
 import server/mail
 import server/members { Member }
+import server/password_reset
 import ../share/consent { is_asked_about }
 import ./mail_settings
 import ./officers
@@ -108,25 +109,44 @@ pub fn tell_organizers(edit tx: Tx, district_id: Str, topic: Topic) {
 // These send until the server stops. account_mail logs what's wrong with the settings.
 pub fn send_notices() {
   (mailer, site_url) = (mail_settings.mailer(), mail_settings.site_url()) catch _ { return }
-  Notices {}.run_calls(database, :one_peer, job => send(mailer, site_url, job.value))
+  Notices {}.run_calls(database, :one_peer, job => _ = send(mailer, site_url, job.value))
 }
 
 pub fn send_requests() {
   (mailer, site_url) = (mail_settings.mailer(), mail_settings.site_url()) catch _ { return }
   options = jobs.Options { give_up: :not_ever }
-  Requests {}.run_calls(
+  Requests {}.run(
     database,
     :one_peer,
     job => send(mailer, site_url, job.value),
+    invite_if_needed,
     options: options,
   )
 }
 
-// If this fails, it's called again later.
-fn send(mailer: mail_settings.Mailer, site_url: Href, notice: Notice) {
-  member = database.members().get(notice.user_id) else return
-  if not is_still_news(database.state(), notice, member, Clock.now()) { return }
-  text = words(database.state(), notice, site_url) else return
+// An officer who has no password can't answer without a new invitation. It waits for the request to
+// go out, since an invitation that was queued during an outage could expire or be given up.
+fn invite_if_needed(edit _db: State, edit tx: Tx, request: Notice, was_sent: Bool) {
+  claim (password_reset.queue_code called)
+    == (was_sent and (old tx).members.get(request.user_id)?.invited == true)
+  claim before password_reset.queue_code(_, id, _) { id == request.user_id }
+
+  if was_sent and tx.members.get(request.user_id)?.invited == true {
+    password_reset.queue_code(edit tx, request.user_id, database)
+  }
+}
+
+// Returns false if the mail is no longer wanted. If this fails, it's called again later.
+fn send(mailer: mail_settings.Mailer, site_url: Href, notice: Notice) -> Bool {
+  member = database.members().get(notice.user_id) else return false
+  if not is_still_news(database.state(), notice, member, Clock.now()) { return false }
+  var text = words(database.state(), notice, site_url) else return false
+  if notice.topic is :asked and member.invited {
+    text.add(
+      "\nYou need a password first. Choose one by the new invitation that follows this mail.\n"
+    )
+  }
+
   address =
     smtp.Address.parse_international(member.name) else fail jobs.give_up(error.other("bad address"))
 
@@ -138,6 +158,7 @@ fn send(mailer: mail_settings.Mailer, site_url: Href, notice: Notice) {
   }
 
   jobs.require_sent(mail.try_send_smtp(mailer.relay, "", message))
+  true
 }
 
 // A mail can wait for days, and by then they may have answered or left the district, or the race
