@@ -44,6 +44,7 @@ An officer who has no district sees only what a visitor does.
 - An acceptance or an objection from before lengths were saved goes by its times alone.
 - Any change to a street's name asks again, even if only a capital or a space inside it differs.
 - There's no signing up. Organizers invite the officers. An invitation lasts a week. Inviting or appointing someone who has no password yet sends a new one, which ends the old. So does a saved plan that newly asks their district: the invitation follows the request, once that has been sent.
+- A district's screen shows organizers each officer's address. It marks those who have no password yet, with a button that invites them again.
 - A district may have several officers, and any of them answers for it. An officer has one district. They lose it if their account is disabled, or becomes an organizer's. An answer stays with the district when its officer leaves.
 - An objection stands until the district accepts, or its closures change. If they change to ones that it accepted before, it's agreed again, and otherwise it's asked again. If they come back to the very ones that it objected to, and it hasn't answered since, the objection stands again.
 - An officer may object after accepting, which takes back all that the district has accepted.

@@ -37,6 +37,9 @@ main > .card, main > .with-aside, main > .stack { margin-top: 1.5rem }
   .with-aside > aside { position: static; grid-area: auto }
 }
 
+.officer-details { display: grid; gap: 0.25rem; justify-items: start }
+.officer-details small { white-space: normal; overflow-wrap: anywhere }
+
 .answer { max-width: 40rem; padding-top: 0.5rem }
 .written { white-space: pre-line; overflow-wrap: anywhere }
 

@@ -31,7 +31,7 @@ test "each route keeps users apart" with scenarios {
 test "only organizers can tell what an officer's email address is" with scenarios {
   set_time_limit(5m)
   two_worlds.run(play, worlds => {
-    (admin, (bo, _)) = (signed_in("admin"), invited("bo"))
+    (admin, (bo, bo_id)) = (signed_in("admin"), invited("bo"))
     _ = worlds.secretly_either(
       owner: admin,
       outsiders: [bo, anonymous()],
@@ -39,10 +39,11 @@ test "only organizers can tell what an officer's email address is" with scenario
       () => admin.post_call(Server.people.invite("Ann", "amy@example.com", :officer)),
     )
 
-    // The test can't make these two calls up.
+    // The test can't make these calls up.
     for outsider in [copy bo, anonymous()] {
       _ = outsider.post_call(Server.planning.save(Edit.of(none, some(plan_of([])))))
       _ = outsider.post_call(Server.example.load())
+      _ = outsider.post_call(Server.officers.invite_again(bo_id))
     }
   })
 }

@@ -1,12 +1,12 @@
 // An officer who is asked for an answer has to be able to sign in and give it.
-import test_tabs { css }
+import test_tabs { becomes_true, css }
 import server/scenarios { anonymous, checkpoint, kill, set_peer, start, wait }
 import ./account { mailed_code, signed_in }
 import ./districts
 import ./helpers { agreed_town, mails_to, segment, Town }
 import ./main { play }
 import ./officers
-import ./people
+import ./people { id_of }
 import ./reset
 
 with scenarios, test_tabs
@@ -24,6 +24,7 @@ test "an officer whose invitation has expired gets a new one with the request" {
   play(() => {
     ((town, east), since) = (town_with_eve(192h), checkpoint())
     town.change_plan(race => race.course.push(segment("Ring", 2, east, id: 4)))
+    expect town.olga.open_tab("/districts/{east}").is_visible("No password yet")
     mails = mails_to("eve", since)
     expect mails.size == 2 and mails[0].contains("East hasn't accepted")
     expect mails[0].contains("You need a password first.")
@@ -108,5 +109,35 @@ test "an officer is sent a way to answer, even if the server crashes as it mails
     wait(15m)
     anonymous().send(Server.reset.set_password(mailed_code("eve", since), "a-password"))
     town.accept(signed_in("eve"), east)
+  })
+}
+
+test "an organizer sees each officer's address, and invites again one who has no password" {
+  play(() => {
+    first = checkpoint()
+    (town, east) = town_with_eve(each(1m, 192h))
+    (ed, old_code) = (town.officer("ed", east), mailed_code("eve", first))
+    (tab, since) = (town.olga.open_tab("/districts/{east}"), checkpoint())
+    expect tab.texts(css(".officer-details small")) == ["eve@example.com", "ed@example.com"]
+    expect tab.texts(css("aside li:first-child .badge")) == ["No password yet"]
+    expect tab.count(css("aside .badge")) == 1 and ed.open_tab("/").count(css(".officer")) == 0
+
+    tab.click("Invite eve@example.com again")
+    expect mails_to("eve", since).size == 1 and mails_to("ed", since).is_empty()
+    expect anonymous().send(Server.reset.set_password(old_code, "a-password")) fails e
+      and e.kind is :invalid
+    anonymous().send(Server.reset.set_password(mailed_code("eve", since), "a-password"))
+    expect becomes_true(15s, () => not tab.is_visible("No password yet"))
+  })
+}
+
+test "an old screen can't invite again someone who has a password, or has been removed" {
+  play(() => {
+    (town, east) = town_with_eve(1m)
+    town.olga.send(Server.officers.dismiss(east, id_of(town.olga, "eve")))
+    (name, since) = (each("hal", "eve"), checkpoint())
+    expect town.olga.send(Server.officers.invite_again(id_of(town.olga, name))) fails e
+      and e.kind is :invalid
+    expect mails_to(name, since).is_empty()
   })
 }

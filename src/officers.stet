@@ -62,6 +62,24 @@ NewOfficer is backend.Change {
   }
 }
 
+// Mails a new link to an officer who still has no password, which ends their old one.
+export mutation invite_again(_: Staff, user_id: Text) -> After<Renewal, ()> {
+  account_mail.check_can_send()
+  After(Renewal { user_id })
+}
+
+data Renewal { user_id: Text }
+
+Renewal is backend.Change {
+  fn save(self, staff: Staff, edit db: State, edit tx: Tx) {
+    if not db.posts.has(@user_id) or tx.members.get(@user_id)?.invited != true {
+      fail calls.invalid("They've chosen a password by now, or are no longer an officer.")
+    }
+
+    people.renew_invitation(staff, edit tx, @user_id)
+  }
+}
+
 // It names the district, so that a screen that's behind can't take them from another.
 export mutation dismiss(_: Staff, edit db: State, edit tx: Tx, district_id: Text, user_id: Text) {
   if db.posts.get(user_id) == district_id { end_post(edit db, edit tx, user_id) }

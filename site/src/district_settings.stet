@@ -8,9 +8,12 @@ import widgets/toasts
 import ../../src/districts { NamedDistrict }
 import ../../src/officers
 import ../../src/overview { DistrictStatus }
+import ../../src/people { Person }
 import ./layout { Field }
 
 pub view OfficersCard(district: DistrictStatus) {
+  // Every officer is sent the overview, so the addresses come from the organizers' own list.
+  live everyone = Server.people.list()
   var is_adding = false
 
   <section class="card stack">
@@ -22,7 +25,12 @@ pub view OfficersCard(district: DistrictStatus) {
         for officer in district.officers {
           <li>
             <Avatar name={officer.name}/>
-            <div class="officer">{officer.name}</div>
+            <div class="officer-details">
+              <div class="officer">{officer.name}</div>
+              if @everyone?.first_where(it => it.id == officer.id) is some(person) {
+                <Account person={person}/>
+              }
+            </div>
             <button
               class="ghost small"
               aria-label="Remove {officer.name}"
@@ -39,6 +47,23 @@ pub view OfficersCard(district: DistrictStatus) {
       <AddOfficerDialog district={district} on.close={@is_adding = false}/>
     }
   </section>
+}
+
+view Account(person: Person) {
+  <small>{person.email}</small>
+  if person.is_invited {
+    <span class="badge warning">"No password yet"</span>
+    <button
+      class="small"
+      aria-label="Invite {person.email} again"
+      on.click={
+        await Server.officers.invite_again(person.id)
+        toasts.show("A new invitation is on its way.", kind: :success)
+      }
+    >
+      "Invite again"
+    </button>
+  }
 }
 
 view AddOfficerDialog(district: DistrictStatus, on.close) {
