@@ -1,6 +1,7 @@
 // A district's history, and the box for adding a message to it.
 import icons { Icon }
 import router
+import time
 import widgets/relative_time { RelativeTime }
 import ../../share/closures { Closure }
 import ../../share/consent { Standing }
@@ -111,16 +112,25 @@ view ClosureDetails(shown: List<Closure>) {
   <details>
     <summary>"The times, on {wording.long_date(day)}"</summary>
     <ul>
-      for i, closure in shown key i {
-        <li>"{street_and_length(closure, shown)}, {wording.times_on(day, closure)}"</li>
-      }
+      for i, line in closure_lines(shown, day) key i { <li>{line}</li> }
     </ul>
   </details>
 }
 
 // Each segment of a street has the length of them all.
-fn street_and_length(closure: Closure, shown: [Closure]) -> Text {
-  meters = closure.street_meters else return closure.street
-  is_split = shown.count(it => it.street_meters == meters and it.street == closure.street) > 1
-  "{closure.street} ({wording.kilometers(meters)} km{if is_split { " in all" } else { "" }})"
+fn closure_lines(shown: [Closure], day: time.Date) -> List<Text> {
+  var segments = Map<Text, Int>()
+  for closure in shown { segments.get_or_insert(closure.street, 0) += 1 }
+
+  shown.map(closure => {
+    times = wording.times_on(day, closure)
+    meters = closure.street_meters else return "{closure.street}, {times}"
+    in_all = if segments.get(closure.street) == 1 { "" } else { " in all" }
+    "{closure.street} ({wording.kilometers(meters)} km{in_all}), {times}"
+  })
+}
+
+test "an answer that was saved with no lengths is listed with its times alone" {
+  old_quay = Closure { street: "Quay", closes: 546, reopens: 592 }
+  expect closure_lines([old_quay], wording.date_of(546)) == ["Quay, 09:06–09:52"]
 }
