@@ -1,12 +1,7 @@
 # Notes
 
 ## Open questions
-The brief leaves these open. Each says what the app does today.
-
-2. **Does a new acceptance replace the one before?** Today it adds to it. If the race moves and then moves back, even to another day, the districts aren't asked about the first times again. An officer who wants to take those back objects, and says so. They can't while their district is off the course, so a course that returns to it is agreed and published with no mail. The alternative is for a district's consent to lapse when it leaves the course.
-3. **What do visitors see while some districts haven't agreed?** Today they see the closures of each district that has, and only the names of the others, with a warning that more streets will close. The spreadsheet ends with a row for each of those, which has no times.
-5. **When is a race over?** Today it's at noon UTC on the next day, since the server doesn't know the town's time zone. So answers and changes are still taken for a while after most races, and a night race in the Americas is called over while its last streets are closed. Times also ignore a change of the clocks during the race. The alternative is to give the plan a time zone, and end the race when its last street reopens.
-6. **How much may an officer write?** Today there's no limit. A script that's signed in as one can add hundreds of messages a second, each of which is kept for good and mails every organizer, until the account is disabled or the server is full. The alternative is a limit for each day.
+None.
 
 ## Rules that must always hold
 Who may see and do what:
@@ -14,7 +9,7 @@ Who may see and do what:
 | | Sees | Does |
 |-|-|-|
 | A visitor | The race's name and date, and the agreed schedule | Nothing |
-| An officer | That, the whole course with each district's standing, officers, accepted times and number of answers, and their own district's history | Accepts or objects for their own district, and writes in its history |
+| An officer | That, the whole course with each district's standing, officers' names, accepted closures and number of answers, and their own district's history | Accepts or objects for their own district, and writes in its history |
 | An organizer | Everything | Edits the plan and the districts, invites and appoints officers, and writes in any district's history |
 | An admin | Everything | What an organizer does, and gives out roles |
 
@@ -26,23 +21,25 @@ An officer who has no district sees only what a visitor does.
 - An objection always has a reason, which only that district's officers and the organizers can read.
 - A district counts as agreed only while each of its closures is within one that it has accepted for that street. That one acceptance has to hold its times, and be for at least the street's present length.
 - A district that has agreed is asked again only if a closure falls outside what it accepted.
-- Visitors never see more of a street closed, or closed for longer, than its district accepted.
+- Visitors never see more of a street closed, or closed for longer, than its district accepted. An answer from before lengths were saved, whether an acceptance or an objection, goes by its times alone.
 - Only organizers change the plan, the districts and who their officers are.
 - An officer who has a password is always mailed when someone joins their district, or when they lose it.
 - Every officer whose district is newly asked is mailed a way to answer.
-- No visitor, and no officer of another district, is sent an officer's address.
+- No visitor, and no officer of another district, is sent an officer's address. Mail about a newcomer goes by who the district's officers were at the appointment.
 - Every segment is in a district that exists.
 - Every answer is in its district's history, and nobody can change or remove it.
 - Nobody answers for a race that's over, or plans one for a day that has passed.
 
 ## Other rules
 - A server plans one marathon. For next year's, change the date, and every district is asked again, even one that never answered.
-- Times are those on the town's clocks.
+- Times are those on the town's clocks, and ignore a change of the clocks during the race.
+- A race is over at noon UTC on the next day.
 - A street's length is the sum of the district's segments that have its name. One meter more than was accepted asks again. Shortening a street, splitting it or growing it back asks nobody, so long as the times are covered.
 - A change of a street's length is a change of its closures: in the preview, the mail and the history, for whether an objection stands, and for whether a screen is too old to answer from.
 - "Outside what was accepted" compares a closure with one acceptance: of those that overlap it in time, one that's long enough if there is one. It gives both lengths where the street is longer, and the chart then draws none of that closure as accepted. The history gives the lengths that each answer was for.
-- An acceptance or an objection from before lengths were saved goes by its times alone.
 - Any change to a street's name asks again, even if only a capital or a space inside it differs.
+- Acceptances add up, and last while a district is off the course. So a plan that goes back to closures that were accepted is agreed and published with no mail, unless an officer has taken them back.
+- Visitors see the closures of each district that has agreed, and only the names of the others, with a warning that more streets will close. The spreadsheet ends with a row for each of those, which has no times.
 - There's no signing up. Organizers invite the officers. An invitation lasts a week. Inviting or appointing someone who has no password yet sends a new one, which ends the old. So does a saved plan that newly asks their district: the invitation follows the request, once that has been sent.
 - A district's screen shows organizers each officer's address. It marks those who have no password yet, with a button that invites them again.
 - A district may have several officers, and any of them answers for it. An officer has one district. They lose it if their account is disabled, or becomes an organizer's. An answer stays with the district when its officer leaves.
@@ -50,8 +47,9 @@ An officer who has no district sees only what a visitor does.
 - An officer may object after accepting, which takes back all that the district has accepted.
 - An organizer's unsaved plan stays on their device, even through a sign-out, until they save or discard it.
 - The history gives the address beside an officer's name, in each answer, message, appointment and removal. It stays even if the invitation is deleted. Entries from before addresses were saved have none, and nor does an organizer's name.
+- An officer may write without limit.
 - A history is shown 50 entries at a time, newest first.
 - A district can be removed only if it's off the course, has no officer and has never answered.
 - Officers get one mail when their district is newly asked, and none for further changes while it's still being asked. A race that's over asks nobody. Organizers get one for each objection. A message in a history is announced to the other side. No mail has a reason or a message in it.
 - When someone is appointed, each of the district's other officers who has a password gets one mail, which names the district, the newcomer and their address. An officer who has a password gets one when they're removed, disabled or promoted. Who gets these, and what they say, is settled at that moment. They're sent even if their reader has since been disabled, or has left for another district.
-- A mail that asks for an answer is tried until it's sent or the answer is no longer wanted, even if the relay refuses it. Mail about an objection, a message or a change of officers is given up after three days, or when it's refused.
+- A mail that asks for an answer is tried until it's sent or the answer is no longer wanted, even if the relay refuses it. An invitation, or mail about an objection, a message or a change of officers, is given up after three days, or when it's refused.
