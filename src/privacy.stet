@@ -101,6 +101,11 @@ pub fn a_message_stays_in_its_history(
   proof_only(end_alike(first, second, district_id))
 }
 
+spec fn next_id(tx: Tx) -> Text {
+  var ids = copy tx
+  ids.new_id()
+}
+
 // Whoever makes it, it gets the same reply, and copies nothing out of that history.
 pub fn no_write_tells(
   one: State,
@@ -121,6 +126,13 @@ pub fn no_write_tells(
   prove if first is not :saved(_) { identical(first, second) }
   prove if first is :saved(left) and second is :saved(right) {
     identical(left.consents, right.consents)
+  }
+
+  prove if write is :object(seen, _, _) and first is :saved(left) and second is :saved(right) {
+    key = (copy seen.value.district_id, next_id(tx))
+    left.history.differs_only_at(one.history, key)
+      and right.history.differs_only_at(other.history, key)
+      and identical(left.history.row(key), right.history.row(key))
   }
 
   prove if write is :object(_, _, _) { end_alike(first, second, district_id) }
