@@ -9,18 +9,21 @@ Who may see and do what:
 | | Sees | Does |
 |-|-|-|
 | A visitor | The race's name and date, and the agreed schedule | Nothing |
-| An officer | That, the whole course with each district's standing, officers' names, accepted closures and number of answers, and their own district's history | Accepts or objects for their own district, and writes in its history |
+| An officer | That, the waves and the barrier times, the whole course with each district's standing, officers' names, accepted closures and number of answers, and their own district's history | Accepts or objects for their own district, and writes in its history |
 | An organizer | Everything | Edits the plan and the districts, invites and appoints officers, and writes in any district's history |
 | An admin | Everything | What an organizer does, and gives out roles |
 
 An officer who has no district sees only what a visitor does.
 
-- A street is closed from when the first runner enters it until the last runner leaves it, rounded outward to whole minutes. No runner is ever on an open street.
+- A segment's runners' time is from when the first runner of any wave enters it until the last of any wave leaves it, rounded outward to whole minutes. No runner of any wave is ever on an open street.
+- A segment has one closure, which is its set-up time, its runners' time and its clearing time, and not a minute more. A district answers for all of it.
 - Only a district's own officer answers for it. An organizer never does.
 - An officer only ever accepts the times and lengths that they were shown, and never answers from a screen that's older than their district's latest answer.
 - An objection always has a reason, which only that district's officers and the organizers can read.
 - A district counts as agreed only while each of its closures is within one that it has accepted for that street. That one acceptance has to hold its times, and be for at least the street's present length.
-- A district that has agreed is asked again only if a closure falls outside what it accepted.
+- A district that has agreed is asked again only if a closure, with its barrier time, falls outside what it accepted.
+- A change that leaves a district's closures as they were is no change for it, whatever happens to the waves or the minutes. There's no mail and no entry in its history, an objection stands, and an open screen can still answer.
+- Visitors get whole closures, and are sent nothing about waves or barrier times.
 - Visitors never see more of a street closed, or closed for longer, than its district accepted. An answer from before lengths were saved, whether an acceptance or an objection, goes by its times alone.
 - Only organizers change the plan, the districts and who their officers are.
 - An officer who has a password is always mailed when someone joins their district, or when they lose it.
@@ -34,9 +37,19 @@ An officer who has no district sees only what a visitor does.
 - A server plans one marathon. For next year's, change the date, and every district is asked again, even one that never answered.
 - Times are those on the town's clocks, and ignore a change of the clocks during the race.
 - A race is over at noon UTC on the next day.
+- A plan has 1 to 20 waves, in any order. Each has a name of up to 40 characters, a start on race day, a fastest and a slowest pace, and 0 to 120 whole minutes that its last runner needs to cross the start line. Two may have the same name.
+- A new plan begins with one wave, "Everyone". A plan from before there were waves has that one wave too, with 0 for all the new minutes.
+- The race's set-up and clearing times are whole minutes from 0 to 720, and are 0 in a new plan. A segment may have its own of either, which moves with it. Blank means the race's, and 0 means none.
+- A segment stays closed between waves, however long the gap.
+- A closure may begin on the day before the race, or end after race day. Such a time carries its day. An answer in the history goes by the race day that it was given for, even if the race has since moved.
+- The preview shows no times while a wave or one of the race's barrier times is blank or wrong.
+- The overview's "Start" is the earliest wave's, and its paces are the fastest and the slowest of any wave. "Last street reopens" is the latest reopening, which needn't be at the finish.
+- The overview and a district's screen list the waves. For each closure, a district's screen gives the runners' time, and the waves that are first in and last out. Those go by exact times, before rounding, and in an exact tie it's the wave that's listed first.
+- The organizers' and officers' charts draw barrier time thinner than the runners' time, in the same colors.
 - A street's length is the sum of the district's segments that have its name. One meter more than was accepted asks again. Shortening a street, splitting it or growing it back asks nobody, so long as the times are covered.
 - A change of a street's length is a change of its closures: in the preview, the mail and the history, for whether an objection stands, and for whether a screen is too old to answer from.
 - "Outside what was accepted" compares a closure with one acceptance: of those that overlap it in time, one that's long enough if there is one. It gives both lengths where the street is longer, and the chart then draws none of that closure as accepted. The history gives the lengths that each answer was for.
+- A closure is called "another day" only if both of its ends have moved to earlier days, or both to later ones, and it's 12 hours or more outside what was accepted. So a set-up that reaches into the day before just "closes earlier".
 - Any change to a street's name asks again, even if only a capital or a space inside it differs.
 - Acceptances add up, and last while a district is off the course. So a plan that goes back to closures that were accepted is agreed and published with no mail, unless an officer has taken them back.
 - Visitors see the closures of each district that has agreed, and only the names of the others, with a warning that more streets will close. The spreadsheet ends with a row for each of those, which has no times.
