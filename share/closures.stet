@@ -1,5 +1,5 @@
 // Works out when each street closes and reopens.
-import ./plan { Plan, Segment, Timing }
+import ./plan { Plan, Segment, Timing, Wave }
 
 // A time on the town's clocks, in minutes since 1970 began. The date is part of it, so consent for
 // one day is never taken for another, and a race can run past midnight.
@@ -15,20 +15,43 @@ pub data Closure { street: Text, closes: Minute, reopens: Minute, street_meters:
 // A segment in its place on the course. `from` and `to` are in meters from the start.
 pub data Stretch { district_id: Text, from: Int, to: Int, closure: Closure }
 
-// When a runner passes a point, in milliseconds since 1970. Meters times seconds a kilometer are
-// exactly milliseconds, so nothing is rounded here.
-spec fn passes_at(timing: Timing, pace_seconds: Int, meter: Int) -> Int {
-  timing.date.day_number() * 86_400_000 + timing.start.ms_since_midnight() + meter * pace_seconds
+// When the first runner enters a stretch and the last leaves it, rounded outward. Each one's wave
+// is a position in the plan's list.
+pub data Runners { enters: Minute, leaves: Minute, first_wave: Size, last_wave: Size }
+
+// When a runner who crosses the start line `late_ms` after their wave's start passes a point, in
+// milliseconds since 1970. Meters times seconds a kilometer are exactly milliseconds, so nothing is
+// rounded here.
+spec fn passes_at(timing: Timing, wave: Wave, late_ms: Int, pace_seconds: Int, meter: Int) -> Int {
+  timing.date.day_number() * 86_400_000
+    + wave.start.ms_since_midnight()
+    + late_ms
+    + meter * pace_seconds
 }
 
-// It closes in the minute that the first runner enters it, and reopens as soon as a minute begins
-// with the last runner gone.
+spec fn first_passes(timing: Timing, wave: Wave, meter: Int) -> Int {
+  passes_at(timing, wave, 0, wave.fastest.seconds, meter)
+}
+
+spec fn last_passes(timing: Timing, wave: Wave, meter: Int) -> Int {
+  passes_at(timing, wave, wave.minutes_to_cross * 60_000, wave.slowest.seconds, meter)
+}
+
+// The first runner of any wave reaches the point during this minute.
+spec fn is_first_minute(timing: Timing, meter: Int, minute: Int) -> Bool {
+  every wave in timing.waves { minute * 60_000 <= first_passes(timing, wave, meter) }
+    and any wave in timing.waves { first_passes(timing, wave, meter) < (minute + 1) * 60_000 }
+}
+
+// This is the first minute to begin with the last runner of every wave past the point.
+spec fn is_last_minute(timing: Timing, meter: Int, minute: Int) -> Bool {
+  every wave in timing.waves { last_passes(timing, wave, meter) <= minute * 60_000 }
+    and any wave in timing.waves { (minute - 1) * 60_000 < last_passes(timing, wave, meter) }
+}
+
 spec fn is_rounded_outward(timing: Timing, stretch: Stretch) -> Bool {
-  first_enters = passes_at(timing, timing.fastest.seconds, stretch.from)
-  last_leaves = passes_at(timing, timing.slowest.seconds, stretch.to)
-  Closure { closes, reopens, .. } = stretch.closure
-  closes * 60_000 <= first_enters < (closes + 1) * 60_000
-    and (reopens - 1) * 60_000 < last_leaves <= reopens * 60_000
+  is_first_minute(timing, stretch.from, stretch.closure.closes)
+    and is_last_minute(timing, stretch.to, stretch.closure.reopens)
 }
 
 // A street's length is the sum of the district's segments that have its name.
@@ -49,8 +72,36 @@ spec fn is_segment_at(course: [Segment], position: Size, stretch: Stretch) -> Bo
     and stretch.to == stretch.from + course[position].length.units
 }
 
-pub fn start_minute(timing: Timing) -> Minute {
-  timing.date.day_number() * minutes_a_day + timing.start.hour * 60 + timing.start.minute
+pub fn start_minute(timing: Timing, wave: Wave) -> Minute {
+  timing.date.day_number() * minutes_a_day + wave.start.hour * 60 + wave.start.minute
+}
+
+// Waves overtake each other, so any of them may be the first in or the last out.
+pub fn runners_between(timing: Timing, from: Int, to: Int) -> Runners {
+  claim is_first_minute(timing, from, result.enters) and is_last_minute(timing, to, result.leaves)
+
+  waves = timing.waves
+  var first_wave: Size = 0, last_wave: Size = 0
+  for i, wave in waves {
+    if front_at(timing, wave, from) < front_at(timing, waves[first_wave], from) { first_wave = i }
+    if back_at(timing, wave, to) > back_at(timing, waves[last_wave], to) { last_wave = i }
+  }
+
+  Runners {
+    enters: front_at(timing, waves[first_wave], from).floor_div(ms_a_minute),
+    leaves: back_at(timing, waves[last_wave], to).ceil_div(ms_a_minute),
+    first_wave,
+    last_wave,
+  }
+}
+
+// These two are in milliseconds since 1970.
+fn front_at(timing: Timing, wave: Wave, meter: Int) -> Int {
+  start_minute(timing, wave) * ms_a_minute + meter * wave.fastest.seconds
+}
+
+fn back_at(timing: Timing, wave: Wave, meter: Int) -> Int {
+  (start_minute(timing, wave) + wave.minutes_to_cross) * ms_a_minute + meter * wave.slowest.seconds
 }
 
 // The whole course, in order.
@@ -94,11 +145,12 @@ fn street_lengths(course: [Segment]) -> Map<(Text, Text), Int> {
 fn place(timing: Timing, segment: Segment, from: Int, street_meters: Int) -> Stretch {
   claim is_rounded_outward(timing, result)
 
-  (start, to) = (start_minute(timing), from + segment.length.units)
+  to = from + segment.length.units
+  runners = runners_between(timing, from, to)
   closure = Closure {
     street: segment.street,
-    closes: start + (from * timing.fastest.seconds).floor_div(ms_a_minute),
-    reopens: start + (to * timing.slowest.seconds).ceil_div(ms_a_minute),
+    closes: runners.enters,
+    reopens: runners.leaves,
     street_meters,
   }
 
@@ -118,12 +170,21 @@ pub fn in_district(course: [Stretch], district_id: Str) -> List<Closure> {
   course.filter(stretch => stretch.district_id == district_id).map(stretch => copy stretch.closure)
 }
 
-// The harm to rule out: a runner of any allowed pace, anywhere on a segment, meets traffic.
-pub proof fn no_runner_is_on_an_open_street(race: Plan, position: Size, pace: Int, meter: Int) {
-  require position < race.course.size
-  require race.timing.fastest.seconds <= pace <= race.timing.slowest.seconds
+// The harm to rule out: a runner of any wave meets traffic, anywhere on a segment, whatever their
+// pace and whenever they crossed the start line.
+pub proof fn no_runner_is_on_an_open_street(
+  race: Plan,
+  position: Size,
+  wave: Wave,
+  late_ms: Int,
+  pace: Int,
+  meter: Int,
+) {
+  require position < race.course.size and race.timing.waves.has(wave)
+  require 0 <= late_ms <= wave.minutes_to_cross * 60_000
+  require wave.fastest.seconds <= pace <= wave.slowest.seconds
   require stretches(race)[position].from <= meter <= stretches(race)[position].to
   claim stretches(race)[position].closure.closes * 60_000
-    <= passes_at(race.timing, pace, meter)
+    <= passes_at(race.timing, wave, late_ms, pace, meter)
     <= stretches(race)[position].closure.reopens * 60_000
 }

@@ -2,21 +2,30 @@ import time
 import ./pace { Pace }
 import ./plan { Length }
 
-fn race_at(start: Str, fastest: Int, slowest: Int, lengths: [Length]) -> Plan {
-  timing = Timing {
-    date: time.Date { year: 2027, month: 5, day: 2 },
+fn wave_at(start: Str, fastest: Int, slowest: Int, minutes_to_cross: Int = 0) -> Wave {
+  Wave {
+    id: 0,
+    name: "Wave",
     start: time.TimeOfDay.parse(start) else panic("that's a time"),
     fastest: Pace { seconds: fastest },
     slowest: Pace { seconds: slowest },
+    minutes_to_cross,
+  }
+}
+
+fn race_at(start: Str, fastest: Int, slowest: Int, lengths: [Length]) -> Plan {
+  timing = Timing {
+    date: time.Date { year: 2027, month: 5, day: 2 },
+    waves: [wave_at(start, fastest, slowest)],
   }
 
   course = lengths.map(length => Segment { id: 0, street: "High St", length, district_id: "a" })
   Plan { name: "Race", timing, course }
 }
 
-// Each closure, in minutes after the start.
+// Each closure, in minutes after the start of the wave that's listed first.
 fn offsets(race: Plan) -> List<(Int, Int)> {
-  start = start_minute(race.timing)
+  start = start_minute(race.timing, race.timing.waves[0])
   stretches(race).map(it => (it.closure.closes - start, it.closure.reopens - start))
 }
 
@@ -47,4 +56,26 @@ test "a street's length is that of all its segments in one district" {
   race.course[1].street = "high st"
   race.course[2].district_id = "b"
   expect stretches(race).map(it => it.closure.street_meters else 0) == [9_000, 2_000, 4_000, 9_000]
+}
+
+test "only a wave's last runner is held up at the start line" {
+  var race = race_at("09:00", 180, 480, [5, 5])
+  race.timing.waves[0].minutes_to_cross = 15
+  expect offsets(race) == [(0, 55), (15, 95)]
+}
+
+test "a wave that's listed later may start earlier, and be overtaken" {
+  var race = race_at("09:00", 180, 480, [1, 9, 1])
+  race.timing.waves.push(wave_at("08:50", 600, 600))
+  expect offsets(race) == [(-10, 8), (0, 90), (30, 100)]
+}
+
+test "the first and last waves go by exact times, and in a tie by their order" {
+  var timing = race_at("09:00", 180, 480, []).timing
+  timing.waves.push(wave_at("09:04", 120, 420))
+
+  // Both of the second wave's runners catch the first wave's at exactly 4 km.
+  (meter, first, last) = each((3_999, 0, 1), (4_000, 0, 0), (4_001, 1, 0))
+  runners = runners_between(timing, meter, meter)
+  expect runners.first_wave == first and runners.last_wave == last
 }

@@ -1,4 +1,5 @@
 // What the organizers enter. Every closure is worked out from this.
+import bytes { Bytes }
 import json { Json }
 import time
 import unicode
@@ -11,11 +12,18 @@ pub type RaceName = Text
 pub type Street = Text
   where not it.is_blank() and it.char_count() <= 120, "Enter a street, in up to 120 characters."
 
+pub type WaveName = Text
+  where not it.is_blank() and it.char_count() <= 40, "Enter a name of up to 40 characters."
+
+pub type CrossingMinutes = Int where 0 <= it <= 120, "Enter whole minutes from 0 to 120."
+
 pub type Kilometers = Decimal(3)
 pub type Length = Kilometers where 0 < it <= 100, "Enter a length from 0.001 to 100 km."
 pub type StartTime = time.TimeOfDay where it.second == 0 and it.ms == 0, "Start on a whole minute."
 
 pub const max_segments = 500
+pub const max_waves = 20
+pub const first_wave_name: WaveName = "Everyone"
 pub const marathon: Kilometers = 42.195
 
 // `id` only tells the rows apart while two people edit the course. No consent depends on it.
@@ -24,8 +32,42 @@ pub data Segment { key id: Int, street: Street, length: Length, district_id: Tex
 pub type Course = List<Segment>
   where it.size <= max_segments, "A course can have up to 500 segments."
 
-pub data Timing { date: time.Date, start: StartTime, fastest: Pace, slowest: Pace }
-  where fastest.seconds <= slowest.seconds, "The fastest pace can't be slower than the slowest."
+// Its first runner leaves at `start`, at the fastest pace. Its last leaves `minutes_to_cross`
+// later, at the slowest. `id` only tells the rows apart, as a segment's does.
+pub data Wave {
+  key id: Int,
+  name: WaveName,
+  start: StartTime,
+  fastest: Pace,
+  slowest: Pace,
+  minutes_to_cross: CrossingMinutes = 0,
+} where fastest.seconds <= slowest.seconds, "The fastest pace can't be slower than the slowest."
+
+pub type Waves = List<Wave> where 1 <= it.size <= max_waves, "A plan needs 1 to 20 waves."
+
+pub data Timing { date: time.Date, waves: Waves }
+
+pub Timing is Bytes {
+  version = 2
+
+  fn upgrade(take old: TimingV1) -> Timing {
+    wave = Wave {
+      id: 0,
+      name: first_wave_name,
+      start: old.start,
+      fastest: old.fastest,
+      slowest: old.slowest,
+    }
+
+    Timing { date: old.date, waves: [wave] }
+  }
+}
+
+// As it was saved before there were waves.
+data TimingV1 { date: time.Date, start: StartTime, fastest: Pace, slowest: Pace }
+  where fastest.seconds <= slowest.seconds
+
+pub TimingV1 is Bytes
 
 pub data Plan { name: RaceName, timing: Timing, course: Course }
 

@@ -30,7 +30,7 @@ test "closures can shrink and grow back, but not by a minute more" {
       (488, :asked_again),
       (480, :agreed),
     ] {
-      town.change_plan(race => { race.timing.slowest = helpers.pace(pace) })
+      town.change_plan(race => { race.timing.waves[0].slowest = helpers.pace(pace) })
       expect town.question(town.harbor).standing == standing
     }
   })
@@ -77,7 +77,7 @@ test "an officer can't accept times that they weren't shown, or that they've mad
     hal = town.officer("hal", town.harbor)
     var seen = town.question(town.harbor)
     if each(true, false) {
-      town.change_plan(race => { race.timing.start.hour = 10 })
+      town.change_plan(race => { race.timing.waves[0].start.hour = 10 })
     } else {
       seen.closures[0].reopens += 600
     }

@@ -42,7 +42,7 @@ test "an officer who is asked again is told just what has grown" {
     ]
 
     town.change_plan(race => {
-      race.timing.fastest = pace(150)
+      race.timing.waves[0].fastest = pace(150)
       race.course[0].street = "Low St"
     })
 
@@ -157,7 +157,7 @@ test "the history keeps the times that were accepted, whatever the plan becomes"
   play(() => {
     town = planned_town()
     town.accept(town.officer("hal", town.harbor), town.harbor)
-    town.change_plan(race => { race.timing.start.hour = 7 })
+    town.change_plan(race => { race.timing.waves[0].start.hour = 7 })
     tab = town.olga.open_tab("/districts/{town.harbor}")
     tab.click(css("summary", text: "The times, on Sunday, May 2, 2027"))
     expect tab.texts(css("details li")) == ["Quay (4.1 km), 09:06–09:52"]

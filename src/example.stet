@@ -3,7 +3,7 @@ import calls
 import time
 import server/backend { Staff, Tx }
 import ../share/pace { Pace }
-import ../share/plan { Course, Length, Plan, Segment, Street, Timing }
+import ../share/plan { Course, Length, Plan, Segment, Street, Timing, Wave }
 import ./planning
 import ./state { District, DistrictName, State }
 
@@ -58,9 +58,15 @@ export mutation load(_: Staff, edit db: State, edit tx: Tx) {
 fn timing_after(now: Moment) -> Timing {
   Timing {
     date: time.date(now).monday().plus_days(13 * 7 - 1) else panic("it isn't the year 9999"),
-    start: time.TimeOfDay { hour: 9, minute: 0, second: 0, ms: 0 },
-    fastest: Pace { seconds: 175 },
-    slowest: Pace { seconds: 510 },
+    waves: [
+      Wave {
+        id: 0,
+        name: plan.first_wave_name,
+        start: time.TimeOfDay { hour: 9, minute: 0, second: 0, ms: 0 },
+        fastest: Pace { seconds: 175 },
+        slowest: Pace { seconds: 510 },
+      },
+    ],
   }
 }
 

@@ -1,4 +1,5 @@
-// The small race that most scenes use. It starts at 09:00 on 2027-05-02, at paces of 3:00 and 8:00.
+// The small race that most scenes use. Its one wave, Everyone, starts at 09:00 on 2027-05-02, at
+// paces of 3:00 and 8:00.
 //
 //     Street      District   Kilometers    Closed
 //     High St     Old Town   0 to 2.3      09:00 to 09:19
@@ -10,7 +11,7 @@ import server/scenarios { Checkpoint, TestClient, wait }
 import ../share/closures
 import ../share/consent { Standing }
 import ../share/pace { Pace }
-import ../share/plan { Course, Length, Plan, Segment, Street, Timing }
+import ../share/plan { Course, Length, Plan, Segment, Street, Timing, Wave, WaveName }
 import ./answers { Question, Reason }
 import ./districts
 import ./officers
@@ -24,14 +25,19 @@ pub fn segment(street: Street, length: Length, district_id: Str, id: Int = 0) ->
   Segment { id, street, length, district_id }
 }
 
-pub fn plan_of(course: Course) -> Plan {
-  timing = Timing {
-    date: race_day,
-    start: time.TimeOfDay { hour: 9, minute: 0, second: 0, ms: 0 },
-    fastest: Pace { seconds: 180 },
-    slowest: Pace { seconds: 480 },
+// The paces are in seconds.
+pub fn wave(name: WaveName, start: Str, fastest: Int, slowest: Int, id: Int = 1) -> Wave {
+  Wave {
+    id,
+    name,
+    start: time.TimeOfDay.parse(start) else panic("that's a time"),
+    fastest: pace(fastest),
+    slowest: pace(slowest),
   }
+}
 
+pub fn plan_of(course: Course) -> Plan {
+  timing = Timing { date: race_day, waves: [wave("Everyone", "09:00", 180, 480, id: 0)] }
   Plan { name: "Bay Marathon", timing, course }
 }
 

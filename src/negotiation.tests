@@ -96,9 +96,9 @@ fn Model.apply(edit self, step: Step) {
 
 fn Model.save(self, town: helpers.Town) {
   town.change_plan(race => {
-    race.timing.start.minute = @start
-    race.timing.fastest = pace(@fastest)
-    race.timing.slowest = pace(@slowest)
+    race.timing.waves[0].start.minute = @start
+    race.timing.waves[0].fastest = pace(@fastest)
+    race.timing.waves[0].slowest = pace(@slowest)
     for position in 0..3 {
       race.course[position].street = street_names[@streets[position]]
       race.course[position].length = Kilometers.units(@meters[position])

@@ -25,7 +25,7 @@ test "only the officers who are asked again get a mail, and only one" {
     wait(30s)
 
     since = checkpoint()
-    town.change_plan(race => { race.timing.slowest = pace(470) })
+    town.change_plan(race => { race.timing.waves[0].slowest = pace(470) })
     town.change_plan(race => { race.course[2].length = 5 })
     town.change_plan(race => { race.course[2].length = 6 })
     expect mails_to("hal", since).is_empty()
@@ -61,7 +61,7 @@ test "a mail that was held up is sent later, unless the district has answered me
     wait(30s)
 
     set_peer("smtp", :down)
-    town.change_plan(race => { race.timing.start.hour = 8 })
+    town.change_plan(race => { race.timing.waves[0].start.hour = 8 })
     town.accept(hal, town.harbor)
     wait(5s)
     since = checkpoint()
@@ -107,7 +107,7 @@ test "a mail that was held up goes to each of a district's officers, but not to 
     wait(30s)
 
     set_peer("smtp", :down)
-    town.change_plan(race => { race.timing.start.hour = 8 })
+    town.change_plan(race => { race.timing.waves[0].start.hour = 8 })
     serving = town.olga.send(Server.overview.get()).districts[1].officers
     hugo = serving.first_where(it => it.name == "hugo") else panic("he was appointed")
     town.olga.send(Server.officers.dismiss(town.harbor, hugo.id))
@@ -129,7 +129,7 @@ test "a mail that was held up doesn't ask an officer who has become an organizer
     wait(30s)
 
     set_peer("smtp", :down)
-    town.change_plan(race => { race.timing.start.hour = 8 })
+    town.change_plan(race => { race.timing.waves[0].start.hour = 8 })
     signed_in("admin").send(Server.people.set_role(id, :organizer))
     wait(5s)
     since = checkpoint()
@@ -147,7 +147,7 @@ test "an officer is still asked after the mail has been down for four days" {
     wait(30s)
 
     set_peer("smtp", :down)
-    town.change_plan(race => { race.timing.start.hour = 8 })
+    town.change_plan(race => { race.timing.waves[0].start.hour = 8 })
     wait(96h)
     since = checkpoint()
     set_peer("smtp", :ok)

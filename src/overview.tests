@@ -37,7 +37,7 @@ test "the chart shows which part of a closure was accepted, as the plan changes"
     town.accept(hal, town.harbor)
     tab = hal.open_tab("/overview")
     town.change_plan(race => {
-      race.timing.slowest = helpers.pace(560)
+      race.timing.waves[0].slowest = helpers.pace(560)
       race.course[2].length = 2.1
     })
 
@@ -79,7 +79,7 @@ test "the chart shows the accepted time that a smaller closure leaves unused" {
     town = planned_town()
     town.accept(town.officer("hal", town.harbor), town.harbor)
     town.accept(town.officer("otto", town.old_town), town.old_town)
-    town.change_plan(race => { race.timing.slowest = helpers.pace(420) })
+    town.change_plan(race => { race.timing.waves[0].slowest = helpers.pace(420) })
     tab = town.olga.open_tab("/overview")
     expect tab.is_visible("Every district has agreed, and the whole schedule is public.")
 

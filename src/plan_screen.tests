@@ -20,9 +20,9 @@ test "an organizer enters a first plan, and sees its closures as they type" {
     tab = admin.open_tab("/plan")
     tab.type("Name", "Night Run")
     tab.type("Race day", "2027-05-02")
-    tab.type("Start time", "23:15")
-    tab.type("Fastest pace", "3:10")
-    tab.type("Slowest pace", "7:30")
+    tab.type("Start time 1", "23:15")
+    tab.type("Fastest pace 1", "3:10")
+    tab.type("Slowest pace 1", "7:30")
     add_segment(tab, 1, "High St", "2.5")
     add_segment(tab, 2, "Quay", "4")
     tab.type("District 2", "Harbor")
@@ -99,8 +99,8 @@ test "a mistake in the plan is explained, and isn't saved" {
     before = town.saved_plan()
     tab = town.olga.open_tab("/plan")
     (field, text, message) = each(
-      ("Fastest pace", "8:01", "The fastest pace can't be slower than the slowest."),
-      ("Slowest pace", "8.5", "This must be minutes and seconds, from 1:00 to 59:59."),
+      ("Fastest pace 1", "8:01", "The fastest pace can't be slower than the slowest."),
+      ("Slowest pace 1", "8.5", "This must be minutes and seconds, from 1:00 to 59:59."),
       ("Length 2", "0", "Enter a length from 0.001 to 100 km."),
       ("Race day", "2027-02-01", "That race day has passed. Choose one that's still to come."),
     )
@@ -135,7 +135,7 @@ test "an organizer sees who a change would ask again before saving it" {
     expect tab.texts(outcomes) == ["Agreed", "Agreed"]
 
     tab.type("Street 2", "Quay ")
-    tab.type("Slowest pace", "7:30")
+    tab.type("Slowest pace 1", "7:30")
     expect tab.is_visible("Saving this asks nobody for a new answer.")
     expect tab.texts(css(".hours")) == ["09:00–09:18", "09:06–09:48", "09:19–10:15"]
 

@@ -52,6 +52,7 @@ export mutation save(_: Staff, edit db: State, edit tx: Tx, change: Edit<Plan?>)
 spec fn may_be_saved(db: State, now: Moment, race: Plan) -> Bool {
   not plan.has_passed(race.timing.date, now)
     and race.course.all_distinct(segment => segment.id)
+    and race.timing.waves.all_distinct(wave => wave.id)
     and every segment in race.course { db.districts.row(segment.district_id) is not none }
 }
 
@@ -109,5 +110,9 @@ fn check(db: State, now: Moment) {
 fn check_ids_differ(race: Plan) {
   if Set.of(race.course.map(segment => segment.id)).size < race.course.size {
     fail calls.invalid("Two segments have the same id. Reload the page, and try again.")
+  }
+
+  if Set.of(race.timing.waves.map(wave => wave.id)).size < race.timing.waves.size {
+    fail calls.invalid("Two waves have the same id. Reload the page, and try again.")
   }
 }

@@ -1,7 +1,7 @@
 import calls { Seen }
 import server/scenarios { anonymous, kill, start }
 import ./districts { NamedDistrict }
-import ./helpers { planned_town, race_day }
+import ./helpers { planned_town, race_day, wave }
 import ./main { play }
 import ./people { invited }
 
@@ -38,6 +38,9 @@ test "a plan is refused for a past day, an unknown district or a repeated id" {
       and e.message.contains("has been removed")
     expect town.change_plan(race => { race.course[0].id = 2 }) fails e
       and e.message.contains("the same id")
+    expect town.change_plan(
+      race => race.timing.waves.push(wave("Club", "09:02", 210, 360, id: 0))
+    ) fails e and e.message.contains("Two waves have the same id")
   })
 }
 

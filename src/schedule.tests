@@ -19,7 +19,7 @@ test "a visitor is told when there's no course, or nothing has been agreed" {
 
 test "a visitor sees the times as they are now, and not the wider ones that were accepted" {
   play(() => {
-    agreed_town().0.change_plan(race => { race.timing.slowest = pace(420) })
+    agreed_town().0.change_plan(race => { race.timing.waves[0].slowest = pace(420) })
     tab = open_tab("/")
     expect tab.is_visible("Every district has agreed. These are all the closures.")
     expect tab.is_visible("Sunday, May 2, 2027")
@@ -77,7 +77,7 @@ test "a street is found as closed after midnight" {
   play(() => {
     town = planned_town()
     town.change_plan(race => {
-      race.timing.start = time.TimeOfDay { hour: 23, minute: 30, second: 0, ms: 0 }
+      race.timing.waves[0].start = time.TimeOfDay { hour: 23, minute: 30, second: 0, ms: 0 }
     })
 
     town.accept(town.officer("otto", town.old_town), town.old_town)
@@ -115,7 +115,7 @@ test "a night race's schedule still says what's missing while its last streets a
     town = planned_town()
     town.change_plan(race => {
       race.timing.date = time.Date { year: 2027, month: 3, day: 1 }
-      race.timing.start.hour = 23
+      race.timing.waves[0].start.hour = 23
       race.course[2].length = 35.795
     })
 

@@ -13,7 +13,7 @@ with scenarios, test_tabs
 fn lengthen_quay(town: Town) {
   town.change_plan(race => {
     race.course[1].length = 6.5
-    race.timing.slowest = pace(345)
+    race.timing.waves[0].slowest = pace(345)
   })
 }
 
@@ -22,7 +22,7 @@ test "a longer street asks its district again, though it's closed for less time"
     (town, hal, _) = agreed_town()
     (first_plan, since, office) = (town.saved_plan(), checkpoint(), town.olga.open_tab("/plan"))
     office.type("Length 2", "6.5")
-    office.type("Slowest pace", "5:45")
+    office.type("Slowest pace 1", "5:45")
     expect office.texts(css(".hours"))[1] == "09:06–09:51"
     expect office.is_visible("Saving this asks Harbor for an answer.")
     expect office.texts(css(".effects .badge")) == ["Stays agreed", "Will be asked again"]
@@ -45,7 +45,7 @@ test "a second segment makes its street longer" {
   play(() => {
     (town, hal, _) = agreed_town()
     town.change_plan(race => {
-      race.timing.slowest = pace(345)
+      race.timing.waves[0].slowest = pace(345)
       race.course.insert(2, segment("Quay", 2.4, town.harbor, id: 4))
     })
 
@@ -75,7 +75,7 @@ test "one acceptance's times and another's length don't add up" {
     town.accept(hal, town.harbor)
     expect town.standings() == [:agreed, :agreed]
 
-    town.change_plan(race => { race.timing.slowest = pace(351) })
+    town.change_plan(race => { race.timing.waves[0].slowest = pace(351) })
     expect hal.open_tab("/").texts(css("tbody td"))
       == ["Quay", "09:06–09:51", "09:06–09:52", "Reopens 1 min later"]
     expect town.standings() == [:agreed, :asked_again]

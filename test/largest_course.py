@@ -54,7 +54,8 @@ def client():
 
 
 def plan(district, start_minute):
-    timing = {"date": str(RACE_DAY), "start": f"09:{start_minute:02}:00", "fastest": "2:53", "slowest": "8:37"}
+    wave = {"id": 0, "name": "Everyone", "start": f"09:{start_minute:02}:00", "fastest": "2:53", "slowest": "8:37"}
+    timing = {"date": str(RACE_DAY), "waves": [wave]}
     course = [
         {"id": number, "street": street, "length": meters / 1000, "district_id": district}
         for number, (street, meters) in enumerate(zip(STREETS, METERS))

@@ -50,9 +50,7 @@ view District(all: Overview, district: DistrictStatus) {
     <section class="card stack">
       <hgroup>
         <h2>"{@current.size.with_noun("closure", "closures")} in {district.name}"</h2>
-        <p>
-          "From the first runner, at {race.timing.fastest} per km, through the last, at {race.timing.slowest}."
-        </p>
+        <p>"From the first runner of any wave through the last."</p>
       </hgroup>
       <Chart
         bars={standings.bars([copy district], @course)}

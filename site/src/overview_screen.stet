@@ -31,12 +31,16 @@ view RaceOverview(all: Overview, race: Plan) {
   live agreed = @crossed.count(district => standings.standing_of(district, @course) is :agreed)
   live timing = race.timing
 
+  earliest = @timing.waves.min_by(wave => wave.start) else panic("a plan has a wave")
+  fastest =
+    @timing.waves.min_by(wave => wave.fastest.seconds)?.fastest else panic("a plan has a wave")
+  slowest =
+    @timing.waves.max_by(wave => wave.slowest.seconds)?.slowest else panic("a plan has a wave")
+
   <header>
     <hgroup>
       <h1>{race.name}</h1>
-      <p>
-        "{wording.long_date(@timing.date)} · paces from {@timing.fastest} to {@timing.slowest} per km"
-      </p>
+      <p>"{wording.long_date(@timing.date)} · paces from {fastest} to {slowest} per km"</p>
     </hgroup>
     if all.may_manage {
       <a class="button" href="/plan"><Icon name={icons.pencil}/>"Edit the plan"</a>
@@ -50,7 +54,7 @@ view RaceOverview(all: Overview, race: Plan) {
   <dl class="stats">
     <div><dt>"Districts agreed"</dt><dd>"{@agreed} of {@crossed.size}"</dd></div>
     <div><dt>"Distance"</dt><dd>"{wording.kilometers(plan.meters(race.course))} km"</dd></div>
-    <div><dt>"Start"</dt><dd>{wording.clock(closures.start_minute(@timing))}</dd></div>
+    <div><dt>"Start"</dt><dd>{wording.clock(closures.start_minute(@timing, earliest))}</dd></div>
     if @course.last() is some(last) {
       <div>
         <dt>"Last street reopens"</dt><dd>{wording.time_on(@timing.date, last.closure.reopens)}</dd>

@@ -13,6 +13,7 @@ import ./layout { Field, Shell }
 import ./plan_effects { PlanEffects }
 import ./plan_summary { PlanSummary }
 import ./standings
+import ./wave_fields { WaveFields }
 
 view PlanScreen() at "/plan" in Shell {
   live saved = await Server.planning.current()
@@ -39,7 +40,12 @@ view PlanScreen() at "/plan" in Shell {
 }
 
 view PlanForm(saved: Plan?, all: Overview) {
-  var draft = Draft.of(saved)
+  var draft = Draft.of(saved).preset((edit new) => if saved is none {
+    edit wave = new.timing.waves.add()
+    wave.id.set(0)
+    wave.name.set(plan.first_wave_name)
+  })
+
   live typed = @draft.value().map(race => race.tidied())
   live timing = @draft.timing.value()
   live stretches = stretches_so_far(@timing, @draft.course)
@@ -59,6 +65,7 @@ view PlanForm(saved: Plan?, all: Overview) {
         <Field label="Name" value={edit @draft.name} required/>
         <TimingFields timing={edit @draft.timing}/>
       </section>
+      <WaveFields waves={edit @draft.timing.waves}/>
       <CourseFields
         course={edit @draft.course}
         all_districts={all.districts}
@@ -108,20 +115,5 @@ fn stretches_so_far(timing: Timing?, typed: Draft<Course>) -> List<Stretch> {
 view TimingFields(edit timing: Draft<Timing>) {
   <div class="timing-fields">
     <Field label="Race day" type="date" value={edit @timing.date} required/>
-    <Field label="Start time" type="time" value={edit @timing.start} required/>
-    <Field
-      label="Fastest pace"
-      hint="min:sec per km"
-      placeholder="Such as 2:55"
-      value={edit @timing.fastest}
-      required
-    />
-    <Field
-      label="Slowest pace"
-      hint="min:sec per km"
-      placeholder="Such as 8:30"
-      value={edit @timing.slowest}
-      required
-    />
   </div>
 }
