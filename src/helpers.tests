@@ -14,6 +14,7 @@ import ../share/pace { Pace }
 import ../share/plan { Course, Length, Plan, Segment, Street, Timing, Wave, WaveName }
 import ./answers { Question, Reason }
 import ./districts
+import ./history
 import ./officers
 import ./overview
 import ./people { invited }
@@ -117,4 +118,14 @@ pub fn agreed_town() -> (Town, TestClient, TestClient) {
 pub fn mails_to(name: Str, since: Checkpoint) -> List<Text> {
   wait(30s)
   since.outgoing_calls("MAIL {name}@example.com").map(call => copy call.body)
+}
+
+// How many mails Otto has had, and then Hal.
+pub fn mail_counts(since: Checkpoint) -> List<Int> {
+  [mails_to("otto", since).size, mails_to("hal", since).size]
+}
+
+// Old Town's, and then Harbor's.
+pub fn Town.histories(self) -> List<history.HistoryPage> {
+  [copy @old_town, copy @harbor].map(id => @olga.send(Server.history.of_district(id)))
 }

@@ -86,10 +86,13 @@ test "a first plan that's being typed is still there after a reload" {
     _ = admin.send(Server.districts.add("Harbor"))
     tab = admin.open_tab("/plan")
     tab.type("Name", "Night Run")
+    tab.type("Fastest pace 1", "3:10")
     add_segment(tab, 1, "Quay", "4")
     tab.reload()
-    expect ["Name", "Street 1", "Length 1"].map(field => tab.value(field))
-      == ["Night Run", "Quay", "4"]
+    expect ["Name", "Wave 1", "Fastest pace 1", "Street 1", "Length 1"].map(
+      field => tab.value(field)
+    ) == ["Night Run", "Everyone", "3:10", "Quay", "4"]
+    expect tab.count(css(".wave")) == 1
   })
 }
 
@@ -101,6 +104,14 @@ test "a mistake in the plan is explained, and isn't saved" {
     (field, text, message) = each(
       ("Fastest pace 1", "8:01", "The fastest pace can't be slower than the slowest."),
       ("Slowest pace 1", "8.5", "This must be minutes and seconds, from 1:00 to 59:59."),
+      ("Wave 1", " ", "Enter a name of up to 40 characters."),
+      (
+        "Wave 1",
+        "Everyone who hopes to finish by lunchtime",
+        "Enter a name of up to 40 characters.",
+      ),
+      ("Minutes to cross 1", "121", "Enter whole minutes from 0 to 120."),
+      ("Minutes to cross 1", "-1", "Enter whole minutes from 0 to 120."),
       ("Length 2", "0", "Enter a length from 0.001 to 100 km."),
       ("Race day", "2027-02-01", "That race day has passed. Choose one that's still to come."),
     )

@@ -1,8 +1,14 @@
 // The part of the plan's form that lists the waves.
 import editing { Draft }
+import icons { Icon }
 import ../../share/plan { Wave, Waves }
 
 pub view WaveFields(edit waves: Draft<Waves>) {
+  fn add_wave() {
+    @waves.add().id.set(Random.below(1 << 50))
+    Window.focus("wave-{@waves.size}")
+  }
+
   <section class="card stack waves">
     <hgroup>
       <h2>"Waves"</h2>
@@ -13,8 +19,19 @@ pub view WaveFields(edit waves: Draft<Waves>) {
     for position, wave in @waves {
       <div class="wave">
         <OneWave wave={edit @waves[position]} number={position + 1}/>
+        <button
+          type="button"
+          class="ghost icon small"
+          aria-label="Remove wave {position + 1}"
+          on.click={_ = @waves.remove(position)}
+        >
+          <Icon name={icons.x}/>
+        </button>
       </div>
     }
+    <div>
+      <button type="button" form-part={edit @waves} on.click={add_wave()}><Icon name={icons.plus}/>"Add wave"</button>
+    </div>
   </section>
 }
 
