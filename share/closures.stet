@@ -12,7 +12,8 @@ const ms_a_minute = 60_000
 // is. It's only none in an answer from before lengths were saved, which goes by its times alone.
 pub data Closure { street: Text, closes: Minute, reopens: Minute, street_meters: Int? = none }
 
-// A segment in its place on the course. `from` and `to` are in meters from the start.
+// A segment in its place on the course. `from` and `to` are in meters from the start. Visitors are
+// sent all of this, so keep waves and barrier times out of it.
 pub data Stretch { district_id: Text, from: Int, to: Int, closure: Closure }
 
 // When the first runner enters a stretch and the last leaves it, rounded outward. Each one's wave
@@ -49,9 +50,12 @@ spec fn is_last_minute(timing: Timing, meter: Int, minute: Int) -> Bool {
     and any wave in timing.waves { (minute - 1) * 60_000 < last_passes(timing, wave, meter) }
 }
 
-spec fn is_rounded_outward(timing: Timing, stretch: Stretch) -> Bool {
-  is_first_minute(timing, stretch.from, stretch.closure.closes)
-    and is_last_minute(timing, stretch.to, stretch.closure.reopens)
+// The closure is the runners' time with exactly the set-up before it and the clearing after it.
+spec fn has_its_barrier_time(timing: Timing, segment: Segment, stretch: Stretch) -> Bool {
+  set_up = if segment.set_up is some(own) { own } else { timing.set_up }
+  clearing = if segment.clearing is some(own) { own } else { timing.clearing }
+  is_first_minute(timing, stretch.from, stretch.closure.closes + set_up)
+    and is_last_minute(timing, stretch.to, stretch.closure.reopens - clearing)
 }
 
 // A street's length is the sum of the district's segments that have its name.
@@ -108,7 +112,7 @@ fn back_at(timing: Timing, wave: Wave, meter: Int) -> Int {
 pub fn stretches(race: Plan) -> List<Stretch> {
   claim result.size == race.course.size
   claim every i in 0..result.size { is_segment_at(race.course, i, result[i]) }
-  claim every stretch in result { is_rounded_outward(race.timing, stretch) }
+  claim every i in 0..result.size { has_its_barrier_time(race.timing, race.course[i], result[i]) }
   claim every it in result {
     it.closure.street_meters is some(meters)
       and meters == length_of(race.course, it.district_id, it.closure.street)
@@ -143,18 +147,23 @@ fn street_lengths(course: [Segment]) -> Map<(Text, Text), Int> {
 }
 
 fn place(timing: Timing, segment: Segment, from: Int, street_meters: Int) -> Stretch {
-  claim is_rounded_outward(timing, result)
+  claim has_its_barrier_time(timing, segment, result)
 
   to = from + segment.length.units
   runners = runners_between(timing, from, to)
   closure = Closure {
     street: segment.street,
-    closes: runners.enters,
-    reopens: runners.leaves,
+    closes: runners.enters - (segment.set_up else timing.set_up),
+    reopens: runners.leaves + (segment.clearing else timing.clearing),
     street_meters,
   }
 
   Stretch { district_id: segment.district_id, from, to, closure }
+}
+
+// A segment that takes long to clear can reopen after the finish does.
+pub fn last_reopening(course: [Stretch]) -> Minute? {
+  course.map(stretch => stretch.closure.reopens).max()
 }
 
 // What one district is asked to accept.

@@ -79,3 +79,11 @@ test "the first and last waves go by exact times, and in a tie by their order" {
   runners = runners_between(timing, meter, meter)
   expect runners.first_wave == first and runners.last_wave == last
 }
+
+test "a segment's own set-up or clearing takes the place of the race's, even if it's 0" {
+  var race = race_at("09:00", 180, 480, [5, 5, 5])
+  (race.timing.set_up, race.timing.clearing) = (20, 10)
+  race.course[1].set_up = 0
+  race.course[2].clearing = 45
+  expect offsets(race) == [(-20, 50), (15, 90), (10, 165)]
+}

@@ -16,6 +16,7 @@ pub type WaveName = Text
   where not it.is_blank() and it.char_count() <= 40, "Enter a name of up to 40 characters."
 
 pub type CrossingMinutes = Int where 0 <= it <= 120, "Enter whole minutes from 0 to 120."
+pub type BarrierMinutes = Int where 0 <= it <= 720, "Enter whole minutes from 0 to 720."
 
 pub type Kilometers = Decimal(3)
 pub type Length = Kilometers where 0 < it <= 100, "Enter a length from 0.001 to 100 km."
@@ -27,7 +28,15 @@ pub const first_wave_name: WaveName = "Everyone"
 pub const marathon: Kilometers = 42.195
 
 // `id` only tells the rows apart while two people edit the course. No consent depends on it.
-pub data Segment { key id: Int, street: Street, length: Length, district_id: Text }
+// Where `set_up` or `clearing` is none, the race's applies.
+pub data Segment {
+  key id: Int,
+  street: Street,
+  length: Length,
+  district_id: Text,
+  set_up: BarrierMinutes? = none,
+  clearing: BarrierMinutes? = none,
+}
 
 pub type Course = List<Segment>
   where it.size <= max_segments, "A course can have up to 500 segments."
@@ -45,7 +54,13 @@ pub data Wave {
 
 pub type Waves = List<Wave> where 1 <= it.size <= max_waves, "A plan needs 1 to 20 waves."
 
-pub data Timing { date: time.Date, waves: Waves }
+// Crews have `set_up` to put the barriers up before the runners come, and `clearing` afterward.
+pub data Timing {
+  date: time.Date,
+  waves: Waves,
+  set_up: BarrierMinutes = 0,
+  clearing: BarrierMinutes = 0,
+}
 
 pub Timing is Bytes {
   version = 2

@@ -19,6 +19,7 @@ test "an organizer enters a first plan, and sees its closures as they type" {
     for name in ["Old Town", "Harbor"] { _ = admin.send(Server.districts.add(name)) }
     tab = admin.open_tab("/plan")
     tab.type("Name", "Night Run")
+    expect ["Set-up time", "Clearing time", "Minutes to cross 1"].all(it => tab.value(it) == "0")
     tab.type("Race day", "2027-05-02")
     tab.type("Start time 1", "23:15")
     tab.type("Fastest pace 1", "3:10")

@@ -1,10 +1,9 @@
 // The part of the plan's form that lists the segments in order.
 import editing { Draft }
 import icons { Icon }
-import time
 import extra/sortable { Sortable }
 import ../../share/closures { Stretch }
-import ../../share/plan { Course, Segment }
+import ../../share/plan { BarrierMinutes, Course, Segment, Timing }
 import ../../share/wording
 import ../../src/overview { DistrictStatus }
 
@@ -15,7 +14,7 @@ pub view CourseFields(
   edit course: Draft<Course>,
   all_districts: List<DistrictStatus>,
   stretches: List<Stretch>,
-  race_day: time.Date?,
+  timing: Timing?,
 ) {
   live rows =
     List.filled_by(@course.size, position => Row { id: id_of(@course[position]), position })
@@ -35,16 +34,20 @@ pub view CourseFields(
     @course.insert(min(move.to.index, @course.size), segment)
   }
 
-  <section class="card stack">
+  <section class="card stack course">
     <hgroup>
       <h2>"Course"</h2>
-      <p>"From the start to the finish. Drag a segment by its handle to move it."</p>
+      <p>
+        "From the start to the finish. Drag a segment by its handle to move it. Leave its set-up or clearing minutes blank to use the race's."
+      </p>
     </hgroup>
     if not @rows.is_empty() {
-      <div class="segment headings wide-only" aria-hidden="true">
+      <div class="segment headings" aria-hidden="true">
         <span>"Street"</span>
         <span>"Length, km"</span>
         <span>"District"</span>
+        <span>"Set-up"</span>
+        <span>"Clearing"</span>
         <span>"Closed"</span>
       </div>
     }
@@ -63,9 +66,10 @@ pub view CourseFields(
             segment={edit @course[row.position]}
             position={row.position}
             all_districts={all_districts}
+            timing={timing}
           />
           <span class="times">
-            if stretches.get(row.position) is some(stretch) and race_day is some(day) {
+            if stretches.get(row.position) is some(stretch) and timing?.date is some(day) {
               {wording.times_on(day, stretch.closure)}
             }
           </span>
@@ -92,6 +96,7 @@ view SegmentFields(
   edit segment: Draft<Segment>,
   position: Size,
   all_districts: List<DistrictStatus>,
+  timing: Timing?,
 ) {
   <div class="street">
     <input
@@ -111,9 +116,36 @@ view SegmentFields(
       required
     />
   </div>
-  <div>
+  <div class="place">
     <select aria-label="District {position + 1}" value={edit @segment.district_id} required>
       for district in all_districts { <option value={district.id}>{district.name}</option> }
     </select>
+  </div>
+  <OwnMinutes
+    label="Set-up"
+    position={position}
+    of_race={timing?.set_up}
+    value={edit @segment.set_up}
+  />
+  <OwnMinutes
+    label="Clearing"
+    position={position}
+    of_race={timing?.clearing}
+    value={edit @segment.clearing}
+  />
+}
+
+// While it's blank, it shows the race's minutes in gray.
+view OwnMinutes(label: Str, position: Size, of_race: BarrierMinutes?, ...input) {
+  <div class="minutes">
+    <label>
+      <span>{label}</span>
+      <input
+        aria-label="{label} {position + 1}"
+        placeholder={of_race.map(minutes => "{minutes}")}
+        inputmode="numeric"
+        ...
+      />
+    </label>
   </div>
 }

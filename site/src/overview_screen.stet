@@ -55,9 +55,9 @@ view RaceOverview(all: Overview, race: Plan) {
     <div><dt>"Districts agreed"</dt><dd>"{@agreed} of {@crossed.size}"</dd></div>
     <div><dt>"Distance"</dt><dd>"{wording.kilometers(plan.meters(race.course))} km"</dd></div>
     <div><dt>"Start"</dt><dd>{wording.clock(closures.start_minute(@timing, earliest))}</dd></div>
-    if @course.last() is some(last) {
+    if closures.last_reopening(@course) is some(last) {
       <div>
-        <dt>"Last street reopens"</dt><dd>{wording.time_on(@timing.date, last.closure.reopens)}</dd>
+        <dt>"Last street reopens"</dt><dd>{wording.time_on(@timing.date, last)}</dd>
       </div>
     }
   </dl>

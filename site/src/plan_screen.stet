@@ -70,7 +70,7 @@ view PlanForm(saved: Plan?, all: Overview) {
         course={edit @draft.course}
         all_districts={all.districts}
         stretches={@stretches}
-        race_day={@timing?.date}
+        timing={@timing}
       />
     </div>
     <aside class="card stack">
@@ -115,5 +115,19 @@ fn stretches_so_far(timing: Timing?, typed: Draft<Course>) -> List<Stretch> {
 view TimingFields(edit timing: Draft<Timing>) {
   <div class="timing-fields">
     <Field label="Race day" type="date" value={edit @timing.date} required/>
+    <Field
+      label="Set-up time"
+      hint="Minutes before the first runner"
+      inputmode="numeric"
+      value={edit @timing.set_up}
+      required
+    />
+    <Field
+      label="Clearing time"
+      hint="Minutes after the last runner"
+      inputmode="numeric"
+      value={edit @timing.clearing}
+      required
+    />
   </div>
 }

@@ -10,9 +10,9 @@ pub view PlanSummary(race: Plan, stretches: List<Stretch>) {
   <dl class="facts">
     <dt>"Distance"</dt>
     <dd>"{wording.kilometers(@meters)} km"</dd>
-    if stretches.last() is some(last) {
+    if closures.last_reopening(stretches) is some(last) {
       <dt>"Last street reopens"</dt>
-      <dd>{wording.time_on(race.timing.date, last.closure.reopens)}</dd>
+      <dd>{wording.time_on(race.timing.date, last)}</dd>
     }
   </dl>
   if @extra != 0 {

@@ -30,7 +30,9 @@ pub view WaveFields(edit waves: Draft<Waves>) {
       </div>
     }
     <div>
-      <button type="button" form-part={edit @waves} on.click={add_wave()}><Icon name={icons.plus}/>"Add wave"</button>
+      <button type="button" form-part={edit @waves} on.click={add_wave()}>
+        <Icon name={icons.plus}/>"Add wave"
+      </button>
     </div>
   </section>
 }
