@@ -41,7 +41,7 @@ An officer who has no district sees only what a visitor does.
 - A new plan begins with one wave, "Everyone". A plan from before there were waves has that one wave too, with 0 for all the new minutes.
 - The race's set-up and clearing times are whole minutes from 0 to 720, and are 0 in a new plan. A segment may have its own of either, which moves with it. Blank means the race's, and 0 means none.
 - A segment stays closed between waves, however long the gap.
-- A closure may begin on the day before the race, or end after race day. Such a time carries its day. An answer in the history goes by the race day that it was given for, even if the race has since moved.
+- A closure may begin on the day before the race, or end after race day. Such a time carries its day. In the history, "the day before" goes by the race day that the answer was for, even if the race has since moved.
 - The preview shows no times while a wave or one of the race's barrier times is blank or wrong.
 - The overview's "Start" is the earliest wave's, and its paces are the fastest and the slowest of any wave. "Last street reopens" is the latest reopening, which needn't be at the finish.
 - The overview and a district's screen list the waves. For each closure, a district's screen gives the runners' time, and the waves that are first in and last out. Those go by exact times, before rounding, and in an exact tie it's the wave that's listed first.

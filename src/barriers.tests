@@ -136,3 +136,52 @@ test "a plan with the most waves and the most minutes is saved" {
       == ["21:00 (May 1)–23:19", "21:06 (May 1)–23:52", "21:19 (May 1)–00:20 (May 3)"]
   })
 }
+
+test "a closure that begins on the day before the race says so everywhere" {
+  play(() => {
+    (town, hal, otto) = agreed_town()
+    tab = town.olga.open_tab("/plan")
+    tab.type("Start time 1", "00:10")
+    tab.type("Set-up time", "30")
+    expected: List<Text> = ["23:40 (May 1)–00:29", "23:46 (May 1)–01:02", "23:59 (May 1)–01:30"]
+    expect times(tab) == expected
+    tab.click("Save plan")
+    town.accept(hal, town.harbor)
+    town.accept(otto, town.old_town)
+
+    visitor = open_tab("/")
+    expect visitor.is_visible("Sunday, May 2, 2027") and visitor.texts(css(".hours")) == expected
+    expect spreadsheet_rows(visitor) == [
+      "High St,Old Town,0,2.3,2027-05-01 23:40,2027-05-02 00:29",
+      "Quay,Harbor,2.3,6.4,2027-05-01 23:46,2027-05-02 01:02",
+      "Mill Lane,Old Town,6.4,10,2027-05-01 23:59,2027-05-02 01:30",
+    ]
+
+    visitor.type("Closed at", "23:50")
+    expect visitor.texts(css(".street span")) == ["High St", "Quay"]
+
+    // The history stays as it was if the race is moved.
+    town.change_plan(race => { race.timing.date.day = each(2, 1, 9) })
+    ottos_tab = otto.open_tab("/")
+    ottos_tab.click(
+      css(".history > li:nth-child(-n+2) summary", text: "The times, on Sunday, May 2, 2027")
+    )
+    expect ottos_tab.texts(css("details[open] li"))
+      == ["High St (2.3 km), 23:40 (May 1)–00:29", "Mill Lane (3.6 km), 23:59 (May 1)–01:30"]
+  })
+}
+
+test "barrier time that reaches over midnight isn't taken for another race day" {
+  play(() => {
+    (town, hal, _) = agreed_town()
+    town.change_plan(race => { race.timing.set_up = 720 })
+    expect hal.open_tab("/").is_visible("Closes 12 h earlier")
+
+    town.change_plan(race => {
+      race.timing.waves.push(wave("Afternoon", "14:00", 180, 480))
+      race.timing.clearing = 720
+    })
+
+    expect hal.open_tab("/").is_visible("Closes 12 h earlier, reopens 17 h later")
+  })
+}

@@ -1,4 +1,5 @@
 // What has happened in each district, which only its officers and the organizers can read.
+import time
 import server/backend { Tx, User }
 import server/private_rows { Private }
 import ./access
@@ -11,17 +12,25 @@ import ./state { Entry, State }
 pub type Event = state.Event
 pub type Message = state.Message
 
-pub data ShownEntry { key id: Text, author: Text, author_address: Text?, at: Moment, event: Event }
+pub data ShownEntry {
+  key id: Text,
+  author: Text,
+  author_address: Text?,
+  at: Moment,
+  race_day: time.Date?,
+  event: Event,
+}
 
 // The row for an event of this change's.
-pub spec fn signed(tx: Tx, district_id: Str, event: Event) -> Private<Entry> {
+pub spec fn signed(db: State, tx: Tx, district_id: Str, event: Event) -> Private<Entry> {
   author_address = if tx.role < Role.organizer.rank() {
     tx.members.get(tx.user_id)?.name
   } else {
     none
   }
 
-  Private(district_id, Entry { author_id: tx.user_id, author_address, at: tx.now, event })
+  race_day = db.race?.timing.date
+  Private(district_id, Entry { author_id: tx.user_id, author_address, at: tx.now, race_day, event })
 }
 
 // The history has this one entry more than it had, and is otherwise the same.
@@ -29,7 +38,7 @@ pub spec fn has_added(db: State, was: State, tx: Tx, district_id: Str, event: Ev
   any key: (Text, Text) {
     key.0 == district_id
       and was.history.row(key) is none
-      and db.history.row(key) == signed(tx, district_id, event)
+      and db.history.row(key) == signed(was, tx, district_id, event)
       and db.history.differs_only_at(was.history, key)
   }
 }
@@ -37,7 +46,8 @@ pub spec fn has_added(db: State, was: State, tx: Tx, district_id: Str, event: Ev
 pub fn record(edit db: State, edit tx: Tx, district_id: Str, take event: Event) {
   is_officer = tx.role < Role.organizer.rank()
   author_address = if is_officer { tx.members.get(tx.user_id)?.name } else { none }
-  entry = Entry { author_id: tx.user_id, author_address, at: tx.now, event }
+  race_day = db.race?.timing.date
+  entry = Entry { author_id: tx.user_id, author_address, at: tx.now, race_day, event }
   db.history.insert((district_id, tx.new_id()), Private(district_id, entry))
 }
 
@@ -76,8 +86,15 @@ pub fn shown(db: State, user: User, keys: [(Text, Text)]) -> List<ShownEntry> {
 }
 
 pub fn shown_at(db: State, user: User, key: (Text, Text)) -> ShownEntry? {
-  Entry { author_id, author_address, at, event } = try entry_at(db, user, key)
-  ShownEntry { id: key.1, author: account.name_of(db, author_id), author_address, at, event }
+  Entry { author_id, author_address, at, race_day, event } = try entry_at(db, user, key)
+  ShownEntry {
+    id: key.1,
+    author: account.name_of(db, author_id),
+    author_address,
+    at,
+    race_day,
+    event,
+  }
 }
 
 // The oldest comes first. Reading by key, and not by a walk, lets privacy.stet prove which rows a

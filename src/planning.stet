@@ -82,7 +82,7 @@ pub fn adopt(edit db: State, edit tx: Tx, take race: Plan) {
     invariant tx.user_id == old tx.user_id and tx.now == old tx.now and tx.role == old tx.role
     invariant every key: (Text, Text) {
       db.history.row(key) == (old db).history.row(key) or any it in Standing.all {
-        db.history.row(key) == history.signed(tx, key.0, :replanned(it))
+        db.history.row(key) == history.signed(db, tx, key.0, :replanned(it))
       }
     }
 

@@ -1,5 +1,6 @@
 // What the server saves, and the rules that it follows. Rows are held in memory, and each change is
 // synced to a log on disk before the reply is sent.
+import time
 import server/members
 import server/private_rows { Private }
 import server/saved_state
@@ -51,8 +52,15 @@ pub type Event =
   | renamed(Text)  // It has the district's old name.
   | wrote(Message)
 
-// `author_address` is only saved for an officer.
-pub data Entry { author_id: Text, author_address: Text? = none, at: Moment, event: Event }
+// `author_address` is only saved for an officer. `race_day` is the plan's at the time, which can't
+// be told from closures that may begin the day before. Entries from before barrier time have none.
+pub data Entry {
+  author_id: Text,
+  author_address: Text? = none,
+  at: Moment,
+  race_day: time.Date? = none,
+  event: Event,
+}
 
 pub type State {
   // By user id. Show these to other districts, and not email addresses.

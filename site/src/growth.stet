@@ -59,7 +59,7 @@ fn describe(accepted: Closure, asked: Closure) -> Text {
 
   (earlier, later) = (accepted.closes - asked.closes, asked.reopens - accepted.reopens)
   if max(earlier, later) >= 12 * 60
-      and wording.date_of(accepted.closes) != wording.date_of(asked.closes) {
+      and (is_on_later_days(asked, accepted) or is_on_later_days(accepted, asked)) {
     changes.push("another day")
   } else {
     if earlier > 0 { changes.push("closes {wording.duration(earlier)} earlier") }
@@ -68,4 +68,10 @@ fn describe(accepted: Closure, asked: Closure) -> Text {
 
   sentence = changes.join(", ")
   "{sentence[..1].upper_ascii()}{sentence[1..]}"
+}
+
+// Both ends count, since barrier time alone can take either one over midnight.
+fn is_on_later_days(one: Closure, other: Closure) -> Bool {
+  wording.date_of(one.closes) > wording.date_of(other.closes)
+    and wording.date_of(one.reopens) > wording.date_of(other.reopens)
 }

@@ -63,10 +63,10 @@ view HistoryEntry(entry: ShownEntry) {
         <Summary event={entry.event}/>
       </p>
       match entry.event {
-        :accepted(shown) => <ClosureDetails shown={shown}/>
+        :accepted(shown) => <ClosureDetails shown={shown} race_day={entry.race_day}/>
         :objected(objection) => {
           <blockquote class="written">{objection.reason}</blockquote>
-          <ClosureDetails shown={objection.closures}/>
+          <ClosureDetails shown={objection.closures} race_day={entry.race_day}/>
         }
         :wrote(message) => <blockquote class="written">{message}</blockquote>
         else => {}
@@ -106,8 +106,10 @@ table effect(standing: Standing) -> Str {
   :off_course  => "The course no longer runs through the district."
 }
 
-view ClosureDetails(shown: List<Closure>) {
-  day = wording.date_of(shown.first()?.closes else return)
+// A closure that begins before race day is still listed under race day, and says when it begins.
+view ClosureDetails(shown: List<Closure>, race_day: time.Date?) {
+  first_day = wording.date_of(shown.first()?.closes else return)
+  day = max(first_day, race_day else first_day)
 
   <details>
     <summary>"The times, on {wording.long_date(day)}"</summary>
