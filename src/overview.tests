@@ -109,3 +109,27 @@ test "no part of a street that's longer than was accepted is drawn as accepted" 
     expect town.olga.open_tab("/overview").texts(css("figcaption span")) == ["Not accepted yet"]
   })
 }
+
+test "barrier time is drawn apart from the runners' time, over what's accepted" {
+  play(() => {
+    town = planned_town()
+    hal = town.officer("hal", town.harbor)
+    town.accept(hal, town.harbor)
+    town.change_plan(race => { (race.course[1].set_up, race.course[1].clearing) = (4, 8) })
+
+    // The axis has 80 minutes. Runners are on Quay from minute 6 to 52, which is what was accepted.
+    tab = if each(true, false) { hal.open_tab("/overview") } else { town.olga.open_tab("/plan") }
+    expect drawn(tab, 2, "wanted") == "left: 2.5%; width: 72.5%;"
+    expect drawn(tab, 2, "granted") == "left: 7.5%; width: 57.5%;"
+    expect drawn(tab, 2, "barrier:not(:last-child)") == "left: 2.5%; width: 5%;"
+    expect drawn(tab, 2, "barrier:last-child") == "left: 65%; width: 10%;"
+    expect tab.count(css(".span.barrier")) == 2
+    expect tab.texts(css("figcaption span"))
+      == ["Accepted", "Not accepted yet", "Runners", "Set-up and clearing"]
+    expect hal.open_tab("/").count(css(".span.barrier")) == 2
+
+    town.accept(hal, town.harbor)
+    visitor = test_tabs.open_tab("/")
+    expect visitor.texts(css(".hours")) == ["09:02–10:00"] and visitor.count(css(".barrier")) == 0
+  })
+}

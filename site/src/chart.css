@@ -25,10 +25,13 @@ li .track {
 .wanted { background: repeating-linear-gradient(135deg, var(--waiting) 0 5px, color-mix(in srgb, var(--waiting) 55%, white) 5px 8px) }
 .refused { background: repeating-linear-gradient(45deg, var(--objected) 0 5px, color-mix(in srgb, var(--objected) 45%, white) 5px 8px) }
 .spare { border: 1px dashed var(--accepted); background: color-mix(in srgb, var(--accepted) 8%, transparent) }
+/* This covers a bar's top and bottom, so barrier time is thin and keeps the color under it. */
+.barrier { border-block: 0.3125rem solid var(--card); border-radius: 0 }
 
 figcaption { display: flex; flex-wrap: wrap; gap: 0.25rem 1.25rem; margin-top: 1rem; font-size: 0.8125rem; color: var(--muted-foreground) }
 figcaption span { display: flex; align-items: center; gap: 0.375rem }
 figcaption i { width: 1.5rem; height: 0.75rem; border-radius: 2px }
+figcaption .shape { height: 1rem; background: var(--muted-foreground) padding-box }
 
 @container (max-width: 44rem) {
   .line { grid-template-columns: minmax(0, 1fr) auto; padding-block: 0.125rem }

@@ -1,14 +1,14 @@
 // Draws when each segment closes and reopens, against what its district has accepted.
 import time
-import ../../share/closures { Closure, Minute, Stretch }
+import ../../share/closures { Closure, Minute, Runners, Stretch }
 import ../../share/consent { Standing }
 import ../../share/wording
 import ./axis { Axis }
 import ./standings { StandingBadge }
 
 // `accepted` is what the district has accepted for this street, if that overlaps the closure and is
-// for a street at least as long.
-pub data Bar { stretch: Stretch, district: Text, standing: Standing, accepted: Closure? }
+// for a street at least as long. Visitors aren't told `runners`.
+pub data Bar { stretch: Stretch, district: Text, standing: Standing, accepted: Closure?, runners: Runners? = none }
 
 // What the headings say. Visitors see only agreed closures, so they need no standings.
 pub type Detail = standings | districts | one_district
@@ -74,9 +74,19 @@ view BarLine(bar: Bar, scale: Axis, race_day: time.Date) {
           to={min(closure.reopens, accepted.reopens)}
         />
       }
+      for i, (begins, ends) in barrier_times(bar) key i {
+        <Span kind="barrier" scale={scale} from={begins} to={ends}/>
+      }
     </div>
     <p class="hours">{wording.times_on(race_day, closure)}</p>
   </div>
+}
+
+// The set-up and the clearing, leaving out one that takes no time.
+fn barrier_times(bar: Bar) -> List<(Minute, Minute)> {
+  runners = bar.runners else return []
+  Closure { closes, reopens, .. } = bar.stretch.closure
+  [(closes, runners.enters), (runners.leaves, reopens)].filter(((begins, ends)) => begins < ends)
 }
 
 view Span(kind: Literal, scale: Axis, from: Minute, to: Minute) {
@@ -105,6 +115,10 @@ view Legend(bars: List<Bar>) {
     }
     if @has_spare {
       <span><i class="spare"></i>"Accepted, but not needed now"</span>
+    }
+    if bars.any(bar => not barrier_times(bar).is_empty()) {
+      <span><i class="shape"></i>"Runners"</span>
+      <span><i class="shape barrier"></i>"Set-up and clearing"</span>
     }
   </figcaption>
 }

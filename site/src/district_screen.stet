@@ -53,7 +53,7 @@ view District(all: Overview, district: DistrictStatus) {
         <p>"From the first runner of any wave through the last."</p>
       </hgroup>
       <Chart
-        bars={standings.bars([copy district], @course)}
+        bars={standings.bars([copy district], @course, race.timing)}
         race_day={race.timing.date}
         detail={:one_district}
       />

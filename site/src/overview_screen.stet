@@ -68,7 +68,7 @@ view RaceOverview(all: Overview, race: Plan) {
   </ul>
   <section class="card stack">
     <h2>"When each street is closed"</h2>
-    <Chart bars={standings.bars(all.districts, @course)} race_day={@timing.date}/>
+    <Chart bars={standings.bars(all.districts, @course, @timing)} race_day={@timing.date}/>
   </section>
 }
 

@@ -1,6 +1,7 @@
 // Where each district stands with a course, whether that's saved or still being edited.
 import ../../share/closures { Stretch }
 import ../../share/consent { Standing }
+import ../../share/plan { Timing }
 import ../../src/overview { DistrictStatus, Overview }
 import ./chart { Bar }
 
@@ -13,7 +14,7 @@ pub fn standing_of(district: DistrictStatus, course: [Stretch]) -> Standing {
 }
 
 // A bar for each stretch that's in one of these districts.
-pub fn bars(districts: [DistrictStatus], course: [Stretch]) -> List<Bar> {
+pub fn bars(districts: [DistrictStatus], course: [Stretch], timing: Timing) -> List<Bar> {
   by_id = Map.of(districts, district => (district.id, standing_of(district, course)))
   course.filter_map(stretch => {
     district = try districts.first_where(it => it.id == stretch.district_id)
@@ -26,6 +27,7 @@ pub fn bars(districts: [DistrictStatus], course: [Stretch]) -> List<Bar> {
       district: district.name,
       standing: try by_id.get(district.id),
       accepted: if is_partly_accepted { nearest } else { none },
+      runners: closures.runners_between(timing, stretch.from, stretch.to),
     }
   })
 }
