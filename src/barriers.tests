@@ -28,6 +28,8 @@ test "a district answers for its barrier time, and visitors get the whole closur
     expect tab.is_visible("Saving this asks Old Town for an answer.")
     tab.click("Save plan")
     expect town.standings() == [:asked_again, :agreed] and mail_counts(since) == [1, 0]
+    expect otto.open_tab("/").texts(css(".runners small"))[..2]
+      == ["First runner in at 09:00 · Everyone", "Last out at 09:19 · Everyone"]
 
     town.accept(otto, town.old_town)
     visitor = open_tab("/")

@@ -34,7 +34,7 @@ test "an officer who is asked again is told just what has grown" {
     otto = town.officer("otto", town.old_town)
     town.accept(otto, town.old_town)
     town.change_plan(race => { race.course[2].length = 4.1 })
-    expect otto.open_tab("/").texts(css("tbody td")) == [
+    expect otto.open_tab("/").texts(css(".growth td")) == [
       "Mill Lane",
       "3.6 km, 09:19–10:20",
       "4.1 km, 09:19–10:24",
@@ -46,7 +46,7 @@ test "an officer who is asked again is told just what has grown" {
       race.course[0].street = "Low St"
     })
 
-    changes = css("tbody td:last-child")
+    changes = css(".growth td:last-child")
     expect otto.open_tab("/").texts(changes)
       == ["A new street", "0.5 km longer, closes 3 min earlier, reopens 4 min later"]
 

@@ -30,7 +30,7 @@ test "a longer street asks its district again, though it's closed for less time"
     office.click("Save plan")
     expect town.standings() == [:agreed, :asked_again]
     expect mails_to("hal", since).size == 1 and mails_to("otto", since).is_empty()
-    expect hal.open_tab("/").texts(css("tbody td"))
+    expect hal.open_tab("/").texts(css(".growth td"))
       == ["Quay", "4.1 km, 09:06–09:52", "6.5 km, 09:06–09:51", "2.4 km longer"]
     expect open_tab("/", browser: "visitor").texts(css(".street span")) == ["High St", "Mill Lane"]
 
@@ -76,7 +76,7 @@ test "one acceptance's times and another's length don't add up" {
     expect town.standings() == [:agreed, :agreed]
 
     town.change_plan(race => { race.timing.waves[0].slowest = pace(351) })
-    expect hal.open_tab("/").texts(css("tbody td"))
+    expect hal.open_tab("/").texts(css(".growth td"))
       == ["Quay", "09:06–09:51", "09:06–09:52", "Reopens 1 min later"]
     expect town.standings() == [:agreed, :asked_again]
   })

@@ -20,13 +20,19 @@ fn times(tab: BrowserTab) -> List<Text> { tab.texts(css(".times")) }
 
 test "a wave that overtakes asks only the district that it's first into" {
   play(() => {
-    (town, _, _) = agreed_town()
+    (town, _, otto) = agreed_town()
     (since, tab) = (checkpoint(), town.olga.open_tab("/plan"))
     add_wave(tab, "Wheelchairs", "09:04", "2:00", "4:00")
     expect times(tab) == ["09:00–09:19", "09:06–09:52", "09:16–10:20"]
     expect tab.texts(css(".effects .badge")) == ["Will be asked again", "Stays agreed"]
     tab.click("Save plan")
     expect mail_counts(since) == [1, 0]
+    expect otto.open_tab("/").texts(css(".runners small")) == [
+      "First runner in at 09:00 · Everyone",
+      "Last out at 09:19 · Everyone",
+      "First runner in at 09:16 · Wheelchairs",
+      "Last out at 10:20 · Everyone",
+    ]
 
     tab.click("Remove wave 2")
     tab.click("Save plan")
@@ -36,13 +42,14 @@ test "a wave that overtakes asks only the district that it's first into" {
 
 test "the minutes to cross the line keep streets closed until the wave has caught up" {
   play(() => {
-    (town, _, _) = agreed_town()
+    (town, _, otto) = agreed_town()
     (since, tab) = (checkpoint(), town.olga.open_tab("/plan"))
     add_wave(tab, "Charity", "09:10", "4:00", "6:00")
     tab.type("Minutes to cross 2", "2")
     expect times(tab) == ["09:00–09:26", "09:06–09:52", "09:19–10:20"]
     tab.click("Save plan")
     expect mail_counts(since) == [1, 0]
+    expect otto.open_tab("/").texts(css(".runners small"))[1] == "Last out at 09:26 · Charity"
 
     tab.type("Minutes to cross 2", "4")
     expect times(tab) == ["09:00–09:28", "09:06–09:53", "09:19–10:20"]
@@ -136,5 +143,25 @@ test "a plan with no waves, or with 21, is refused" {
 
     tab.click("Save plan")
     expect tab.is_visible("A plan needs 1 to 20 waves.") and town.saved_plan() == before
+  })
+}
+
+test "an officer sees the waves as they're listed, and the earliest start" {
+  play(() => {
+    (town, hal, _) = agreed_town()
+    town.change_plan(race => {
+      race.timing.waves[0].minutes_to_cross = 15
+      race.timing.waves.push(wave("Wheelchairs", "08:50", 120, 240))
+    })
+
+    tab = hal.open_tab("/")
+    for link in ["My district", "Overview"] {
+      tab.click(link)
+      expect tab.texts(css(".wave-list td")).chunks(4).map(row => row.join(", "))
+        == ["Everyone, 09:00, 15 min, 3:00 to 8:00", "Wheelchairs, 08:50, 0 min, 2:00 to 4:00"]
+    }
+
+    expect tab.texts(css(".stats dd"))[2] == "08:50"
+    expect tab.is_visible("Sunday, May 2, 2027 · paces from 2:00 to 8:00 per km")
   })
 }

@@ -9,6 +9,7 @@ li .line:hover { background: color-mix(in srgb, var(--muted) 60%, transparent) }
 .street { display: flex; justify-content: space-between; align-items: baseline; gap: 0.5rem; overflow-wrap: anywhere }
 .street small { flex: none; color: var(--muted-foreground); font-variant-numeric: tabular-nums }
 .hours { text-align: end; font-weight: 500; font-variant-numeric: tabular-nums }
+.runners { display: flex; flex-wrap: wrap; column-gap: 1.25rem; padding-bottom: 0.625rem; color: var(--muted-foreground); overflow-wrap: anywhere }
 
 .track { position: relative; grid-column: 2; align-self: stretch; min-height: 1.875rem; direction: ltr }
 li .track {

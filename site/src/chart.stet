@@ -2,16 +2,24 @@
 import time
 import ../../share/closures { Closure, Minute, Runners, Stretch }
 import ../../share/consent { Standing }
+import ../../share/plan { Waves }
 import ../../share/wording
 import ./axis { Axis }
 import ./standings { StandingBadge }
 
 // `accepted` is what the district has accepted for this street, if that overlaps the closure and is
 // for a street at least as long. Visitors aren't told `runners`.
-pub data Bar { stretch: Stretch, district: Text, standing: Standing, accepted: Closure?, runners: Runners? = none }
+pub data Bar {
+  stretch: Stretch,
+  district: Text,
+  standing: Standing,
+  accepted: Closure?,
+  runners: Runners? = none,
+}
 
-// What the headings say. Visitors see only agreed closures, so they need no standings.
-pub type Detail = standings | districts | one_district
+// What the headings say. Visitors see only agreed closures, so they need no standings. One
+// district's chart has no headings, and names each closure's first and last wave.
+pub type Detail = standings | districts | one_district(Waves)
 
 pub view Chart(bars: List<Bar>, race_day: time.Date, detail: Detail = :standings) {
   live scale = axis.around(
@@ -31,12 +39,15 @@ pub view Chart(bars: List<Bar>, race_day: time.Date, detail: Detail = :standings
     <ol>
       for i, bar in bars key i {
         <li>
-          if detail is not :one_district and (i == 0 or bars[i - 1].district != bar.district) {
+          if detail is not :one_district(_) and (i == 0 or bars[i - 1].district != bar.district) {
             <p class="district">
               {bar.district} if detail is :standings { <StandingBadge standing={bar.standing}/> }
             </p>
           }
           <BarLine bar={bar} scale={@scale} race_day={race_day}/>
+          if detail is :one_district(waves) and bar.runners is some(runners) {
+            <RunnersLine runners={runners} waves={waves} race_day={race_day}/>
+          }
         </li>
       }
     </ol>
@@ -80,6 +91,17 @@ view BarLine(bar: Bar, scale: Axis, race_day: time.Date) {
     </div>
     <p class="hours">{wording.times_on(race_day, closure)}</p>
   </div>
+}
+
+view RunnersLine(runners: Runners, waves: Waves, race_day: time.Date) {
+  <p class="runners">
+    <small>
+      "First runner in at {wording.time_on(race_day, runners.enters)} · {waves[runners.first_wave].name}"
+    </small>
+    <small>
+      "Last out at {wording.time_on(race_day, runners.leaves)} · {waves[runners.last_wave].name}"
+    </small>
+  </p>
 }
 
 // The set-up and the clearing, leaving out one that takes no time.

@@ -13,6 +13,7 @@ import ./growth { GrowthTable }
 import ./history_list { HistoryList }
 import ./layout { Shell }
 import ./standings { StandingBadge }
+import ./wave_list { WaveList }
 
 view DistrictScreen(id: Text, before: Text? = none) at "/districts/{id}" in Shell {
   live all = await Server.overview.get()
@@ -50,12 +51,14 @@ view District(all: Overview, district: DistrictStatus) {
     <section class="card stack">
       <hgroup>
         <h2>"{@current.size.with_noun("closure", "closures")} in {district.name}"</h2>
-        <p>"From the first runner of any wave through the last."</p>
+        <p>
+          "From the first runner of any wave through the last, with any time to set up barriers and clear the street."
+        </p>
       </hgroup>
       <Chart
         bars={standings.bars([copy district], @course, race.timing)}
         race_day={race.timing.date}
-        detail={:one_district}
+        detail={:one_district(race.timing.waves)}
       />
       if @standing is not :agreed and not district.consent.accepted.is_empty() {
         <GrowthTable current={@current} answered={district.consent} race_day={race.timing.date}/>
@@ -72,6 +75,7 @@ view District(all: Overview, district: DistrictStatus) {
         />
       }
     </section>
+    <WaveList timing={race.timing}/>
   }
 }
 

@@ -22,7 +22,7 @@ pub view GrowthTable(current: List<Closure>, answered: Consent, race_day: time.D
     data_table.table(grown(current, answered, race_day), row => row.id, columns, is_paged: false)
 
   <h3>"Outside what was accepted"</h3>
-  <data_table.Table table={@table} label="Outside what was accepted"/>
+  <data_table.Table table={@table} label="Outside what was accepted" class="growth"/>
 }
 
 fn grown(current: [Closure], answered: Consent, race_day: time.Date) -> List<Growth> {

@@ -9,6 +9,7 @@ import ../../src/overview { DistrictStatus, Overview }
 import ./chart { Chart }
 import ./layout { Shell }
 import ./standings { StandingBadge }
+import ./wave_list { WaveList }
 
 view OverviewScreen() at "/overview" in Shell {
   live all = await Server.overview.get()
@@ -70,6 +71,7 @@ view RaceOverview(all: Overview, race: Plan) {
     <h2>"When each street is closed"</h2>
     <Chart bars={standings.bars(all.districts, @course, @timing)} race_day={@timing.date}/>
   </section>
+  <WaveList timing={@timing}/>
 }
 
 view DistrictTile(district: DistrictStatus, standing: Standing) {

@@ -93,7 +93,10 @@ view PlanForm(saved: Plan?, all: Overview) {
     if @typed is some(race) and not @stretches.is_empty() {
       <section class="card stack">
         <h2>"The closures that this plan needs"</h2>
-        <Chart bars={standings.bars(all.districts, @stretches, race.timing)} race_day={race.timing.date}/>
+        <Chart
+          bars={standings.bars(all.districts, @stretches, race.timing)}
+          race_day={race.timing.date}
+        />
       </section>
     }
   </form>
