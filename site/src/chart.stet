@@ -6,6 +6,7 @@ import ../../share/plan { Waves }
 import ../../share/wording
 import ./axis { Axis }
 import ./standings { StandingBadge }
+import ./times { Times }
 
 // `accepted` is what the district has accepted for this street, if that overlaps the closure and is
 // for a street at least as long. Visitors aren't told `runners`.
@@ -89,7 +90,7 @@ view BarLine(bar: Bar, scale: Axis, race_day: time.Date) {
         <Span kind="barrier" scale={scale} from={begins} to={ends}/>
       }
     </div>
-    <p class="hours">{wording.times_on(race_day, closure)}</p>
+    <p class="hours"><Times text={wording.times_on(race_day, closure)}/></p>
   </div>
 }
 

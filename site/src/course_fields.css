@@ -1,7 +1,7 @@
 .course { container-type: inline-size }
 .segment {
   display: grid;
-  grid-template-columns: minmax(0, 1fr) 4.75rem 8rem 3.5rem 3.5rem 6rem 2rem;
+  grid-template-columns: minmax(0, 1fr) 4.75rem 8rem 3.5rem 3.5rem 6.75rem 2rem;
   gap: 0.5rem;
   align-items: start;
   flex: 1;
@@ -12,12 +12,13 @@
 .times { align-self: center; font-variant-numeric: tabular-nums; font-size: 0.875rem }
 .segment button { align-self: center }
 .minutes span { display: none; color: var(--muted-foreground); font-size: 0.8125rem; font-weight: 400 }
+.minutes input::placeholder { font-style: italic }
 
 @container (max-width: 44rem) {
-  .segment { grid-template-columns: 4.5rem 4.5rem minmax(0, 1fr) 2rem; padding-block: 0.5rem }
+  .segment { grid-template-columns: 3.25rem 1rem 1.75rem minmax(0, 1fr) 2rem; padding-block: 0.5rem }
   .headings { display: none }
   .street { grid-column: 1 / -1 }
-  .place { grid-column: span 2 }
+  .length, .place, .minutes + .minutes { grid-column: span 2 }
   .minutes, .times { order: 1 }
   .minutes label { gap: 0 }
   .minutes span { display: block }

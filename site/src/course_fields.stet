@@ -6,6 +6,7 @@ import ../../share/closures { Stretch }
 import ../../share/plan { BarrierMinutes, Course, Segment, Timing }
 import ../../share/wording
 import ../../src/overview { DistrictStatus }
+import ./times { Times }
 
 data Row { id: Int, position: Size }
 
@@ -70,7 +71,7 @@ pub view CourseFields(
           />
           <span class="times">
             if stretches.get(row.position) is some(stretch) and timing?.date is some(day) {
-              {wording.times_on(day, stretch.closure)}
+              <Times text={wording.times_on(day, stretch.closure)}/>
             }
           </span>
           <button
@@ -107,7 +108,7 @@ view SegmentFields(
       required
     />
   </div>
-  <div>
+  <div class="length">
     <input
       aria-label="Length {position + 1}"
       placeholder="km"

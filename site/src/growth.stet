@@ -5,8 +5,18 @@ import extra/data_table
 import ../../share/closures { Closure }
 import ../../share/consent { Consent }
 import ../../share/wording
+import ./times { Times }
 
-pub data Growth { id: Text, street: Text, accepted: Text, asked: Text, change: Text }
+// A length is empty unless the street has grown, and goes in the same cell as its times.
+pub data Growth {
+  id: Text,
+  street: Text,
+  accepted_length: Text,
+  accepted: Text,
+  asked_length: Text,
+  asked: Text,
+  change: Text,
+}
 
 pub Growth is fields.Fields
 
@@ -22,7 +32,15 @@ pub view GrowthTable(current: List<Closure>, answered: Consent, race_day: time.D
     data_table.table(grown(current, answered, race_day), row => row.id, columns, is_paged: false)
 
   <h3>"Outside what was accepted"</h3>
-  <data_table.Table table={@table} label="Outside what was accepted" class="growth"/>
+  <data_table.Table table={@table} label="Outside what was accepted" class="growth">
+    view cell(row, field) {
+      match field {
+        "accepted" => <span>{row.accepted_length}<Times text={row.accepted}/></span>
+        "asked" => <span>{row.asked_length}<Times text={row.asked}/></span>
+        else => "{@table.cell_text(row, field)}"
+      }
+    }
+  </data_table.Table>
 }
 
 fn grown(current: [Closure], answered: Consent, race_day: time.Date) -> List<Growth> {
@@ -34,8 +52,10 @@ fn grown(current: [Closure], answered: Consent, race_day: time.Date) -> List<Gro
     rows.push(Growth {
       id: "{position}",
       street: closure.street,
-      accepted: if nearest is some(it) { terms(race_day, it, is_longer) } else { "None" },
-      asked: terms(race_day, closure, is_longer),
+      accepted_length: if is_longer and nearest is some(it) { length_prefix(it) } else { "" },
+      accepted: if nearest is some(it) { wording.times_on(race_day, it) } else { "None" },
+      asked_length: if is_longer { length_prefix(closure) } else { "" },
+      asked: wording.times_on(race_day, closure),
       change: if nearest is some(it) { describe(it, closure) } else { "A new street" },
     })
   }
@@ -43,13 +63,9 @@ fn grown(current: [Closure], answered: Consent, race_day: time.Date) -> List<Gro
   rows
 }
 
-fn terms(race_day: time.Date, closure: Closure, with_length: Bool) -> Text {
-  times = wording.times_on(race_day, closure)
-  if with_length and closure.street_meters is some(meters) {
-    "{wording.kilometers(meters)} km, {times}"
-  } else {
-    times
-  }
+fn length_prefix(closure: Closure) -> Text {
+  meters = closure.street_meters else return ""
+  "{wording.kilometers(meters)} km, "
 }
 
 fn describe(accepted: Closure, asked: Closure) -> Text {

@@ -7,6 +7,7 @@ import ../../share/closures { Closure }
 import ../../share/consent { Standing }
 import ../../share/wording
 import ../../src/history { Event, HistoryPage, ShownEntry }
+import ./times { Times }
 
 pub view HistoryList(district_id: Text, page: HistoryPage, is_newest: Bool) {
   <section class="card stack">
@@ -114,25 +115,27 @@ view ClosureDetails(shown: List<Closure>, race_day: time.Date?) {
   <details>
     <summary>"The times, on {wording.long_date(day)}"</summary>
     <ul>
-      for i, line in closure_lines(shown, day) key i { <li>{line}</li> }
+      for i, (street, hours) in closure_lines(shown, day) key i {
+        <li>"{street}, "<Times text={hours}/></li>
+      }
     </ul>
   </details>
 }
 
 // Each segment of a street has the length of them all.
-fn closure_lines(shown: [Closure], day: time.Date) -> List<Text> {
+fn closure_lines(shown: [Closure], day: time.Date) -> List<(Text, Text)> {
   var segments = Map<Text, Int>()
   for closure in shown { segments.get_or_insert(closure.street, 0) += 1 }
 
   shown.map(closure => {
-    times = wording.times_on(day, closure)
-    meters = closure.street_meters else return "{closure.street}, {times}"
+    hours = wording.times_on(day, closure)
+    meters = closure.street_meters else return (copy closure.street, hours)
     in_all = if segments.get(closure.street) == 1 { "" } else { " in all" }
-    "{closure.street} ({wording.kilometers(meters)} km{in_all}), {times}"
+    ("{closure.street} ({wording.kilometers(meters)} km{in_all})", hours)
   })
 }
 
 test "an answer that was saved with no lengths is listed with its times alone" {
   old_quay = Closure { street: "Quay", closes: 546, reopens: 592 }
-  expect closure_lines([old_quay], wording.date_of(546)) == ["Quay, 09:06–09:52"]
+  expect closure_lines([old_quay], wording.date_of(546)) == [("Quay", "09:06–09:52")]
 }

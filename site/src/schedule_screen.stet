@@ -76,10 +76,7 @@ view Streets(shown: Schedule, edit search: Text) {
           "Show all"
         </button>
       }
-      <button
-        class="ghost end wide-only"
-        on.click={spreadsheet.download(@all_bars, not_agreed(shown))}
-      >
+      <button class="ghost end" on.click={spreadsheet.download(@all_bars, not_agreed(shown))}>
         <Icon name={icons.download}/>"Spreadsheet"
       </button>
       <button class="ghost wide-only" on.click={Window.print()}>

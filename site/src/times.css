@@ -1,0 +1,2 @@
+.together { display: inline-block }
+.one-line { white-space: nowrap }
