@@ -1,14 +1,15 @@
-// Plays random negotiations against the server, and compares the public schedule and the mail with
-// a plain model that shares no code with it.
+// Plays random negotiations against the server, and compares the public schedule, the mail and the
+// histories with a plain model that shares no code with it.
 import calls { Seen }
 import server/scenarios { anonymous, checkpoint, wait }
 import ../share/plan { Kilometers, Street }
 import ./answers { Question }
-import ./helpers { pace, planned_town, race_day }
+import ./helpers { pace, planned_town, race_day, wave }
 import ./main { play }
 import ./schedule
 
 type Position = Int where 0 <= it <= 2
+type Minutes = Int where 0 <= it <= 3
 type Nudge = Int where -3 <= it <= 3
 
 // A Bool says whether it's Harbor, and not Old Town.
@@ -16,6 +17,11 @@ type Step =
   | start(Nudge)
   | fastest(Nudge)
   | slowest(Nudge)
+  | wave(Position, Nudge, Nudge)  // It adds a wave or changes it, with a start and a pace.
+  | crossing(Minutes)
+  | drop_wave(Position)
+  | barriers(Minutes, Minutes)  // The race's minutes of set-up and of clearing.
+  | own_barriers(Position, Minutes?, Minutes?)
   | length(Position, Nudge)
   | street(Position, Position)  // It gives a segment one of the three names.
   | district(Position, Bool)
@@ -34,6 +40,10 @@ data Model {
   start: Int = 30,
   fastest: Int = 180,
   slowest: Int = 480,
+  crossing: Int = 0,
+  more_waves: Map<Int, (Int, Int)> = Map(),  // Each one's start and its only pace, by id.
+  barriers: (Int, Int) = (0, 0),
+  own_barriers: List<(Minutes?, Minutes?)> = [(none, none), (none, none), (none, none)],
   meters: List<Int> = [2_300, 4_100, 3_600],
   streets: List<Int> = [0, 1, 2],
   in_harbor: List<Bool> = [false, true, false],
@@ -44,15 +54,24 @@ data Model {
 // It counts the minutes off one by one, so it does no rounding of its own.
 fn Model.times(self, position: Int) -> Times {
   (from, to) = (@meters[..position].sum(), @meters[..position + 1].sum())
+  runners = [(@start, @fastest), (@start + @crossing, @slowest)] + @more_waves.values()
   var closes = 0, reopens = 0
-  while (closes + 1) * 60_000 <= from * @fastest { closes += 1 }
-  while reopens * 60_000 < to * @slowest { reopens += 1 }
+  while runners.all(((start, seconds)) => (closes + 1 - start) * 60_000 <= from * seconds) {
+    closes += 1
+  }
+
+  while runners.any(((start, seconds)) => (reopens - start) * 60_000 < to * seconds) {
+    reopens += 1
+  }
+
+  closes -= @own_barriers[position].0 else @barriers.0
+  reopens += @own_barriers[position].1 else @barriers.1
   same_street = [0, 1, 2].filter(
     it => @streets[it] == @streets[position] and @in_harbor[it] == @in_harbor[position]
   )
 
   whole = same_street.sum(it => @meters[it])
-  (@streets[position], 540 + @start + closes, 540 + @start + reopens, whole)
+  (@streets[position], 540 + closes, 540 + reopens, whole)
 }
 
 fn Model.wanted(self, is_harbor: Bool) -> List<Times> {
@@ -80,6 +99,11 @@ fn Model.apply(edit self, step: Step) {
     :start(nudge) => @start = 30 + nudge
     :fastest(nudge) => @fastest = 180 + nudge * 7
     :slowest(nudge) => @slowest = 480 + nudge * 7
+    :wave(id, start, seconds) => @more_waves[id + 1] = (30 + start * 3, 330 + seconds * 60)
+    :crossing(minutes) => @crossing = minutes
+    :drop_wave(id) => _ = @more_waves.swap_remove(id + 1)
+    :barriers(set_up, clearing) => @barriers = (set_up, clearing)
+    :own_barriers(position, set_up, clearing) => @own_barriers[position] = (set_up, clearing)
     :length(position, nudge) => @meters[position] += nudge * 31
     :street(position, street) => @streets[position] = street
     :district(position, is_harbor) => @in_harbor[position] = is_harbor
@@ -99,7 +123,16 @@ fn Model.save(self, town: helpers.Town) {
     race.timing.waves[0].start.minute = @start
     race.timing.waves[0].fastest = pace(@fastest)
     race.timing.waves[0].slowest = pace(@slowest)
+    race.timing.waves[0].minutes_to_cross = @crossing
+    race.timing.waves.truncate(1)
+    for id, (start, seconds) in @more_waves {
+      race.timing.waves.push(wave("Wave", "09:{start}", seconds, seconds, id: id))
+    }
+
+    (race.timing.set_up, race.timing.clearing) = @barriers
     for position in 0..3 {
+      race.course[position].set_up = @own_barriers[position].0
+      race.course[position].clearing = @own_barriers[position].1
       race.course[position].street = street_names[@streets[position]]
       race.course[position].length = Kilometers.units(@meters[position])
       race.course[position].district_id = if @in_harbor[position] {
@@ -131,11 +164,17 @@ fn negotiate(steps: [Step]) {
   town = planned_town()
   (hal, otto) = (town.officer("hal", town.harbor), town.officer("otto", town.old_town))
   var model = Model {}, answered = List<Question>()
+  model.save(town)
   wait(5s)
   for step in [Step.accept(true), :accept(false)] + steps {
     (before, since) = (copy model, checkpoint())
+    histories = town.histories()
     model.apply(step)
     model.save(town)
+    for i, history in town.histories() {
+      expect (history == histories[i]) == (model.wanted(i == 1) == before.wanted(i == 1))
+    }
+
     if step is :accept(by) | :object(by) | :take_back(by) and not model.wanted(by).is_empty() {
       seen = Seen.of(town.question(if by { town.harbor } else { town.old_town }))
       answer = if step is :accept(_) {
@@ -207,5 +246,21 @@ test "the model agrees when a street of two segments shrinks, grows and leaves" 
     :district(2, true),
     :district(2, false),
     shorter,
+  ]))
+}
+
+// Nor do a wave and the barrier times often cancel out.
+test "the model agrees when other waves and minutes come to the same closures" with scenarios {
+  play(() => negotiate([
+    :barriers(1, 2),
+    each(Step.accept(true), :object(true)),
+    :own_barriers(1, some(1), some(2)),
+    :barriers(3, 3),
+    :wave(0, 0, 0),
+    :crossing(2),
+    :own_barriers(1, some(1), some(0)),
+    :wave(1, -3, 3),
+    :drop_wave(1),
+    :own_barriers(1, none, none),
   ]))
 }

@@ -1,4 +1,5 @@
 import calls { Seen }
+import json
 import server/scenarios { anonymous, kill, start }
 import ./districts { NamedDistrict }
 import ./helpers { planned_town, race_day, wave }
@@ -56,3 +57,36 @@ test "a district that the course crosses can't be removed" {
 
 expect not plan.has_passed(race_day, race_day.start_of_day() + 35h + 59m)
 expect plan.has_passed(race_day, race_day.start_of_day() + 36h)
+
+test "the server itself refuses waves and minutes that are outside their limits" {
+  play(() => {
+    town = planned_town()
+    town.change_plan(race => { race.course[0].set_up = 5 })
+    before = town.saved_plan()
+    saved = json.encode(before)
+    everyone = (saved.cut('[').1 else panic("the waves come first")).cut(']').0
+    too_many = List.filled_by(21, id => everyone.replace(`"id":0`, "\"id\":{id}")).join(",")
+    var mistakes: List<(Text, Text)> = [
+      (everyone, ""),
+      (everyone, too_many),
+      ("Everyone", " "),
+      ("3:00", "8:01"),
+      (`"minutes_to_cross":0`, `"minutes_to_cross":121`),
+    ]
+
+    for minutes in ["-1", "1.5", "721"] {
+      for field in [`"set_up":0`, `"set_up":5`] { mistakes.push((field, "\"set_up\":{minutes}")) }
+    }
+
+    for (right, wrong) in mistakes {
+      expect status_of_saving(town, saved, saved.replace(right, wrong)) == 400
+      expect town.saved_plan() == before
+    }
+
+    expect status_of_saving(town, saved, saved.replace("Everyone", "All")) == 200
+  })
+}
+
+fn status_of_saving(town: helpers.Town, was: Str, now: Str) -> Int {
+  town.olga.post("/_calls/planning/save", "\{\"change\":\{\"was\":{was},\"now\":{now}}}").status()
+}

@@ -1,7 +1,7 @@
 #!/usr/bin/env python3
-"""Takes the largest course through the built server: sixty changes, each objected to
-and then accepted, a restart, and a flood of objections. No call may keep the server busy for long,
-however much is saved.
+"""Takes the largest course, with the most waves, through the built server: sixty changes, each
+objected to and then accepted, a restart, and a flood of objections. No call may keep the server
+busy for long, however much is saved.
 
 The closures are worked out here with fractions, and the server refuses an answer whose closures
 aren't exactly its own.
@@ -13,6 +13,10 @@ PASSWORD = "a-long-password"
 RACE_DAY = datetime.date.today() + datetime.timedelta(days=90)
 METERS = [50 + number * 37 % 71 for number in range(500)]
 STREETS = ["ß" * 116 + f" {number:03}" for number in range(500)]  # the slowest to tell apart
+# Minutes after the first start, both paces in seconds, and minutes to cross. Later waves overtake.
+WAVES = [(number, 173 - 4 * number, 517 - 13 * number, 6 * number) for number in range(20)]
+SET_UP, CLEARING = 720, 15
+OWN_MINUTES = [{}, {"set_up": 0}, {"clearing": 720}, {"set_up": 45, "clearing": 0}] * 125
 CHANGES = 60
 MOST_CPU_SECONDS = 2
 
@@ -53,11 +57,25 @@ def client():
     return call
 
 
+def pace(seconds):
+    return f"{seconds // 60}:{seconds % 60:02}"
+
+
 def plan(district, start_minute):
-    wave = {"id": 0, "name": "Everyone", "start": f"09:{start_minute:02}:00", "fastest": "2:53", "slowest": "8:37"}
-    timing = {"date": str(RACE_DAY), "waves": [wave]}
+    waves = [
+        {
+            "id": late,
+            "name": "ß" * 40,
+            "start": str(datetime.time(*divmod(9 * 60 + start_minute + late, 60))),
+            "fastest": pace(fastest),
+            "slowest": pace(slowest),
+            "minutes_to_cross": crossing,
+        }
+        for late, fastest, slowest, crossing in WAVES
+    ]
+    timing = {"date": str(RACE_DAY), "waves": waves, "set_up": SET_UP, "clearing": CLEARING}
     course = [
-        {"id": number, "street": street, "length": meters / 1000, "district_id": district}
+        {"id": number, "street": street, "length": meters / 1000, "district_id": district} | OWN_MINUTES[number]
         for number, (street, meters) in enumerate(zip(STREETS, METERS))
     ]
     return {"name": "The Longest List", "timing": timing, "course": course}
@@ -66,10 +84,12 @@ def plan(district, start_minute):
 def closures(start_minute):
     start = (RACE_DAY - datetime.date(1970, 1, 1)).days * 1440 + 9 * 60 + start_minute
     found, km = [], Fraction(0)
-    for street, meters in zip(STREETS, METERS):
-        closes = math.floor(start + km * Fraction(173, 60))
+    for street, meters, own in zip(STREETS, METERS, OWN_MINUTES):
+        enters = min(start + late + km * Fraction(fastest, 60) for late, fastest, _, _ in WAVES)
         km += Fraction(meters, 1000)
-        reopens = math.ceil(start + km * Fraction(517, 60))
+        leaves = max(start + late + crossing + km * Fraction(slowest, 60) for late, _, slowest, crossing in WAVES)
+        closes = math.floor(enters) - own.get("set_up", SET_UP)
+        reopens = math.ceil(leaves) + own.get("clearing", CLEARING)
         found.append({"street": street, "closes": closes, "reopens": reopens, "street_meters": meters})
     return found
 
