@@ -69,7 +69,8 @@ pub spec fn change_asks(
 pub fn Consent.covers(self, closure: Closure) -> Bool {
   claim result == was_accepted(closure, self)
 
-  @accepted.any(it => holds_times(it, closure) and holds_length(it, closure))
+  // Long closures hold many others' times, so the length saves comparing most of their names.
+  @accepted.any(it => holds_length(it, closure) and holds_times(it, closure))
 }
 
 // The times come first, since they're much quicker to compare.
