@@ -50,6 +50,21 @@ spec fn is_last_minute(timing: Timing, meter: Int, minute: Int) -> Bool {
     and any wave in timing.waves { (minute - 1) * 60_000 < last_passes(timing, wave, meter) }
 }
 
+// None of the first `count` waves is ahead of this one at the point, or level and listed before it.
+spec fn is_first_wave(timing: Timing, count: Size, meter: Int, position: Size) -> Bool {
+  position < timing.waves.size and every i, other in timing.waves {
+    lead = first_passes(timing, other, meter) - first_passes(timing, timing.waves[position], meter)
+    if i < count { lead > 0 or (lead == 0 and position <= i) }
+  }
+}
+
+spec fn is_last_wave(timing: Timing, count: Size, meter: Int, position: Size) -> Bool {
+  position < timing.waves.size and every i, other in timing.waves {
+    lag = last_passes(timing, timing.waves[position], meter) - last_passes(timing, other, meter)
+    if i < count { lag > 0 or (lag == 0 and position <= i) }
+  }
+}
+
 // The closure is the runners' time with exactly the set-up before it and the clearing after it.
 spec fn has_its_barrier_time(timing: Timing, segment: Segment, stretch: Stretch) -> Bool {
   set_up = if segment.set_up is some(own) { own } else { timing.set_up }
@@ -83,10 +98,15 @@ pub fn start_minute(timing: Timing, wave: Wave) -> Minute {
 // Waves overtake each other, so any of them may be the first in or the last out.
 pub fn runners_between(timing: Timing, from: Int, to: Int) -> Runners {
   claim is_first_minute(timing, from, result.enters) and is_last_minute(timing, to, result.leaves)
+  claim is_first_wave(timing, timing.waves.size, from, result.first_wave)
+  claim is_last_wave(timing, timing.waves.size, to, result.last_wave)
 
   waves = timing.waves
   var first_wave: Size = 0, last_wave: Size = 0
   for i, wave in waves {
+    invariant is_first_wave(timing, i, from, first_wave) and first_wave <= i
+    invariant is_last_wave(timing, i, to, last_wave) and last_wave <= i
+
     if front_at(timing, wave, from) < front_at(timing, waves[first_wave], from) { first_wave = i }
     if back_at(timing, wave, to) > back_at(timing, waves[last_wave], to) { last_wave = i }
   }
@@ -101,10 +121,14 @@ pub fn runners_between(timing: Timing, from: Int, to: Int) -> Runners {
 
 // These two are in milliseconds since 1970.
 fn front_at(timing: Timing, wave: Wave, meter: Int) -> Int {
+  claim result == first_passes(timing, wave, meter)
+
   start_minute(timing, wave) * ms_a_minute + meter * wave.fastest.seconds
 }
 
 fn back_at(timing: Timing, wave: Wave, meter: Int) -> Int {
+  claim result == last_passes(timing, wave, meter)
+
   (start_minute(timing, wave) + wave.minutes_to_cross) * ms_a_minute + meter * wave.slowest.seconds
 }
 

@@ -3,7 +3,7 @@ import server/access_test { Customer }
 import server/scenarios { TestClient, anonymous }
 import server/two_worlds
 import ./account { joined, signed_in }
-import ./helpers { Town, plan_of, planned_town }
+import ./helpers { Town, agreed_town, plan_of, planned_town, wave }
 import ./main { play }
 import ./people { invited }
 import ./officers
@@ -12,6 +12,7 @@ import ./example
 import ./history
 import ./planning
 import ./overview
+import ./schedule
 
 // This fails if a user can see or change what's another's, or use what's only for staff. It finds
 // each export by itself. What the app is meant to share is listed here.
@@ -91,6 +92,20 @@ test "nobody outside a district can tell what was written in its history" with s
       () => town.olga.post_call(Server.history.write(town.harbor, "The mayor is against it.")),
     )
     town.accept(otto, town.old_town)
+  })
+}
+
+test "a visitor can't tell which waves and barrier times the closures come from" with scenarios {
+  play(() => {
+    (town, _, _) = agreed_town()
+    before = anonymous().send(Server.schedule.get())
+    town.change_plan(race => {
+      race.timing.waves = [wave("Club", "09:02", 180, 240)]
+      race.timing.set_up = 2
+      for i, minutes in [7, 24, 38] { race.course[i].clearing = minutes }
+    })
+
+    expect before?.stretches.size == 3 and anonymous().send(Server.schedule.get()) == before
   })
 }
 
