@@ -1,7 +1,7 @@
 # Notes
 
 ## Open questions
-None.
+- **Should visitors see a closure that has grown, before its district accepts it?** The ticket on keeping a district's streets on the schedule holds back only a street with a new name, and shows the rest at the plan's present times. Where a closure now closes earlier, reopens later or is on another day, or its street is longer, that clashes with the rule that visitors never see more than was accepted. The ticket doesn't name that rule, so it's kept: such a closure waits for the answer, as a new street does, and the district's other closures stay. So a later start or a slower pace can still take most streets off the schedule. To show them, the owner would have to give up that rule.
 
 ## Rules that must always hold
 Who may see and do what:
@@ -25,6 +25,8 @@ An officer who has no district sees only what a visitor does.
 - A change that leaves a district's closures as they were is no change for it, whatever happens to the waves or the minutes. There's no mail and no entry in its history, an objection stands, and an open screen can still answer.
 - Visitors get whole closures, and are sent nothing about waves or barrier times.
 - Visitors never see more of a street closed, or closed for longer, than its district accepted. An answer from before lengths were saved, whether an acceptance or an objection, goes by its times alone.
+- Visitors are never told that the schedule is complete while a district on the course hasn't agreed.
+- A street that stays on the schedule is no answer. It makes no difference to who is agreed, asked or mailed.
 - Only organizers change the plan, the districts and who their officers are.
 - An officer who has a password is always mailed when someone joins their district, or when they lose it.
 - Every officer whose district is newly asked is mailed a way to answer.
@@ -52,7 +54,9 @@ An officer who has no district sees only what a visitor does.
 - A closure is called "another day" only if both of its ends have moved to earlier days, or both to later ones, and it's 12 hours or more outside what was accepted. So a set-up that reaches into the day before just "closes earlier".
 - Any change to a street's name asks again, even if only a capital or a space inside it differs.
 - Acceptances add up, and last while a district is off the course. So a plan that goes back to closures that were accepted is agreed and published with no mail, unless an officer has taken them back.
-- Visitors see the closures of each district that has agreed, and only the names of the others, with a warning that more streets will close. The spreadsheet ends with a row for each of those, which has no times.
+- Visitors see each closure of the present plan that's within one that its district has accepted, in course order and at its present times. That holds while the district is asked again, or objects to a change, and they can't tell which it is. Search, "Closed at", printing and the spreadsheet treat all of those closures alike.
+- A street that's new to its district waits for the answer, and so does a closure that has grown. Each of a street's segments goes by its own times, but if the street is longer than was accepted, they all wait. If an officer takes back what was accepted, all the district's streets go.
+- A warning names each district on the course that hasn't agreed, and each of its headings is marked "More to come", even after the race. One with no closure to list has no heading. The spreadsheet ends with a row for each of those districts, which has no times.
 - There's no signing up. Organizers invite the officers. An invitation lasts a week. Inviting or appointing someone who has no password yet sends a new one, which ends the old. So does a saved plan that newly asks their district: the invitation follows the request, once that has been sent.
 - A district's screen shows organizers each officer's address. It marks those who have no password yet, with a button that invites them again.
 - A district may have several officers, and any of them answers for it. An officer has one district. They lose it if their account is disabled, or becomes an organizer's. An answer stays with the district when its officer leaves.
