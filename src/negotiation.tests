@@ -6,7 +6,7 @@ import ../share/plan { Kilometers, Street }
 import ./answers { Question }
 import ./helpers { pace, planned_town, race_day, wave }
 import ./main { play }
-import ./schedule
+import ./schedule { Schedule }
 
 type Position = Int where 0 <= it <= 2
 type Minutes = Int where 0 <= it <= 3
@@ -35,6 +35,9 @@ const street_names: List<Street> = ["High St", "Quay", "Mill Lane"]
 
 // A street's number, the minutes of the day at which it closes and reopens, and its whole length.
 type Times = (Int, Int, Int, Int)
+
+// A line of the schedule, with the length of its own segment.
+type Line = (Times, Int)
 
 data Model {
   start: Int = 30,
@@ -78,16 +81,25 @@ fn Model.wanted(self, is_harbor: Bool) -> List<Times> {
   [0, 1, 2].filter(position => @in_harbor[position] == is_harbor).map(position => @times(position))
 }
 
+fn Model.has_accepted(self, is_harbor: Bool, now: Times) -> Bool {
+  @accepted.any(
+    ((by, then)) => by == is_harbor
+      and then.0 == now.0
+      and then.1 <= now.1
+      and now.2 <= then.2
+      and now.3 <= then.3
+  )
+}
+
 fn Model.has_agreed(self, is_harbor: Bool) -> Bool {
-  @wanted(is_harbor).all(now => {
-    @accepted.any(
-      ((by, then)) => by == is_harbor
-        and then.0 == now.0
-        and then.1 <= now.1
-        and now.2 <= then.2
-        and now.3 <= then.3
-    )
-  })
+  @wanted(is_harbor).all(now => @has_accepted(is_harbor, now))
+}
+
+// A street stays unless it's new to its district, or visitors would see more than was accepted.
+fn Model.listed(self) -> List<Line> {
+  [0, 1, 2]
+    .filter(it => @has_accepted(@in_harbor[it], @times(it)))
+    .map(it => (@times(it), @meters[it]))
 }
 
 fn Model.is_asked(self, is_harbor: Bool) -> Bool {
@@ -144,19 +156,14 @@ fn Model.save(self, town: helpers.Town) {
   })
 }
 
-fn published() -> List<Times> {
+fn published(shown: Schedule) -> List<Line> {
   midnight = race_day.day_number() * 1_440
-  shown = anonymous().send(Server.schedule.get()) else panic("there's a course")
   shown.stretches.map(it => {
     street =
       street_names.find_where(name => name == it.closure.street) else panic("it's one of them")
-    whole = shown.stretches
-      .filter(
-        other => other.district_id == it.district_id and other.closure.street == it.closure.street
-      )
-      .sum(other => other.to - other.from)
-
-    (Int(street), it.closure.closes - midnight, it.closure.reopens - midnight, whole)
+    whole = it.closure.street_meters else panic("a plan's closure has its length")
+    times = (Int(street), it.closure.closes - midnight, it.closure.reopens - midnight, whole)
+    (times, it.to - it.from)
   })
 }
 
@@ -196,8 +203,10 @@ fn negotiate(steps: [Step]) {
       }
     }
 
-    agreed = [0, 1, 2].filter(position => model.has_agreed(model.in_harbor[position]))
-    expect published() == agreed.map(position => model.times(position))
+    shown = anonymous().send(Server.schedule.get()) else panic("there's a course")
+    expect published(shown) == model.listed()
+    expect shown.districts.filter(it => not it.has_agreed).map(it => it.id == town.harbor)
+      == [false, true].filter(is_harbor => not model.has_agreed(is_harbor))
 
     wait(5s)
     for (name, is_harbor) in [("hal", true), ("otto", false)] {

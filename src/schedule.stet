@@ -1,4 +1,5 @@
-// The agreed schedule, which is all that a visitor can read.
+// The agreed schedule, which is all that a visitor can read. It has each closure that's within what
+// its district accepted, even while that district has others to answer for.
 import time
 import server/backend { Now }
 import ../share/closures { Stretch }
@@ -25,7 +26,7 @@ export query get(db: State, now: Now) -> Schedule? by anyone {
       and shown.date == planned.timing.date
       and shown.is_over == db.is_over(now)
       and lists_its_districts(shown.districts, db, closures.stretches(planned))
-      and lists_agreed_closures(shown, planned)
+      and lists_accepted_closures(shown, db, planned)
   }
 
   // A visitor never sees a closure that its district hasn't accepted.
@@ -84,20 +85,20 @@ spec fn lists_its_districts(listed: [CrossedDistrict], db: State, course: [Stret
   has_all and are_true and listed.all_distinct(it => copy it.id)
 }
 
-// It has the plan's closures, in order, less those of the districts that aren't shown as agreed.
-spec fn lists_agreed_closures(shown: Schedule, race: Plan) -> Bool {
-  shown.stretches == closures.stretches(race).filter(stretch => {
-    shown.districts.any(it => it.id == stretch.district_id and it.has_agreed)
+// It has the plan's closures, in order, less those that their district hasn't accepted.
+spec fn lists_accepted_closures(shown: Schedule, db: State, race: Plan) -> Bool {
+  shown.stretches == closures.stretches(race).filter(it => {
+    db.districts.row(it.district_id) is not none
+      and was_accepted(it.closure, db.consent_of(it.district_id))
   })
 }
 
 fn publish(db: State, race: Plan, now: Moment) -> Schedule {
-  claim lists_agreed_closures(result, race)
+  claim lists_accepted_closures(result, db, race)
 
   course = closures.stretches(race)
   districts = crossed_districts(db, course)
-  stretches =
-    course.filter(stretch => districts.any(it => it.id == stretch.district_id and it.has_agreed))
+  stretches = course.filter(stretch => districts.any(it => is_listed(db, it, stretch)))
   Schedule {
     name: race.name,
     date: race.timing.date,
@@ -105,6 +106,14 @@ fn publish(db: State, race: Plan, now: Moment) -> Schedule {
     stretches,
     is_over: db.is_over(now),
   }
+}
+
+// What a district has accepted can be long, so this only searches it if the district hasn't agreed,
+// and doesn't copy it.
+fn is_listed(db: State, district: CrossedDistrict, stretch: Stretch) -> Bool {
+  district.id == stretch.district_id
+    and (district.has_agreed
+      or db.consents.read(district.id, it => it.covers(stretch.closure)) == true)
 }
 
 fn crossed_districts(db: State, course: [Stretch]) -> List<CrossedDistrict> {

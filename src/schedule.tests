@@ -28,17 +28,18 @@ test "a visitor sees the times as they are now, and not the wider ones that were
   })
 }
 
-test "a district leaves the schedule when it's asked again, or takes back its acceptance" {
+test "a street leaves the schedule when it grows, and so do all that a district takes back" {
   play(() => {
     (town, _, _) = agreed_town()
-    if each(true, false) {
+    grows = each(true, false)
+    if grows {
       town.change_plan(race => { race.course[2].length = 4 })
     } else {
       town.object(town.officer("opal", town.old_town), town.old_town, "The market is back.")
     }
 
     tab = open_tab("/")
-    expect tab.texts(css(".street span")) == ["Quay"]
+    expect tab.texts(css(".street span")).join(", ") == if grows { "High St, Quay" } else { "Quay" }
     expect tab.has_text(css(".alert"), "also planned in Old Town,")
     expect not anonymous().post_call(Server.schedule.get()).contains("Mill Lane")
   })
