@@ -2,17 +2,12 @@
 import test_tabs { BrowserTab, css, open_tab }
 import server/scenarios { checkpoint }
 import ../share/plan { Wave }
-import ./helpers { agreed_town, mail_counts, planned_town, wave }
+import ./helpers { agreed_town, mail_counts, planned_town, spreadsheet_rows, wave }
 import ./main { play }
 
 with scenarios, test_tabs
 
 fn times(tab: BrowserTab) -> List<Text> { tab.texts(css(".times")) }
-
-fn spreadsheet_rows(tab: BrowserTab) -> List<Text> {
-  tab.click("Spreadsheet")
-  tab.downloads()[0].text().replace(`"`, "").lines()[1..].map(line => Text(line))
-}
 
 test "a district answers for its barrier time, and visitors get the whole closure" {
   play(() => {

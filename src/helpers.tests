@@ -6,6 +6,7 @@
 //     Quay        Harbor     2.3 to 6.4    09:06 to 09:52
 //     Mill Lane   Old Town   6.4 to 10     09:19 to 10:20
 import calls { Edit, Seen }
+import test_tabs { BrowserTab }
 import time
 import server/scenarios { Checkpoint, TestClient, wait }
 import ../share/closures
@@ -128,4 +129,11 @@ pub fn mail_counts(since: Checkpoint) -> List<Int> {
 // Old Town's, and then Harbor's.
 pub fn Town.histories(self) -> List<history.HistoryPage> {
   [copy @old_town, copy @harbor].map(id => @olga.send(Server.history.of_district(id)))
+}
+
+// Downloads the schedule, and leaves out the row of headings.
+pub fn spreadsheet_rows(tab: BrowserTab) -> List<Text> {
+  tab.click("Spreadsheet")
+  newest = tab.downloads().last() else panic("it has been downloaded")
+  newest.text().replace(`"`, "").lines()[1..].map(line => Text(line))
 }

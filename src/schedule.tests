@@ -12,7 +12,7 @@ test "a visitor is told when there's no course, or nothing has been agreed" {
     expect open_tab("/").has_text(css(".empty"), "No course has been planned yet.")
     _ = planned_town()
     tab = open_tab("/")
-    expect tab.has_text(css(".alert"), "also planned in Old Town and Harbor,")
+    expect tab.has_text(css(".alert"), "More closures are planned in Old Town and Harbor,")
     expect tab.count(css(".hours")) == 0
   })
 }
@@ -40,7 +40,7 @@ test "a street leaves the schedule when it grows, and so do all that a district 
 
     tab = open_tab("/")
     expect tab.texts(css(".street span")).join(", ") == if grows { "High St, Quay" } else { "Quay" }
-    expect tab.has_text(css(".alert"), "also planned in Old Town,")
+    expect tab.has_text(css(".alert"), "More closures are planned in Old Town,")
     expect not anonymous().post_call(Server.schedule.get()).contains("Mill Lane")
   })
 }

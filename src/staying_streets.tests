@@ -1,8 +1,13 @@
 // What stays on the visitors' schedule while a district is asked again, or objects to a change.
+import calls { Seen }
 import test_tabs { BrowserTab, css, open_tab }
-import server/scenarios { anonymous }
+import time
+import server/scenarios { anonymous, checkpoint, wait }
+import ./answers
+import ./districts
+import ./schedule
 import ./account { signed_in }
-import ./helpers { agreed_town, pace, segment, Town }
+import ./helpers { agreed_town, mail_counts, pace, segment, spreadsheet_rows, Town }
 import ./main { play }
 import ./example
 import ./overview
@@ -20,6 +25,115 @@ fn listed(tab: BrowserTab) -> List<Text> {
   List.filled_by(streets.size, i => "{streets[i]} {hours[i]}")
 }
 
+fn headings(tab: BrowserTab) -> List<Text> { tab.texts(css(".district")) }
+
+const marked_old_town = "Old Town More to come"
+
+fn warns_of(tab: BrowserTab, names: Str) -> Bool {
+  tab.texts(css(".alert")) == [
+    "This schedule isn't complete. More closures are planned in {names}, and will be listed once they're agreed.",
+  ]
+}
+
+fn add_park_road(town: Town) {
+  town.change_plan(race => race.course.push(segment("Park Road", 1, town.old_town, id: 4)))
+}
+
+test "a new street waits for its answer, and its district is marked until then" {
+  play(() => {
+    (town, _, otto) = agreed_town()
+    since = checkpoint()
+    add_park_road(town)
+    expect town.standings() == [:asked_again, :agreed] and mail_counts(since) == [1, 0]
+
+    rows: List<Text> = [
+      "High St,Old Town,0,2.3,2027-05-02 09:00,2027-05-02 09:19",
+      "Quay,Harbor,2.3,6.4,2027-05-02 09:06,2027-05-02 09:52",
+      "Mill Lane,Old Town,6.4,10,2027-05-02 09:19,2027-05-02 10:20",
+    ]
+
+    tab = visit()
+    expect listed(tab) == [high_st, quay, mill_lane]
+    expect headings(tab) == [marked_old_town, "Harbor", marked_old_town]
+    expect warns_of(tab, "Old Town")
+    expect spreadsheet_rows(tab)
+      == rows + ["Not agreed: more closures are planned here,Old Town,,,,"]
+    expect tab.received_text().contains("Mill Lane")
+      and not tab.received_text().contains("Park Road")
+
+    town.accept(otto, town.old_town)
+    later = visit()
+    expect listed(later) == [high_st, quay, mill_lane, "Park Road 09:30–10:28"]
+    expect headings(later) == ["Old Town", "Harbor", "Old Town"]
+    expect later.texts(css(".alert")) == ["Every district has agreed. These are all the closures."]
+    expect spreadsheet_rows(later)
+      == rows + ["Park Road,Old Town,10,11,2027-05-02 09:30,2027-05-02 10:28"]
+  })
+}
+
+test "visitors can't tell that a district objects, until it takes back what it accepted" {
+  play(() => {
+    (town, _, otto) = agreed_town()
+    add_park_road(town)
+    (screen, reply) = (visit().screen(), anonymous().post_call(Server.schedule.get()))
+    town.object(otto, town.old_town, "The park has a fair.")
+    expect visit().screen() == screen and anonymous().post_call(Server.schedule.get()) == reply
+
+    otto.send(Server.answers.object(Seen.of(town.question(town.old_town)), "Nor the rest.", true))
+    tab = visit()
+    expect listed(tab) == [quay] and headings(tab) == ["Harbor"] and warns_of(tab, "Old Town")
+  })
+}
+
+test "a street that moves to another district is new there" {
+  play(() => {
+    (town, _, otto) = agreed_town()
+    town.change_plan(race => { race.course[1].district_id = town.old_town })
+    tab = visit()
+    expect listed(tab) == [high_st, mill_lane] and headings(tab) == [marked_old_town]
+    expect warns_of(tab, "Old Town")
+    town.accept(otto, town.old_town)
+    expect listed(visit()) == [high_st, quay, mill_lane]
+  })
+}
+
+test "a district that has never answered is only in the warning" {
+  play(() => {
+    (town, _, _) = agreed_town()
+    east = town.olga.send(Server.districts.add("East"))
+    town.change_plan(race => race.course.push(segment("Ring", 2, east, id: 4)))
+    tab = visit()
+    expect listed(tab) == [high_st, quay, mill_lane]
+    expect headings(tab) == ["Old Town", "Harbor", "Old Town"] and warns_of(tab, "East")
+  })
+}
+
+test "the streets stay after the race, and the warning says what was left out" {
+  play(() => {
+    add_park_road(agreed_town().0)
+    wait((time.parse("2027-05-03T12:00:00Z") else panic("that's a moment")) - Clock.now())
+    tab = visit()
+    expect listed(tab) == [high_st, quay, mill_lane]
+    expect headings(tab) == [marked_old_town, "Harbor", marked_old_town]
+    expect tab.texts(css(".alert"))
+      == ["Race day has passed. This schedule leaves out closures in Old Town that weren't agreed."]
+  })
+}
+
+test "the streets that stay are printed with their marks, which no other chart has" {
+  play(() => {
+    (town, _, otto) = agreed_town()
+    add_park_road(town)
+    tab = visit()
+    tab.set_printing(true)
+    expect listed(tab) == [high_st, quay, mill_lane] and warns_of(tab, "Old Town")
+    expect headings(tab) == [marked_old_town, "Harbor", marked_old_town]
+    for own in [town.olga.open_tab("/overview"), otto.open_tab("/overview")] {
+      expect own.is_visible("Park Road") and not own.screen().contains("More to come")
+    }
+  })
+}
+
 test "a renamed street is listed by neither name, and the rest can be searched" {
   play(() => {
     agreed_town().0.change_plan(race => { race.course[2].street = "Abbey Road" })
@@ -29,7 +143,7 @@ test "a renamed street is listed by neither name, and the rest can be searched" 
     expect not tab.received_text().contains("Mill Lane")
 
     tab.type("Find a street or a district", "old town")
-    expect listed(tab) == [high_st]
+    expect listed(tab) == [high_st] and headings(tab) == [marked_old_town]
     tab.click("Show all")
     tab.type("Closed at", "09:10")
     expect listed(tab) == [high_st, quay]

@@ -9,16 +9,18 @@ import ./standings { StandingBadge }
 import ./times { Times }
 
 // `accepted` is what the district has accepted for this street, if that overlaps the closure and is
-// for a street at least as long. Visitors aren't told `runners`.
+// for a street at least as long. Visitors aren't told `runners`, and only they get
+// `has_more_to_come`, which says that some of the district's closures aren't listed.
 pub data Bar {
   stretch: Stretch,
   district: Text,
   standing: Standing,
   accepted: Closure?,
   runners: Runners? = none,
+  has_more_to_come: Bool = false,
 }
 
-// What the headings say. Visitors see only agreed closures, so they need no standings. One
+// What the headings say. Visitors see only accepted closures, so they need no standings. One
 // district's chart has no headings, and names each closure's first and last wave.
 pub type Detail = standings | districts | one_district(Waves)
 
@@ -43,6 +45,7 @@ pub view Chart(bars: List<Bar>, race_day: time.Date, detail: Detail = :standings
           if detail is not :one_district(_) and (i == 0 or bars[i - 1].district != bar.district) {
             <p class="district">
               {bar.district} if detail is :standings { <StandingBadge standing={bar.standing}/> }
+              if bar.has_more_to_come { <span class="badge warning">"More to come"</span> }
             </p>
           }
           <BarLine bar={bar} scale={@scale} race_day={race_day}/>

@@ -43,14 +43,14 @@ view Progress(shown: Schedule) {
     <p class="alert">
       "Race day has passed."
       if not @waiting.is_empty() {
-        " This schedule leaves out the closures in {locale.list(@waiting)}, which weren't agreed."
+        " This schedule leaves out closures in {locale.list(@waiting)} that weren't agreed."
       }
     </p>
   } else if @waiting.is_empty() {
     <p class="alert success">"Every district has agreed. These are all the closures."</p>
   } else {
     <p class="alert warning">
-      "This schedule isn't complete. Closures are also planned in {locale.list(@waiting)}, and will be listed once they're agreed."
+      "This schedule isn't complete. More closures are planned in {locale.list(@waiting)}, and will be listed once they're agreed."
     </p>
   }
 }
@@ -99,11 +99,15 @@ fn not_agreed(shown: Schedule) -> List<Text> {
 }
 
 fn bars_of(shown: Schedule) -> List<Bar> {
-  shown.stretches.map(stretch => Bar {
-    stretch,
-    district: shown.districts.first_where(it => it.id == stretch.district_id)?.name else "",
-    standing: :agreed,
-    accepted: stretch.closure,
+  shown.stretches.map(stretch => {
+    district = shown.districts.first_where(it => it.id == stretch.district_id)
+    Bar {
+      stretch,
+      district: district?.name else "",
+      standing: :agreed,
+      accepted: stretch.closure,
+      has_more_to_come: district?.has_agreed != true,
+    }
   })
 }
 

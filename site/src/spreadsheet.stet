@@ -5,7 +5,7 @@ import ../../share/closures { Minute }
 import ../../share/wording
 import ./chart { Bar }
 
-// The file is passed on without the screen's warning, so it names the districts that are missing.
+// The file is passed on without the screen's warning, so it names the districts with more to come.
 pub fn download(bars: [Bar], not_agreed: [Text]) {
   var sheet = csv.Writer.for_people(',', [:words, :words])
   sheet.write_row(["Street", "District", "From km", "To km", "Closes", "Reopens"])
