@@ -1,12 +1,12 @@
 #!/usr/bin/env python3
 """Takes the largest course, with the most waves, through the built server: sixty changes, each
-objected to and then accepted, a restart, and a flood of objections. No call may keep the server
-busy for long, however much is saved.
+objected to and then accepted, a restart, a renamed street and a flood of objections. No call may keep
+the server busy for long, however much is saved.
 
 The closures are worked out here with fractions, and the server refuses an answer whose closures
 aren't exactly its own.
 """
-import datetime, http.cookiejar, json, math, os, re, subprocess, time, urllib.request
+import copy, datetime, http.cookiejar, json, math, os, re, subprocess, time, urllib.request
 from fractions import Fraction
 
 PASSWORD = "a-long-password"
@@ -118,6 +118,19 @@ def check_schedule():
     assert [it["closure"] for it in client()("schedule/get")["stretches"]] == closures(CHANGES - 1)
 
 
+def rename_the_finish():
+    admin = client()
+    admin("account/sign_in", email="admin@example.com", password=PASSWORD)
+    agreed = admin("planning/current")
+    renamed = copy.deepcopy(agreed)
+    renamed["course"][-1]["street"] = "Park Road"
+    renamed = admin("planning/save", change={"was": agreed, "now": renamed})
+    shown = client()("schedule/get")
+    assert [it["closure"] for it in shown["stretches"]] == closures(CHANGES - 1)[:-1]
+    assert [it["has_agreed"] for it in shown["districts"]] == [False]
+    admin("planning/save", change={"was": renamed, "now": agreed})
+
+
 def outlast_a_flood():
     admin, officer = client(), client()
     admin("account/sign_in", email="admin@example.com", password=PASSWORD)
@@ -133,7 +146,7 @@ def outlast_a_flood():
     assert len(admin("history/of_district", district_id=district)["entries"]) == 50
 
 
-for step in [agree_many_times, check_schedule, outlast_a_flood]:
+for step in [agree_many_times, check_schedule, rename_the_finish, outlast_a_flood]:
     server = start_server()
     try:
         wait_for("ready")
