@@ -58,6 +58,17 @@ export query get(db: State, now: Now) -> Schedule? by anyone {
     }
   }
 
+  // However many of its streets stay, a district that's asked or objects is never shown as agreed.
+  claim if succeeds
+      and result is some(shown)
+      and db.race is some(planned)
+      and db.knows_its_districts() {
+    every segment in planned.course {
+      db.standing_of(segment.district_id) is :agreed
+        or any it in shown.districts { it.id == segment.district_id and not it.has_agreed }
+    }
+  }
+
   race = try db.race
   if race.course.is_empty() { none } else { publish(db, race, now) }
 }
@@ -98,6 +109,12 @@ fn publish(db: State, race: Plan, now: Moment) -> Schedule {
 
   course = closures.stretches(race)
   districts = crossed_districts(db, course)
+  prove every stretch in course {
+    districts.any(it => is_listed(db, it, stretch))
+      == (db.districts.row(stretch.district_id) is not none
+        and was_accepted(stretch.closure, db.consent_of(stretch.district_id)))
+  }
+
   stretches = course.filter(stretch => districts.any(it => is_listed(db, it, stretch)))
   Schedule {
     name: race.name,
