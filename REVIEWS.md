@@ -30,3 +30,29 @@ README.md or NOTES.md names each of these, so they aren't counted as bugs. Each 
 4. **Should officers be told when an old acceptance comes back into use?** Move the race to May 9, let both accept, and move it back to May 2. It's published as agreed and nobody is mailed, so the districts still expect May 9. And while a district is off the course, its officer can't take an acceptance back.
 5. **Should the plan allow for a change of the clocks?** A 42.195 km race from 22:00 on 2027-03-27 reopens its last street at 03:38. Europe's clocks go forward that night, so the last runner is on it until 04:38.
 6. **Should an acceptance from before lengths were saved cover any length?** One for Quay covers 6.5 km, or more, so long as the times fit.
+
+## 2027-01-09, a second review, at 33eb489
+This looked where the first didn't. Its cases begin from the same race, where Olga is an organizer, and its numbers go on from the first's.
+
+**Tried on the built server, in Chromium:** an upgrade from the first release (bbb4787), with answers, waiting mail and open pages; a second server on the same data; plain HTTP on a local network, from the invitation to an acceptance; seven forms of SITE_URL; odd addresses; two admins who remove each other at once; unsaved plans in two tabs, and beside another organizer's save; lengths in German, French and Arabic browsers; dragging and double clicks; a half-typed objection while the plan changes; a visitor's page through a restart; printing; Hebrew names on a phone; and the page with 500 segments and 60 acceptances, which loads in under 2 s. **Tried in scenes:** accents, ß and curly quotes in the search; two organizers who both enter the first plan; and a race on 9999-12-31. All of that worked, but for what follows.
+
+### Bugs, worst first
+**4. An organizer can answer in a district's name, and its officer is neither mailed nor shown the address.**
+- Input: Otto objects. Olga adds a district `Old  Town`, with two spaces, and invites a second address of her own to it, under the name "otto". She moves High St and Mill Lane to it, saves, and accepts from that address.
+- Right answer: the second "Old Town" is refused, as `old town` is, or else Otto is told. README.md says of an organizer's second address, "They can't hide it, though: the history gives each officer's address, and the district's officers who have a password are mailed."
+- What it did: visitors saw both streets under "Old Town", and "Every district has agreed". Otto got no mail, and his overview said "Old Town, Agreed, otto". He's refused the history that has the address. His own said only that the course no longer runs through the district, and the Districts screen listed two Old Towns.
+- It works with no odd spelling too, if Olga first renames the real district. Otto's history then has the renaming, but he still gets no mail and no address.
+
+**5. An unsaved plan can't be got back once another organizer has changed a different field in one of its rows.**
+- Input: under Plan, Olga makes High St 2 km, moves it after Quay, removes Mill Lane, and adds Park Road, 1 km. She opens the Overview without saving. Another organizer gives High St a set-up of 5, and saves. Olga goes back to Plan.
+- Right answer: Quay, High St (2 km, set-up 5) and Park Road. NOTES.md says that an unsaved plan stays "until they save or discard it", and the two changes don't clash. If she stays on the Plan screen, just that is saved.
+- What it did: the form had none of her changes. It said "These couldn't be put back", and offered only Discard. That list isn't enough to type them again: it leaves out the move, says "You removed a row" without saying which, and gives "Length 2: 2", though row 2 is now Quay.
+- The same happens at a reload if she has changed a wave's pace and someone else has renamed that wave. So in a race with one wave, that one edit costs her the changes to the course as well.
+
+### For the owner to decide
+Each was tried, and could hurt someone. NOTES.md names the first three.
+
+7. **Should two streets be closed together that were only accepted one in place of the other?** Mill Lane is replaced by Abbey Road, and Otto accepts. Nothing tells him that Mill Lane stays accepted. A plan with 1.8 km of each is then published as agreed, with no mail, and both are closed from 09:24 to 10:06. One may be the way around the other.
+8. **Should a district that's still being asked be mailed when race day moves?** While Old Town was asked, the race was brought forward from May 2 to April 4. Hal, who had agreed, was mailed. Otto wasn't, though he now has four weeks less to answer.
+9. **Should every message be a mail?** An officer may write without limit. Hal's 1,000 messages sent each organizer 1,000 mails in 13 s, which could use up the relay's allowance and so lose other mail (question 2).
+10. **Should a printed search say what was searched for?** With "q" in the search, the paper has Quay alone, under a green "These are all the closures." The search box isn't printed, and only a gray "Showing 1 of 3 agreed closures" says otherwise.
