@@ -36,7 +36,7 @@ const street_names: List<Street> = ["High St", "Quay", "Mill Lane"]
 // A street's number, the minutes of the day at which it closes and reopens, and its whole length.
 type Times = (Int, Int, Int, Int)
 
-// A line of the schedule, with the length of its own segment.
+// A closure, with the length of its own segment.
 type Line = (Times, Int)
 
 data Model {
@@ -50,8 +50,8 @@ data Model {
   meters: List<Int> = [2_300, 4_100, 3_600],
   streets: List<Int> = [0, 1, 2],
   in_harbor: List<Bool> = [false, true, false],
-  accepted: List<(Bool, Times)> = [],
-  objected_to: Map<Bool, List<Times>> = Map(),
+  accepted: List<(Bool, List<Line>)> = [],  // One for each answer.
+  objected_to: Map<Bool, List<Line>> = Map(),
 }
 
 // It counts the minutes off one by one, so it does no rounding of its own.
@@ -77,29 +77,41 @@ fn Model.times(self, position: Int) -> Times {
   (@streets[position], 540 + closes, 540 + reopens, whole)
 }
 
-fn Model.wanted(self, is_harbor: Bool) -> List<Times> {
-  [0, 1, 2].filter(position => @in_harbor[position] == is_harbor).map(position => @times(position))
+fn Model.line(self, position: Int) -> Line { (@times(position), @meters[position]) }
+
+fn Model.wanted(self, is_harbor: Bool) -> List<Line> {
+  [0, 1, 2].filter(position => @in_harbor[position] == is_harbor).map(position => @line(position))
+}
+
+fn meters_closed(lines: [Line], street: Int, minute: Int) -> Int {
+  lines.filter(((it, _)) => it.0 == street and it.1 <= minute < it.2).sum(it => it.1)
 }
 
 fn Model.has_accepted(self, is_harbor: Bool, now: Times) -> Bool {
-  @accepted.any(
-    ((by, then)) => by == is_harbor
-      and then.0 == now.0
-      and then.1 <= now.1
-      and now.2 <= then.2
-      and now.3 <= then.3
+  answers = @accepted.filter(it => it.0 == is_harbor).map(it => copy it.1)
+  held = @wanted(is_harbor).filter(
+    ((it, _)) => answers.any(
+      answer => answer.any(
+        ((then, _)) => then.0 == it.0 and then.1 <= it.1 and it.2 <= then.2 and it.3 <= then.3
+      )
+    )
   )
+
+  for minute in now.1..now.2 {
+    closed = meters_closed(held, now.0, minute)
+    if answers.all(answer => meters_closed(answer, now.0, minute) < closed) { return false }
+  }
+
+  held.any(it => it.0 == now)
 }
 
 fn Model.has_agreed(self, is_harbor: Bool) -> Bool {
-  @wanted(is_harbor).all(now => @has_accepted(is_harbor, now))
+  @wanted(is_harbor).all(now => @has_accepted(is_harbor, now.0))
 }
 
 // A street stays unless it's new to its district, or visitors would see more than was accepted.
 fn Model.listed(self) -> List<Line> {
-  [0, 1, 2]
-    .filter(it => @has_accepted(@in_harbor[it], @times(it)))
-    .map(it => (@times(it), @meters[it]))
+  [0, 1, 2].filter(it => @has_accepted(@in_harbor[it], @times(it))).map(it => @line(it))
 }
 
 fn Model.is_asked(self, is_harbor: Bool) -> Bool {
@@ -120,7 +132,7 @@ fn Model.apply(edit self, step: Step) {
     :street(position, street) => @streets[position] = street
     :district(position, is_harbor) => @in_harbor[position] = is_harbor
     :accept(by) => if not @has_agreed(by) {
-      @accepted.extend(@wanted(by).map(times => (by, times)))
+      @accepted.push((by, @wanted(by)))
       _ = @objected_to.swap_remove(by)
     }
     :object(by) | :take_back(by) => if not @wanted(by).is_empty() {
