@@ -1,7 +1,7 @@
 # Notes
 
 ## Open questions
-- **Should visitors see a closure that has grown, before its district accepts it?** The ticket on keeping a district's streets on the schedule holds back only a street with a new name, and shows the rest at the plan's present times. Where a closure now closes earlier, reopens later or is on another day, or its street is longer, that clashes with the rule that visitors never see more than was accepted. The ticket doesn't name that rule, so it's kept: such a closure waits for the answer, as a new street does, and the district's other closures stay. So a later start or a slower pace can still take most streets off the schedule. To show them, the owner would have to give up that rule.
+None.
 
 ## Rules that must always hold
 Who may see and do what:
@@ -20,11 +20,11 @@ An officer who has no district sees only what a visitor does.
 - Only a district's own officer answers for it. An organizer never does.
 - An officer only ever accepts the times and lengths that they were shown, and never answers from a screen that's older than their district's latest answer.
 - An objection always has a reason, which only that district's officers and the organizers can read.
-- A district counts as agreed only while each of its closures is within one that it has accepted for that street. That one acceptance has to hold its times, and be for at least the street's present length.
+- A district counts as agreed only while each of its closures is within one that it has accepted for that street. That one acceptance has to hold its times, and be for at least the street's present length. And at each of its minutes, the street's closures that pass that test must add up to no more than one of the district's answers accepted for that minute.
 - A district that has agreed is asked again only if a closure, with its barrier time, falls outside what it accepted.
 - A change that leaves a district's closures as they were is no change for it, whatever happens to the waves or the minutes. There's no mail and no entry in its history, an objection stands, and an open screen can still answer.
 - Visitors get whole closures, and are sent nothing about waves or barrier times.
-- Visitors never see more of a street closed, or closed for longer, than its district accepted. An answer from before lengths were saved, whether an acceptance or an objection, goes by its times alone.
+- At no minute do visitors see more of a street closed than its district accepted for that minute. An acceptance from before each segment's length was saved allows its whole street's length throughout its times, and one from before any lengths were saved goes by its times alone.
 - Visitors are never told that the schedule is complete while a district on the course hasn't agreed.
 - A street that stays on the schedule is no answer. It makes no difference to who is agreed, asked or mailed.
 - Only organizers change the plan, the districts and who their officers are.
@@ -48,14 +48,15 @@ An officer who has no district sees only what a visitor does.
 - The overview's "Start" is the earliest wave's, and its paces are the fastest and the slowest of any wave. "Last street reopens" is the latest reopening, which needn't be at the finish.
 - The overview and a district's screen list the waves. For each closure, a district's screen gives the runners' time, and the waves that are first in and last out. Those go by exact times, before rounding, and in an exact tie it's the wave that's listed first.
 - The organizers' and officers' charts draw barrier time thinner than the runners' time, in the same colors.
-- A street's length is the sum of the district's segments that have its name. One meter more than was accepted asks again. Shortening a street, splitting it or growing it back asks nobody, so long as the times are covered.
-- A change of a street's length is a change of its closures: in the preview, the mail and the history, for whether an objection stands, and for whether a screen is too old to answer from.
-- "Outside what was accepted" compares a closure with one acceptance: of those that overlap it in time, one that's long enough if there is one. It gives both lengths where the street is longer, and the chart then draws none of that closure as accepted. The history gives the lengths that each answer was for.
+- A street's length is the sum of the district's segments that have its name. One meter more than was accepted asks again. Shortening a street, splitting it or growing it back asks nobody, so long as no minute has more of it closed than was accepted.
+- A street is closed from the minute that it closes, and not in the minute that it reopens. Two answers' lengths never add up, but each minute may go by another answer.
+- A change of a segment's length is a change of its closures: in the preview, the mail and the history, for whether an objection stands, and for whether a screen is too old to answer from. An old objection goes by just the lengths that it was saved with.
+- "Outside what was accepted" compares a closure with one acceptance: of those that overlap it in time, one that's long enough if there is one. It gives both lengths where the street is longer, where more of it is closed at once than was accepted, or where a segment that's outside its times is also longer than all that was accepted at once then. The chart then draws none of that closure as accepted. The history gives each street's whole length as it was in each answer.
 - A closure is called "another day" only if both of its ends have moved to earlier days, or both to later ones, and it's 12 hours or more outside what was accepted. So a set-up that reaches into the day before just "closes earlier".
 - Any change to a street's name asks again, even if only a capital or a space inside it differs.
 - Acceptances add up, and last while a district is off the course. So a plan that goes back to closures that were accepted is agreed and published with no mail, unless an officer has taken them back.
 - Visitors see each closure of the present plan that's within one that its district has accepted, in course order and at its present times. That holds while the district is asked again, or objects to a change, and they can't tell which it is. Search, "Closed at", printing and the spreadsheet treat all of those closures alike.
-- A street that's new to its district waits for the answer, and so does a closure that has grown. Each of a street's segments goes by its own times, but if the street is longer than was accepted, they all wait. If an officer takes back what was accepted, all the district's streets go.
+- A street that's new to its district waits for the answer, and so does a closure that has grown. Each of a street's segments goes by its own times, but if the street is longer than was accepted, they all wait. So do all that are closed at a minute when too much of it is. If an officer takes back what was accepted, all the district's streets go.
 - A warning names each district on the course that hasn't agreed, and each of its headings is marked "More to come", even after the race. One with no closure to list has no heading. The spreadsheet ends with a row for each of those districts, which has no times.
 - There's no signing up. Organizers invite the officers. An invitation lasts a week. Inviting or appointing someone who has no password yet sends a new one, which ends the old. So does a saved plan that newly asks their district: the invitation follows the request, once that has been sent.
 - A district's screen shows organizers each officer's address. It marks those who have no password yet, with a button that invites them again.

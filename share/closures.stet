@@ -9,8 +9,19 @@ pub const minutes_a_day = 1_440
 const ms_a_minute = 60_000
 
 // `street_meters` is the length of the whole street in its district, however many segments that
-// is. It's only none in an answer from before lengths were saved, which goes by its times alone.
-pub data Closure { street: Text, closes: Minute, reopens: Minute, street_meters: Int? = none }
+// is, and `segment_meters` is this closure's part of it. Either is only none in an answer from
+// before it was saved.
+pub data Closure {
+  street: Text,
+  closes: Minute,
+  reopens: Minute,
+  street_meters: Int? = none,
+  segment_meters: Size? = none,
+}
+
+pub fn Closure.is_closed(self, street: Str, minute: Minute) -> Bool {
+  @closes <= minute < @reopens and @street == street
+}
 
 // A segment in its place on the course. `from` and `to` are in meters from the start. Visitors are
 // sent all of this, so keep waves and barrier times out of it.
@@ -89,6 +100,8 @@ spec fn is_segment_at(course: [Segment], position: Size, stretch: Stretch) -> Bo
     and stretch.district_id == course[position].district_id
     and stretch.from == course[..position].sum(segment => segment.length.units)
     and stretch.to == stretch.from + course[position].length.units
+    and stretch.closure.segment_meters is some(meters)
+    and meters == course[position].length.units
 }
 
 pub fn start_minute(timing: Timing, wave: Wave) -> Minute {
@@ -180,6 +193,7 @@ fn place(timing: Timing, segment: Segment, from: Int, street_meters: Int) -> Str
     closes: runners.enters - (segment.set_up else timing.set_up),
     reopens: runners.leaves + (segment.clearing else timing.clearing),
     street_meters,
+    segment_meters: segment.length.units,
   }
 
   Stretch { district_id: segment.district_id, from, to, closure }

@@ -62,7 +62,8 @@ test "a street can shrink and grow back, but not by a meter more" {
 }
 
 test "an answer that was saved with no lengths goes by its times alone" {
-  (accepted, objected) = (Consent { accepted: [quay(none)] }, Consent { objected_to: [quay(none)] })
+  (accepted, objected) =
+    (Consent { accepted: [[quay(none)]] }, Consent { objected_to: [quay(none)] })
   meters = each(1, 100_000)
   expect accepted.standing([quay(meters)]) is :agreed
   expect objected.standing([quay(meters)]) is :objected
@@ -79,4 +80,53 @@ test "a closure is compared with an acceptance that's long enough, unless that's
   next_day = Closure { ..quay(6_500), closes: 1_450, reopens: 1_490 }
   expect Consent {}.accepting([quay(4_100)]).accepting([next_day]).nearest(quay(6_500))
     == quay(4_100)
+}
+
+fn part(meters: Size, closes: Int, reopens: Int, whole: Int = 5_000) -> Closure {
+  Closure { street: "Quay", closes, reopens, street_meters: whole, segment_meters: meters }
+}
+
+test "two answers' lengths don't add up, but each minute can go by another answer" {
+  (early, late) = ([part(4_000, 0, 50), part(1_000, 0, 100)], [part(4_000, 50, 100)])
+  consent = Consent {}.accepting(early).accepting(late)
+  expect consent.outside([part(4_000, 0, 100)]).is_empty()
+  expect consent.outside([part(4_001, 0, 100)]).size == 1
+}
+
+test "a closure that waits anyway doesn't add to the others" {
+  consent = Consent {}.accepting([part(1_000, 0, 50), part(4_000, 60, 100)])
+  expect consent.outside([part(1_000, 0, 50), part(4_000, 40, 100)]) == [part(4_000, 40, 100)]
+}
+
+test "a closure that lasts for years is checked to its last minute" {
+  years = 1_000_000_000
+  consent = Consent {}.accepting([part(1_000, 0, years), part(4_000, 0, years - 1)])
+  expect consent.standing([part(5_000, 0, years - 1)]) is :agreed
+  expect consent.standing([part(5_000, 0, years)]) is :asked_again
+}
+
+fn upgraded(saved: ConsentV1) -> Consent {
+  var row = List<u8>()
+  bytes.write_row(saved, edit row)
+  bytes.read_row<Consent>(row) else panic("it can be read")
+}
+
+fn without_own_length(closure: Closure) -> Closure { Closure { ..closure, segment_meters: none } }
+
+test "an acceptance from before segments' lengths were saved allows its whole street's" {
+  halves = [part(1_000, 0, 50, whole: 2_000), part(1_000, 0, 60, whole: 2_000)]
+  consent = upgraded(ConsentV1 { accepted: halves.map(without_own_length), revision: 1 })
+  expect consent.standing([part(2_000, 0, 60, whole: 2_000)]) is :agreed
+
+  // Its two closures are each for those 2 km, and not for 4 km together.
+  later = consent.accepting([part(300, 0, 60), part(4_700, 70, 90)])
+  expect later.standing([part(2_000, 0, 60), part(3_000, 70, 90)]) is :agreed
+  expect later.standing([part(2_001, 0, 50), part(2_999, 70, 90)]) is :asked_again
+}
+
+test "an objection from before segments' lengths were saved still stands" {
+  current = [part(1_000, 0, 50), part(4_000, 60, 100)]
+  consent = upgraded(ConsentV1 { objected_to: current.map(without_own_length), revision: 1 })
+  expect consent.standing(current) is :objected and consent.accepted.is_empty()
+  expect upgraded(ConsentV1 {}).standing(current) is :asked
 }

@@ -47,10 +47,12 @@ export mutation accept(user: User, edit db: State, edit tx: Tx, seen: Seen<Quest
   }
 
   // Nothing is newly accepted that the officer wasn't shown, and all that they were shown is.
-  claim every it in db.consent_of(id).accepted[earlier.size..] { seen.value.closures.has(it) }
+  claim every answer in db.consent_of(id).accepted[earlier.size..] {
+    consent.has_whole_streets(answer, seen.value.closures)
+  }
 
   claim if succeeds {
-    every it in seen.value.closures { was_accepted(it, db.consent_of(id)) }
+    every it in seen.value.closures { was_accepted(it, seen.value.closures, db.consent_of(id)) }
   }
 
   Question { district_id, closures: current, standing, .. } = open_question(db, user, tx.now, seen)

@@ -43,7 +43,8 @@ pub spec fn has_added(db: State, was: State, tx: Tx, district_id: Str, event: Ev
   }
 }
 
-pub fn record(edit db: State, edit tx: Tx, district_id: Str, take event: Event) {
+// It's inline so that the proofs of State.rules always see the entry that it adds.
+pub inline fn record(edit db: State, edit tx: Tx, district_id: Str, take event: Event) {
   is_officer = tx.role < Role.organizer.rank()
   author_address = if is_officer { tx.members.get(tx.user_id)?.name } else { none }
   race_day = db.race?.timing.date

@@ -87,3 +87,43 @@ test "a street's segments that are closed at the same minute add up" {
     ]
   })
 }
+
+test "a segment that has grown isn't drawn as accepted, and its officer is told even if it's later" {
+  play(() => {
+    (town, _, otto) = agreed_out_and_back()
+    (clearing, times, change) = each(
+      (23, "09:00–10:03", "4.7 km longer"),
+      (24, "09:00–10:04", "4.7 km longer, reopens 1 min later"),
+    )
+
+    town.change_plan(race => {
+      (race.course[0].length, race.course[2].length) = (5, 0.3)
+      race.course[0].clearing = clearing
+    })
+
+    tab = otto.open_tab("/")
+    expect tab.texts(css(".growth td"))
+      == ["High St", "0.3 km, 09:00–10:03", "5 km, {times}", change]
+    expect [1, 2].map(row => tab.count(css(".chart li:nth-child({row}) .granted"))) == [0, 1]
+  })
+}
+
+test "two segments that are made one again aren't called longer" {
+  play(() => {
+    town = planned_town()
+    town.change_plan(race => {
+      race.course[2].length = 2
+      race.course.push(segment("Mill Lane", 1.6, town.old_town, id: 4))
+    })
+
+    otto = town.officer("otto", town.old_town)
+    town.accept(otto, town.old_town)
+    town.change_plan(race => {
+      race.course.truncate(3)
+      race.course[2].length = 3.6
+    })
+
+    expect otto.open_tab("/").texts(css(".growth td"))
+      == ["Mill Lane", "09:25–10:20", "09:19–10:20", "Closes 6 min earlier"]
+  })
+}

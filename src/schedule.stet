@@ -2,7 +2,7 @@
 // its district accepted, even while that district has others to answer for.
 import time
 import server/backend { Now }
-import ../share/closures { Stretch }
+import ../share/closures { Closure, Stretch }
 import ../share/consent { was_accepted }
 import ../share/plan { Plan }
 import ./state { State }
@@ -30,23 +30,28 @@ export query get(db: State, now: Now) -> Schedule? by anyone {
   }
 
   // A visitor never sees a closure that its district hasn't accepted.
-  claim if succeeds and result is some(shown) {
-    every it in shown.stretches { was_accepted(it.closure, db.consent_of(it.district_id)) }
+  claim if succeeds and result is some(shown) and db.race is some(planned) {
+    every it in shown.stretches { is_accepted(db, closures.stretches(planned), it) }
   }
 
   // Nor more of a street than was accepted for those times, however the plan divides it.
   claim if succeeds and result is some(shown) and db.race is some(planned) {
     every it in shown.stretches {
-      any earlier in db.consent_of(it.district_id).accepted {
-        earlier.street == it.closure.street
-          and earlier.closes <= it.closure.closes
-          and it.closure.reopens <= earlier.reopens
-          and if earlier.street_meters is some(most) {
-            closures.length_of(planned.course, it.district_id, earlier.street) <= most
-          }
+      any answer in db.consent_of(it.district_id).accepted {
+        any earlier in answer {
+          earlier.street == it.closure.street
+            and earlier.closes <= it.closure.closes
+            and it.closure.reopens <= earlier.reopens
+            and if earlier.street_meters is some(most) {
+              closures.length_of(planned.course, it.district_id, earlier.street) <= most
+            }
+        }
       }
     }
   }
+
+  // Nor, at any minute, more of a street than one answer accepted for that minute.
+  claim if succeeds and result is some(shown) { is_never_too_much(db, shown.stretches) }
 
   // A visitor who is told that every district has agreed is shown every closure.
   claim if succeeds
@@ -73,9 +78,34 @@ export query get(db: State, now: Now) -> Schedule? by anyone {
   if race.course.is_empty() { none } else { publish(db, race, now) }
 }
 
+// How much of this stretch's street a visitor reads as closed at that minute.
+spec fn seen_closed(listed: [Stretch], stretch: Stretch, minute: Int) -> Int {
+  listed.sum(it => {
+    is_same = it.district_id == stretch.district_id and it.closure.street == stretch.closure.street
+    if is_same and it.closure.closes <= minute < it.closure.reopens { it.to - it.from } else { 0 }
+  })
+}
+
+spec fn is_never_too_much(db: State, listed: [Stretch]) -> Bool {
+  opaque
+
+  every it in listed {
+    every minute in it.closure.closes..it.closure.reopens {
+      any answer in db.consent_of(it.district_id).accepted {
+        consent.has_room(answer, it.closure.street, minute, seen_closed(listed, it, minute))
+      }
+    }
+  }
+}
+
+spec fn is_accepted(db: State, course: [Stretch], stretch: Stretch) -> Bool {
+  id = stretch.district_id
+  was_accepted(stretch.closure, closures.in_district(course, id), db.consent_of(id))
+}
+
 spec fn has_accepted_all(db: State, course: [Stretch], district_id: Str) -> Bool {
   every it in course {
-    if it.district_id == district_id { was_accepted(it.closure, db.consent_of(district_id)) }
+    if it.district_id == district_id { is_accepted(db, course, it) }
   }
 }
 
@@ -99,23 +129,23 @@ spec fn lists_its_districts(listed: [CrossedDistrict], db: State, course: [Stret
 // It has the plan's closures, in order, less those that their district hasn't accepted.
 spec fn lists_accepted_closures(shown: Schedule, db: State, race: Plan) -> Bool {
   shown.stretches == closures.stretches(race).filter(it => {
-    db.districts.row(it.district_id) is not none
-      and was_accepted(it.closure, db.consent_of(it.district_id))
+    db.districts.row(it.district_id) is not none and is_accepted(db, closures.stretches(race), it)
   })
 }
 
 fn publish(db: State, race: Plan, now: Moment) -> Schedule {
-  claim lists_accepted_closures(result, db, race)
+  claim lists_accepted_closures(result, db, race) and is_never_too_much(db, result.stretches)
 
   course = closures.stretches(race)
   districts = crossed_districts(db, course)
+  waiting = districts.map(it => waiting_in(db, course, it))
   prove every stretch in course {
-    districts.any(it => is_listed(db, it, stretch))
-      == (db.districts.row(stretch.district_id) is not none
-        and was_accepted(stretch.closure, db.consent_of(stretch.district_id)))
+    waiting.any(it => it.lets_through(stretch))
+      == (db.districts.row(stretch.district_id) is not none and is_accepted(db, course, stretch))
   }
 
-  stretches = course.filter(stretch => districts.any(it => is_listed(db, it, stretch)))
+  stretches = course.filter(stretch => waiting.any(it => it.lets_through(stretch)))
+  proof listed_is_never_too_much(db, course, stretch => waiting.any(it => it.lets_through(stretch)))
   Schedule {
     name: race.name,
     date: race.timing.date,
@@ -125,12 +155,18 @@ fn publish(db: State, race: Plan, now: Moment) -> Schedule {
   }
 }
 
-// What a district has accepted can be long, so this only searches it if the district hasn't agreed,
-// and doesn't copy it.
-fn is_listed(db: State, district: CrossedDistrict, stretch: Stretch) -> Bool {
-  district.id == stretch.district_id
-    and (district.has_agreed
-      or db.consents.read(district.id, it => it.covers(stretch.closure)) == true)
+// The closures that wait for a district's answer.
+data Waiting { district_id: Text, outside: List<Closure> }
+
+// What a district has accepted can be long, so this only searches it if the district hasn't agreed.
+fn waiting_in(db: State, course: [Stretch], district: CrossedDistrict) -> Waiting {
+  if district.has_agreed { return Waiting { district_id: district.id, outside: [] } }
+  outside = db.consent_of(district.id).outside(closures.in_district(course, district.id))
+  Waiting { district_id: district.id, outside }
+}
+
+fn Waiting.lets_through(self, stretch: Stretch) -> Bool {
+  @district_id == stretch.district_id and not @outside.has(stretch.closure)
 }
 
 fn crossed_districts(db: State, course: [Stretch]) -> List<CrossedDistrict> {
@@ -158,4 +194,57 @@ fn has_agreed(db: State, course: [Stretch], district_id: Str) -> Bool {
 
 fn name_of(db: State, district_id: Str) -> Text {
   db.districts.get(district_id)?.name else panic("it's one of the table's keys")
+}
+
+proof fn listed_is_never_too_much(db: State, course: [Stretch], is_listed: fn(Stretch) -> Bool) {
+  require every it in course {
+    it.closure.segment_meters is some(meters) and meters == it.to - it.from
+  }
+
+  require every it in course {
+    if is_listed(it) { is_accepted(db, course, it) }
+  }
+
+  claim is_never_too_much(db, course.filter(is_listed))
+
+  unfold is_never_too_much(db, course.filter(is_listed))
+  prove every it in course.filter(is_listed) {
+    every minute in it.closure.closes..it.closure.reopens {
+      any answer in db.consent_of(it.district_id).accepted {
+        consent.has_room(
+          answer,
+          it.closure.street,
+          minute,
+          seen_closed(course.filter(is_listed), it, minute),
+        )
+      }
+    }
+  } by {
+    listed_is_held(course, is_listed, it, db.consent_of(it.district_id), minute)
+  }
+}
+
+// Visitors see no more of a street than the closures that consent adds up.
+proof fn listed_is_held(
+  course: [Stretch],
+  is_listed: fn(Stretch) -> Bool,
+  stretch: Stretch,
+  answered: consent.Consent,
+  minute: Int,
+) {
+  require every it in course {
+    it.closure.segment_meters is some(meters) and meters == it.to - it.from
+  }
+
+  require every it in course {
+    if is_listed(it) and it.district_id == stretch.district_id {
+      consent.is_held(it.closure, answered)
+    }
+  }
+
+  claim seen_closed(course.filter(is_listed), stretch, minute) <= consent.length_closed(
+    consent.held_of(closures.in_district(course, stretch.district_id), answered),
+    stretch.closure.street,
+    minute,
+  )
 }

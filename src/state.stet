@@ -145,7 +145,7 @@ pub State is saved_state.Stored {
 
       // What was accepted only grows at its end, and is too long to search for each closure.
       kept = if now.starts_with(was) { was.size } else { 0 }
-      now[kept..].all(closure => planned.has(closure))
+      now[kept..].all(answer => consent.has_whole_streets(answer, planned))
     })
 
     kept_planned =
@@ -257,7 +257,7 @@ fn tells_the_change(answer: Event, before: State, after: State, district_id: Str
   match answer {
     :accepted(times) => times == planned
       and now.objected_to is none
-      and times.all(closure => now.covers(closure))
+      and now.standing(planned) is :agreed
       and was.accepted.size <= now.accepted.size
       and now.accepted[..was.accepted.size] == was.accepted
     :objected(objection) => objection.closures == planned

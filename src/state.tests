@@ -14,7 +14,7 @@ fn sample_state() -> State {
   sample.posts.insert("hal", "harbor")
   sample.posts.insert("ann", "hills")
   sample.posts.insert("olga", "harbor")  // No mutation would leave an organizer with a post.
-  sample.consents.put("harbor", Consent { accepted: [long_ago], objected_to: [long_ago] })
+  sample.consents.put("harbor", Consent { accepted: [[long_ago]], objected_to: [long_ago] })
   note(edit sample, :wrote("Hello"), id: "1")
   sample
 }
@@ -112,7 +112,7 @@ fn longer() -> List<Closure> {
   planned().map(it => Closure { ..it, reopens: it.reopens + 1 })
 }
 
-fn agreeing() -> Consent { Consent { accepted: [long_ago] + planned(), revision: 1 } }
+fn agreeing() -> Consent { Consent { accepted: [[long_ago], planned()], revision: 1 } }
 
 fn objection(times: [Closure], took_back: Bool) -> Event {
   :objected(Objection { reason: "No.", closures: times, took_back })
@@ -138,7 +138,8 @@ test "only a district's own officer answers for it" {
 }
 
 test "a district only accepts closures that are in the plan" {
-  expect broken_by_answer(Consent { accepted: [long_ago] + longer() }, :accepted(planned()))
+  answer = each(longer(), planned() + planned())
+  expect broken_by_answer(Consent { accepted: [[long_ago], answer] }, :accepted(planned()))
     == "a district only accepts closures that are in the plan"
 }
 
@@ -146,7 +147,7 @@ test "a district only accepts closures that are in the plan" {
 test "an answer is checked quickly, however much the district has accepted before" {
   earlier = List.filled_by(200_000, i => Closure { street: "Quay", closes: i, reopens: i + 1 })
   var before = sample_state()
-  before.consents.put("harbor", Consent { accepted: earlier })
+  before.consents.put("harbor", Consent { accepted: [earlier] })
   expect broken("hal", before: before, db => {
     db.consents.put("harbor", db.consent_of("harbor").accepting(planned()))
     note(edit db, :accepted(planned()))
@@ -165,8 +166,8 @@ test "an acceptance in the history is the one that was given" {
   expect broken_by_answer(agreeing(), event) == as_given
 
   wrong = each(
-    Consent { accepted: [long_ago] },
-    Consent { accepted: planned() },
+    Consent { accepted: [[long_ago]] },
+    Consent { accepted: [planned()] },
     Consent { ..agreeing(), objected_to: [long_ago] },
   )
 
@@ -176,7 +177,7 @@ test "an acceptance in the history is the one that was given" {
 test "an objection in the history is the one that was given" {
   took_back = each(true, false)
   objecting = Consent {
-    accepted: if took_back { [] } else { [long_ago] },
+    accepted: if took_back { [] } else { [[long_ago]] },
     objected_to: planned(),
     revision: 1,
   }

@@ -1,7 +1,7 @@
 #!/usr/bin/env python3
 """Takes the largest course, with the most waves, through the built server: sixty changes, each
-objected to and then accepted, a restart, a renamed street and a flood of objections. No call may keep
-the server busy for long, however much is saved.
+objected to and then accepted, a restart, a renamed street, a flood of objections, and sixty changes of
+a course that's all one street. No call may keep the server busy for long, however much is saved.
 
 The closures are worked out here with fractions, and the server refuses an answer whose closures
 aren't exactly its own.
@@ -90,7 +90,8 @@ def closures(start_minute):
         leaves = max(start + late + crossing + km * Fraction(slowest, 60) for late, _, slowest, crossing in WAVES)
         closes = math.floor(enters) - own.get("set_up", SET_UP)
         reopens = math.ceil(leaves) + own.get("clearing", CLEARING)
-        found.append({"street": street, "closes": closes, "reopens": reopens, "street_meters": meters})
+        lengths = {"street_meters": meters, "segment_meters": meters}
+        found.append({"street": street, "closes": closes, "reopens": reopens} | lengths)
     return found
 
 
@@ -111,7 +112,8 @@ def agree_many_times():
         officer("answers/object", seen=seen, reason="No.", takes_back=False)
         officer("answers/accept", seen=seen | {"standing": "objected", "revision": 2 * minute + 1})
 
-    assert len(admin("overview/get")["districts"][0]["consent"]["accepted"]) == 500 * CHANGES
+    accepted = admin("overview/get")["districts"][0]["consent"]["accepted"]
+    assert [len(answer) for answer in accepted] == [500] * CHANGES
 
 
 def check_schedule():
@@ -146,7 +148,32 @@ def outlast_a_flood():
     assert len(admin("history/of_district", district_id=district)["entries"]) == 50
 
 
-for step in [agree_many_times, check_schedule, rename_the_finish, outlast_a_flood]:
+def repeat_one_street():
+    admin, officer = client(), client()
+    admin("account/sign_in", email="admin@example.com", password=PASSWORD)
+    officer("account/sign_in", email="hal@example.com", password=PASSWORD)
+    district = admin("overview/get")["districts"][0]
+
+    def save(start_minute, meters):
+        race = plan(district["id"], start_minute)
+        for segment, length in zip(race["course"], meters):
+            segment |= {"street": STREETS[0], "length": length / 1000}
+        admin("planning/save", change={"was": admin("planning/current"), "now": race})
+        return client()("schedule/get")
+
+    for minute in range(CHANGES):
+        save(minute, METERS)
+        asked = [it | {"street": STREETS[0], "street_meters": sum(METERS)} for it in closures(minute)]
+        seen = {"district_id": district["id"], "closures": asked, "standing": "asked_again"}
+        officer("answers/accept", seen=seen | {"revision": district["consent"]["revision"] + minute})
+
+    assert len(save(0, METERS)["stretches"]) == 500
+    # The first segment is the first to close, and its times stay as they were.
+    shown = save(0, [METERS[0] + 1, METERS[1] - 1] + METERS[2:])
+    assert shown["stretches"][0]["from"] > 0 and not shown["districts"][0]["has_agreed"]
+
+
+for step in [agree_many_times, check_schedule, rename_the_finish, outlast_a_flood, repeat_one_street]:
     server = start_server()
     try:
         wait_for("ready")

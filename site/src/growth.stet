@@ -5,6 +5,7 @@ import extra/data_table
 import ../../share/closures { Closure }
 import ../../share/consent { Consent }
 import ../../share/wording
+import ./comparison { Comparison }
 import ./times { Times }
 
 // A length is empty unless the street has grown, and goes in the same cell as its times.
@@ -44,34 +45,33 @@ pub view GrowthTable(current: List<Closure>, answered: Consent, race_day: time.D
 }
 
 fn grown(current: [Closure], answered: Consent, race_day: time.Date) -> List<Growth> {
+  (outside, excesses) = (answered.outside(current), comparison.excesses_in(answered, current))
   var rows = List<Growth>()
   for position, closure in current {
-    if answered.covers(closure) { continue }
-    nearest = answered.nearest(closure)
-    is_longer = nearest is some(it) and not consent.holds_length(it, closure)
+    if not outside.has(closure) { continue }
+    compared = comparison.compare(answered, excesses, closure)
     rows.push(Growth {
       id: "{position}",
       street: closure.street,
-      accepted_length: if is_longer and nearest is some(it) { length_prefix(it) } else { "" },
-      accepted: if nearest is some(it) { wording.times_on(race_day, it) } else { "None" },
-      asked_length: if is_longer { length_prefix(closure) } else { "" },
+      accepted_length: length_prefix(compared?.longer?.accepted),
+      accepted: if compared is some(it) { wording.times_on(race_day, it.accepted) } else { "None" },
+      asked_length: length_prefix(compared?.longer?.asked),
       asked: wording.times_on(race_day, closure),
-      change: if nearest is some(it) { describe(it, closure) } else { "A new street" },
+      change: if compared is some(it) { describe(it, closure) } else { "A new street" },
     })
   }
 
   rows
 }
 
-fn length_prefix(closure: Closure) -> Text {
-  meters = closure.street_meters else return ""
-  "{wording.kilometers(meters)} km, "
-}
+fn length_prefix(meters: Int?) -> Text { "{wording.kilometers(meters else return "")} km, " }
 
-fn describe(accepted: Closure, asked: Closure) -> Text {
+fn describe(compared: Comparison, asked: Closure) -> Text {
+  Comparison { accepted, longer } = compared
   var changes = List<Text>()
-  longer = consent.meters_outside(asked, accepted)
-  if longer > 0 { changes.push("{wording.kilometers(longer)} km longer") }
+  if longer is some(it) {
+    changes.push("{wording.kilometers(it.asked - it.accepted)} km longer")
+  }
 
   (earlier, later) = (accepted.closes - asked.closes, asked.reopens - accepted.reopens)
   if max(earlier, later) >= 12 * 60

@@ -4,6 +4,7 @@ import ../../share/consent { Standing }
 import ../../share/plan { Timing }
 import ../../src/overview { DistrictStatus, Overview }
 import ./chart { Bar }
+import ./comparison
 
 pub fn saved_course(all: Overview) -> List<Stretch> {
   if all.race is some(race) { closures.stretches(race) } else { [] }
@@ -15,18 +16,25 @@ pub fn standing_of(district: DistrictStatus, course: [Stretch]) -> Standing {
 
 // A bar for each stretch that's in one of these districts.
 pub fn bars(districts: [DistrictStatus], course: [Stretch], timing: Timing) -> List<Bar> {
-  by_id = Map.of(districts, district => (district.id, standing_of(district, course)))
+  by_id = Map.of(districts, district => {
+    current = closures.in_district(course, district.id)
+    (
+      district.id,
+      (district.consent.standing(current), comparison.excesses_in(district.consent, current)),
+    )
+  })
+
   course.filter_map(stretch => {
     district = try districts.first_where(it => it.id == stretch.district_id)
-    closure = stretch.closure
-    nearest = district.consent.nearest(closure)
+    (standing, excesses) = try by_id.get(district.id)
+    compared = comparison.compare(district.consent, excesses, stretch.closure)
     is_partly_accepted =
-      nearest is some(it) and consent.overlaps(it, closure) and consent.holds_length(it, closure)
+      compared is some(it) and consent.overlaps(it.accepted, stretch.closure) and it.longer is none
     Bar {
       stretch,
       district: district.name,
-      standing: try by_id.get(district.id),
-      accepted: if is_partly_accepted { nearest } else { none },
+      standing,
+      accepted: if is_partly_accepted { compared?.accepted } else { none },
       runners: closures.runners_between(timing, stretch.from, stretch.to),
     }
   })
