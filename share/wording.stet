@@ -1,5 +1,6 @@
 // How times and distances are written, on the page and in what the server sends out.
 import time
+import unicode
 import ./closures { Closure, Minute, minutes_a_day }
 import ./plan { Kilometers }
 
@@ -42,4 +43,11 @@ pub fn kilometers(meters: Int) -> Text {
   var text = "{Kilometers.units(meters)}"
   while text.ends_with("0") { text.truncate(text.size - 1) }
   text
+}
+
+// A reader can't tell one run of spaces from another, so names are compared and searched like this.
+pub fn single_spaced(text: Str) -> Text {
+  // Unicode doesn't count the spaces that have no width.
+  words = unicode.split_where(text, c => c.is_space() or c is '\u{200b}' | '\u{2060}' | '\u{feff}')
+  words.filter(word => not word.is_empty()).join(" ")
 }

@@ -1,7 +1,9 @@
-// Makes random changes to who the officers are, by every route that can, and compares the mail and
-// the histories with a plain model.
+// Makes random changes to who the officers are, by every route that can, and to their districts'
+// names. It compares the mail and the histories with a plain model.
+import calls { Edit }
 import server/scenarios { anonymous, checkpoint, set_peer, wait }
 import ./account { mailed_code, signed_in }
+import ./districts
 import ./helpers { planned_town, Town }
 import ./history
 import ./main { play }
@@ -26,6 +28,7 @@ type Step =
   | set_promoted(Person, Bool)
   | withdraw(Person)
   | write(Person)
+  | rename(Place, Bool)  // To its own name, or to that with "New" before it.
 
 type Steps = List<Step> where it.size <= 16
 
@@ -34,25 +37,33 @@ data Account { has_password: Bool = false, is_disabled: Bool = false, is_promote
 data Model {
   accounts: Map<Person, Account> = Map(),
   posts: Map<Person, Place> = Map(),
+  is_new: Map<Place, Bool> = Map(),
   named: List<(Person, Place)> = [],  // One for each entry that names an officer.
   mails: List<(Person, Text)> = [],   // Each one's reader, and what it has to say.
 }
 
 fn address(person: Person) -> Text { "{person.name}@example.com" }
 
-fn joined_words(newcomer: Person, place: Place) -> Text {
-  "{place.title} has a new officer, who can answer for it: {address(newcomer)}, under the name {newcomer.name}."
+fn Model.title(self, place: Place) -> Text {
+  if @is_new.get(place) == true { "New {place.title}" } else { place.title }
 }
 
-fn left_words(place: Place) -> Text { "You no longer answer for {place.title}." }
+fn joined_words(newcomer: Person, title: Str) -> Text {
+  "{title} has a new officer, who can answer for it: {address(newcomer)}, under the name {newcomer.name}."
+}
 
-fn Model.join(edit self, person: Person, place: Place) {
-  for other in Person.all {
-    if @posts.get(other) == place and @accounts.get(other)?.has_password == true {
-      @mails.push((other, joined_words(person, place)))
+fn left_words(title: Str) -> Text { "You no longer answer for {title}." }
+
+fn Model.tell_officers(edit self, place: Place, words: Str) {
+  for person in Person.all {
+    if @posts.get(person) == place and @accounts.get(person)?.has_password == true {
+      @mails.push((person, words))
     }
   }
+}
 
+fn Model.join(edit self, person: Person, place: Place) {
+  @tell_officers(place, joined_words(person, @title(place)))
   @posts[person] = place
   @named.push((person, place))
 }
@@ -60,11 +71,23 @@ fn Model.join(edit self, person: Person, place: Place) {
 fn Model.leave(edit self, person: Person) {
   place = @posts.swap_remove(person) else return
   @named.push((person, place))
-  if @accounts.get(person)?.has_password == true { @mails.push((person, left_words(place))) }
+  if @accounts.get(person)?.has_password == true {
+    @mails.push((person, left_words(@title(place))))
+  }
 }
 
 fn district_id(town: Town, place: Place) -> Text {
   if place is :harbor { town.harbor } else { town.old_town }
+}
+
+fn Model.rename(edit self, town: Town, place: Place, is_new: Bool) {
+  was = @title(place)
+  @is_new[place] = is_new
+  now = @title(place)
+  _ = town.olga.send(Server.districts.rename(district_id(town, place), Edit.of(was, now)))
+  if now != was {
+    @tell_officers(place, "Your district, {was}, has been renamed to {now}.")
+  }
 }
 
 // Takes the step on the server and in the model, unless it makes no sense now.
@@ -78,6 +101,7 @@ fn Model.take_step(edit self, town: Town, step: Step) {
   }
 
   person = match step {
+    :rename(place, is_new) => return @rename(town, place, is_new)
     :invite(it, _) | :appoint(it, _) | :set_disabled(it, _) | :set_promoted(it, _) => it
     :choose_password(it) | :dismiss(it) | :withdraw(it) | :write(it) => it
   }
@@ -159,7 +183,7 @@ fn staff(steps: [Step], is_mail_held: Bool) {
   for person in Person.all {
     sent = since.outgoing_calls("MAIL {address(person)}")
       .map(call => copy call.body.lines()[0])
-      .filter(line => line.contains("new officer") or line.contains("no longer"))
+      .filter(line => ["new officer", "no longer", "renamed"].any(it => line.contains(it)))
     expected = model.mails.filter(it => it.0 == person).map(it => copy it.1)
     expect sent.map(line => Text(line)).sorted() == expected.sorted()
 
@@ -185,7 +209,9 @@ test "the model agrees however an officer leaves, and wherever they go next" wit
   steps = [
     Step.invite(:cy, :harbor),
     :write(:ann),
+    :rename(:harbor, true),
     leaving,
+    :rename(:harbor, false),
     :appoint(:ann, :old_town),
     :withdraw(:cy),
   ]

@@ -1,6 +1,7 @@
 // What the server saves, and the rules that it follows. Rows are held in memory, and each change is
 // synced to a log on disk before the reply is sent.
 import time
+import unicode
 import server/members
 import server/private_rows { Private }
 import server/saved_state
@@ -8,6 +9,7 @@ import server/store
 import ../share/closures { Closure, Stretch }
 import ../share/consent { Consent, Standing }
 import ../share/plan { has_passed, Plan }
+import ../share/wording
 import ./roles { Role }
 
 // A form shows the message that follows each `where`.
@@ -115,6 +117,15 @@ pub State is saved_state.Stored {
           and posts.all_changes(before.posts, (_, _, _) => false)),
     )
     proved require kept_districts
+
+    // An earlier release allowed some names that are alike, and those may stay.
+    has_own_name = districts.all_changes(before.districts, (id, was, now) => {
+      district = now else return true
+      was?.name == district.name or not after.has_namesake(id, district.name)
+    })
+
+    kept_apart = tx.keeps_rule("a district isn't given another's name", has_own_name)
+    proved require kept_apart
 
     is_same_plan = race == before.race
     kept_plan = tx.keeps_rule("only organizers change the plan", is_organizer or is_same_plan)
@@ -295,3 +306,11 @@ pub fn State.knows_its_districts(self) -> Bool {
   race = @race else return true
   race.course.all(segment => @districts.has(segment.district_id))
 }
+
+// Another district has this name, but for its capitals and its spaces.
+pub fn State.has_namesake(self, district_id: Str, name: Str) -> Bool {
+  wanted = name_key(name)
+  @districts.all().to_list().any(((id, it)) => id != district_id and name_key(it.name) == wanted)
+}
+
+fn name_key(name: Str) -> Text { unicode.name_key(wording.single_spaced(name)) }

@@ -52,6 +52,31 @@ test "only organizers change the districts" {
   expect broken("ann", db => db.districts.put(id, District { name: "Docks" })) == only_organizers
 }
 
+const namesake = "a district isn't given another's name"
+
+test "a district isn't given another's name, whatever its capitals and spaces" {
+  var before = sample_state()
+  before.districts.put("old", District { name: "Öld Town" })
+  spaces = [" ", "\t", "\n", "\u{a0}", "\u{2009}", "\u{202f}", "\u{3000}", "\u{200b}", "\u{feff}"]
+  (id, gap) = (each("harbor", "docks"), "{spaces[each(0..9)]}{each("", " ", "\u{a0}")}")
+  twin = District { name: each("Öld{gap}Town", "{gap}öLD{gap}town{gap}") }
+  expect broken("olga", before: before, db => db.districts.put(id, twin)) == namesake
+  expect broken("olga", before: before, db => db.districts.put("old", twin)) is none
+  for name in ["ÖldTown", "Öld{gap}Town East", "Ö{gap}ld Town"] {
+    expect broken("olga", before: before, db => db.districts.put(id, District { name })) is none
+  }
+}
+
+test "districts that an earlier release named alike keep their names, but get no other like it" {
+  var before = sample_state()
+  for (id, name) in [("harbor", "Old Town"), ("hills", "Old  Town")] {
+    before.districts.put(id, District { name })
+  }
+
+  (name, rule) = each(("Old  Town", none), ("Hills", none), ("old  town", some(namesake)))
+  expect broken("olga", before: before, db => db.districts.put("hills", District { name })) == rule
+}
+
 const after_the_race = Moment.from_ms(1_900_000_000_000)
 
 test "only organizers change the plan, and not for a day that has passed" {
