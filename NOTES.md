@@ -28,7 +28,8 @@ An officer who has no district sees only what a visitor does.
 - Visitors are never told that the schedule is complete while a district on the course hasn't agreed.
 - A street that stays on the schedule is no answer. It makes no difference to who is agreed, asked or mailed.
 - Only organizers change the plan, the districts and who their officers are.
-- An officer who has a password is always mailed when someone joins their district, or when they lose it.
+- An officer who has a password is always mailed when someone joins their district, when it's renamed, or when they lose it.
+- No district is given a name that differs from another's only in capitals, or in the kind or number of its spaces.
 - Every officer whose district is newly asked is mailed a way to answer.
 - No visitor, and no officer of another district, is sent an officer's address. Mail about a newcomer goes by who the district's officers were at the appointment.
 - Every segment is in a district that exists.
@@ -67,7 +68,8 @@ An officer who has no district sees only what a visitor does.
 - The history gives the address beside an officer's name, in each answer, message, appointment and removal. It stays even if the invitation is deleted. Entries from before addresses were saved have none, and nor does an organizer's name.
 - An officer may write without limit.
 - A history is shown 50 entries at a time, newest first.
+- Districts that an earlier release let have like names keep them. Saving such a name unchanged works, and any change has to make it unlike the others.
 - A district can be removed only if it's off the course, has no officer and has never answered.
 - Officers get one mail when their district is newly asked, and none for further changes while it's still being asked. A race that's over asks nobody. Organizers get one for each objection. A message in a history is announced to the other side. No mail has a reason or a message in it.
-- When someone is appointed, each of the district's other officers who has a password gets one mail, which names the district, the newcomer and their address. An officer who has a password gets one when they're removed, disabled or promoted. Who gets these, and what they say, is settled at that moment. They're sent even if their reader has since been disabled, or has left for another district.
-- A mail that asks for an answer is tried until it's sent or the answer is no longer wanted, even if the relay refuses it. An invitation, or mail about an objection, a message or a change of officers, is given up after three days, or when it's refused.
+- When someone is appointed, each of the district's other officers who has a password gets one mail, which names the district, the newcomer and their address. An officer who has a password gets one when they're removed, disabled or promoted, and one with both names when their district's name changes, if only by a capital. Who gets these, and what they say, is settled at that moment. They're sent even if their reader has since been disabled, or has left for another district.
+- A mail that asks for an answer is tried until it's sent or the answer is no longer wanted, even if the relay refuses it. An invitation, or mail about an objection, a message, a renaming or a change of officers, is given up after three days, or when it's refused.

@@ -1,8 +1,8 @@
 // The districts that a course can cross, which the organizers keep.
 import calls { Edit, Seen }
-import unicode
 import server/backend { Staff, Tx }
 import ./history
+import ./notices
 import ./state { District, State }
 
 pub type DistrictName = state.DistrictName
@@ -23,11 +23,32 @@ export mutation rename(
   id: Text,
   name: Edit<DistrictName>,
 ) -> DistrictName {
+  // Each of its officers who has a password gets one mail with both names, and nobody else gets
+  // any.
+  claim if succeeds and (old db).districts.row(id) is some(was) {
+    (notices.tell_password_holders called) == (result != was.name)
+  }
+
+  claim before notices.tell_password_holders(shown, _, district_id, topic) {
+    not notices.tell_password_holders called
+      and identical(shown.posts, (old db).posts)
+      and district_id == id
+      and topic is :renamed(names)
+      and (old db).districts.row(id)?.name == names.was
+      and shown.districts.row(id)?.name == names.now
+  }
+
   old_name = find(db, id).name
   new_name = name.over(old_name)
+  if new_name == old_name { return new_name }
   check_name_is_free(db, id, new_name)
   db.districts.put(id, District { name: new_name })
-  if new_name != old_name { history.record(edit db, edit tx, id, :renamed(old_name)) }
+  notices.tell_password_holders(db, edit tx, id, :renamed(notices.Renaming {
+    was: old_name,
+    now: new_name,
+  }))
+
+  history.record(edit db, edit tx, id, :renamed(old_name))
   new_name
 }
 
@@ -54,10 +75,7 @@ pub fn find(db: State, id: Str) -> District {
 }
 
 fn check_name_is_free(db: State, id: Str, name: Str) {
-  wanted = unicode.name_key(name)
-  for row in db.districts.all() {
-    if row.key() != id and unicode.name_key(row.value().name) == wanted {
-      fail calls.invalid("There's already a district with that name.", field: "name")
-    }
+  if db.has_namesake(id, name) {
+    fail calls.invalid("There's already a district with that name.", field: "name")
   }
 }

@@ -4,8 +4,9 @@ import time
 import server/backend { Staff, Tx }
 import ../share/pace { Pace }
 import ../share/plan { BarrierMinutes, Course, Length, Plan, Segment, Street, Timing, Wave, Waves }
+import ./districts
 import ./planning
-import ./state { District, DistrictName, State }
+import ./state { DistrictName, State }
 
 const district_names: List<DistrictName> = [
   "Old Town", "Harbor", "Riverside", "University", "Northfield",
@@ -64,16 +65,16 @@ const waves: Waves = [
   },
 ]
 
-export mutation load(_: Staff, edit db: State, edit tx: Tx) {
+export mutation load(staff: Staff, edit db: State, edit tx: Tx) {
   if db.race is not none or db.districts.size() > 0 {
     fail calls.invalid("The example can only be loaded while there are no districts and no plan.")
   }
 
   var ids = List<Text>()
   for name in district_names {
-    id = tx.new_id()
-    db.districts.insert(id, District { name })
-    ids.push(id)
+    invariant db.has_unlike_names()
+
+    ids.push(districts.add(staff, edit db, edit tx, name))
   }
 
   race = Plan {

@@ -1,5 +1,5 @@
-// The mail that tells people to come and look, or that a district's officers have changed. A reason
-// or a message never leaves the server.
+// The mail that tells people to come and look, or that a district's officers or name have changed.
+// A reason or a message never leaves the server.
 import error
 import json { Json }
 import smtp
@@ -14,11 +14,18 @@ import ./officers
 import ./roles { Role }
 import ./state { database, State }
 
-pub type Topic = asked | objected | message | joined(Newcomer) | left(district: Text)
+pub type Topic =
+  | asked
+  | objected
+  | message
+  | joined(Newcomer)
+  | left(district: Text)
+  | renamed(Renaming)
 
-// A change of officers carries its own names, since the organizers could delete the invitation or
-// the district while its mail waits.
+// These carry their own names, since the organizers could delete the invitation, or rename or
+// delete the district, while the mail waits.
 pub data Newcomer { district: Text, name: Text, address: Text }
+pub data Renaming { was: Text, now: Text }
 
 data Notice { user_id: Text, district_id: Text, topic: Topic }
 
@@ -79,9 +86,9 @@ pub spec fn has_password(tx: Tx, user_id: Str) -> Bool {
 }
 
 // Each of the district's officers who has a password gets one mail, and nobody else gets any.
-pub fn tell_of_newcomer(db: State, edit tx: Tx, district_id: Str, newcomer: Newcomer) {
+pub fn tell_password_holders(db: State, edit tx: Tx, district_id: Str, news: Topic) {
   claim before tell(_, user_id, id, topic) {
-    topic == :joined(newcomer)
+    topic == news
       and id == district_id
       and db.posts.row(user_id) == id
       and has_password(old tx, user_id)
@@ -96,7 +103,7 @@ pub fn tell_of_newcomer(db: State, edit tx: Tx, district_id: Str, newcomer: Newc
 
   for user_id in db.posts.all().keys() {
     if db.posts.get(user_id) == district_id and tx.members.get(user_id)?.invited == false {
-      tell(edit tx, user_id, district_id, :joined(newcomer))
+      tell(edit tx, user_id, district_id, news)
     }
   }
 }
@@ -162,8 +169,8 @@ fn send(mailer: mail_settings.Mailer, site_url: Href, notice: Notice) -> Bool {
 }
 
 // A mail can wait for days, and by then they may have answered or left the district, or the race
-// may be over. A change of officers is always news, or the organizers could hide it by removing its
-// reader.
+// may be over. A change of officers or of name is always news, or the organizers could hide it by
+// removing its reader.
 fn is_still_news(db: State, notice: Notice, member: Member, now: Moment) -> Bool {
   spec role = member.role
   spec may_read =
@@ -175,10 +182,10 @@ fn is_still_news(db: State, notice: Notice, member: Member, now: Moment) -> Bool
   claim result == match notice.topic {
     :asked => not member.disabled and may_answer and is_asked
     :objected | :message => not member.disabled and may_read
-    :joined(_) | :left(_) => true
+    :joined(_) | :left(_) | :renamed(_) => true
   }
 
-  if notice.topic is :joined(_) | :left(_) { return true }
+  if notice.topic is :joined(_) | :left(_) | :renamed(_) { return true }
   if member.disabled { return false }
   if member.role >= Role.organizer.rank() { return notice.topic is not :asked }
   id = notice.district_id
@@ -187,11 +194,12 @@ fn is_still_news(db: State, notice: Notice, member: Member, now: Moment) -> Bool
 }
 
 table subject(topic: Topic) -> Str {
-  :asked     => "Road closures need your answer"
-  :objected  => "A district has objected"
-  :message   => "A message about the road closures"
-  :joined(_) => "Your district has a new officer"
-  :left(_)   => "You no longer answer for your district"
+  :asked      => "Road closures need your answer"
+  :objected   => "A district has objected"
+  :message    => "A message about the road closures"
+  :joined(_)  => "Your district has a new officer"
+  :left(_)    => "You no longer answer for your district"
+  :renamed(_) => "Your district has a new name"
 }
 
 // It's none if the mail is about the closures of a district that has been removed.
@@ -202,6 +210,7 @@ fn words(db: State, notice: Notice, site_url: Href) -> Text? {
     :objected => "{try district} has objected to its closures. Its reason is here:"
     :message => "There's a new message about the closures in {try district}:"
     :joined(it) => "{it.district} has a new officer, who can answer for it: {it.address}, under the name {it.name}."
+    :renamed(it) => "Your district, {it.was}, has been renamed to {it.now}."
     :left(name) => return "You no longer answer for {name}.\n\nIf you didn't expect that, ask the marathon's organizers.\n"
   }
 

@@ -87,11 +87,12 @@ export mutation dismiss(_: Staff, edit db: State, edit tx: Tx, district_id: Text
 
 fn give_post(edit db: State, edit tx: Tx, district_id: Str, user_id: Str) {
   // Whoever joins is announced once, by their real address, to the officers who were there before.
-  claim if succeeds and (old db).posts.row(user_id) is none { notices.tell_of_newcomer called }
-  claim before notices.tell_of_newcomer(shown, _, id, newcomer) {
-    not notices.tell_of_newcomer called
+  claim if succeeds and (old db).posts.row(user_id) is none { notices.tell_password_holders called }
+  claim before notices.tell_password_holders(shown, _, id, topic) {
+    not notices.tell_password_holders called
       and identical(shown, old db)
       and id == district_id
+      and topic is :joined(newcomer)
       and (old db).districts.row(id)?.name == newcomer.district
       and (old tx).members.get(user_id)?.name == newcomer.address
   }
@@ -111,7 +112,7 @@ fn give_post(edit db: State, edit tx: Tx, district_id: Str, user_id: Str) {
   }
 
   newcomer = notices.Newcomer { district: district.name, name, address: member.name }
-  notices.tell_of_newcomer(db, edit tx, district_id, newcomer)
+  notices.tell_password_holders(db, edit tx, district_id, :joined(newcomer))
   db.posts.put(user_id, district_id)
   history.record(edit db, edit tx, district_id, :appointed(NamedOfficer {
     name,

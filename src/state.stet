@@ -118,15 +118,6 @@ pub State is saved_state.Stored {
     )
     proved require kept_districts
 
-    // An earlier release allowed some names that are alike, and those may stay.
-    has_own_name = districts.all_changes(before.districts, (id, was, now) => {
-      district = now else return true
-      was?.name == district.name or not after.has_namesake(id, district.name)
-    })
-
-    kept_apart = tx.keeps_rule("a district isn't given another's name", has_own_name)
-    proved require kept_apart
-
     is_same_plan = race == before.race
     kept_plan = tx.keeps_rule("only organizers change the plan", is_organizer or is_same_plan)
     proved require kept_plan
@@ -218,6 +209,15 @@ pub State is saved_state.Stored {
       ),
     )
     proved require kept_revision
+
+    // An earlier release allowed some names that are alike, and those may stay.
+    has_own_name = districts.all_changes(before.districts, (id, was, now) => {
+      district = now else return true
+      was?.name == district.name or not after.has_namesake(id, district.name)
+    })
+
+    kept_apart = tx.keeps_rule("a district isn't given another's name", has_own_name)
+    proved require kept_apart
   }
 
   // A new release also tests these on all the rows that it starts with, from an empty `before`.
@@ -309,8 +309,26 @@ pub fn State.knows_its_districts(self) -> Bool {
 
 // Another district has this name, but for its capitals and its spaces.
 pub fn State.has_namesake(self, district_id: Str, name: Str) -> Bool {
+  claim result == any id: Text {
+    id != district_id and @districts.row(id) is some(it) and name_key(it.name) == name_key(name)
+  }
+
   wanted = name_key(name)
-  @districts.all().to_list().any(((id, it)) => id != district_id and name_key(it.name) == wanted)
+  @districts.all()
+    .keys()
+    .any(id => id != district_id and @districts.get(id) is some(it) and name_key(it.name) == wanted)
 }
 
 fn name_key(name: Str) -> Text { unicode.name_key(wording.single_spaced(name)) }
+
+pub spec fn State.has_unlike_names(self) -> Bool {
+  every id: Text {
+    every other_id: Text {
+      if id != other_id
+          and @districts.row(id) is some(one)
+          and @districts.row(other_id) is some(other) {
+        name_key(one.name) != name_key(other.name)
+      }
+    }
+  }
+}
