@@ -74,6 +74,21 @@ test "a visitor finds a street, or what's closed at a time" {
   })
 }
 
+test "a street is found as it's shown, whatever spaces it or the search was typed with" {
+  play(() => {
+    (town, _, otto) = agreed_town()
+    town.change_plan(race => { race.course[2].street = "Mill  Lane" })
+    expect town.standings() == [:asked_again, :agreed]
+    town.accept(otto, town.old_town)
+
+    tab = open_tab("/")
+    tab.type("Find a street or a district", "Mill Lane")
+    expect tab.texts(css(".hours")) == ["09:19–10:20"]
+    tab.type("Find a street or a district", "High  St")
+    expect tab.texts(css(".street span")) == ["High St"]
+  })
+}
+
 test "a street is found as closed after midnight" {
   play(() => {
     town = planned_town()
