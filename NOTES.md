@@ -57,6 +57,7 @@ An officer who has no district sees only what a visitor does.
 - Any change to a street's name asks again, even if only a capital or a space inside it differs.
 - Acceptances add up, and last while a district is off the course. So a plan that goes back to closures that were accepted is agreed and published with no mail, unless an officer has taken them back.
 - Visitors see each closure of the present plan that's within one that its district has accepted, in course order and at its present times. That holds while the district is asked again, or objects to a change, and they can't tell which it is. Search, "Closed at", printing and the spreadsheet treat all of those closures alike.
+- The search ignores capitals and accents, and any run of spaces, of any kind, matches any other.
 - A street that's new to its district waits for the answer, and so does a closure that has grown. Each of a street's segments goes by its own times, but if the street is longer than was accepted, they all wait. So do all that are closed at a minute when too much of it is. If an officer takes back what was accepted, all the district's streets go.
 - A warning names each district on the course that hasn't agreed, and each of its headings is marked "More to come", even after the race. One with no closure to list has no heading. The spreadsheet ends with a row for each of those districts, which has no times.
 - There's no signing up. Organizers invite the officers. An invitation lasts a week. Inviting or appointing someone who has no password yet sends a new one, which ends the old. So does a saved plan that newly asks their district: the invitation follows the request, once that has been sent.

@@ -112,8 +112,9 @@ fn bars_of(shown: Schedule) -> List<Bar> {
 }
 
 fn is_named(bar: Bar, search: Str) -> Bool {
-  text_search.contains(bar.stretch.closure.street, search.trim())
-    or text_search.contains(bar.district, search.trim())
+  wanted = wording.single_spaced(search)
+  text_search.contains(wording.single_spaced(bar.stretch.closure.street), wanted)
+    or text_search.contains(wording.single_spaced(bar.district), wanted)
 }
 
 // A closure may run past midnight, so this goes by how long after it begins the clock shows
