@@ -1,7 +1,8 @@
 import test_tabs { BrowserTab, becomes_true, css, open_tab, wait }
+import time
 import server/scenarios
 import ./account { sign_in_by_form }
-import ./helpers { pace, planned_town }
+import ./helpers { agreed_town, pace, planned_town }
 import ./history
 import ./main { play }
 
@@ -58,6 +59,32 @@ test "an officer who is asked again is told just what has grown" {
     tab = otto.open_tab("/")
     expect tab.texts(changes) == ["A new street", "Another day"]
     expect tab.is_visible("09:19 (May 2)–10:20 (May 2)")
+  })
+}
+
+test "an officer who has accepted the new day is told what has grown, and not \"Another day\"" {
+  play(() => {
+    (town, hal, otto) = agreed_town()
+    (year, day) = each((2028, 7), (2027, 9))
+    town.change_plan(race => {
+      race.timing.date = time.Date { year, month: 5, day }
+      race.course[0].length = 2
+    })
+
+    town.accept(otto, town.old_town)
+    town.change_plan(race => {
+      race.timing.waves[0].start.hour = 10
+      race.course[0].length = 2.3
+    })
+
+    expect otto.open_tab("/").texts(css(".growth td"))[..4] == [
+      "High St",
+      "2 km, 09:00–09:16",
+      "2.3 km, 10:00–10:19",
+      "0.3 km longer, reopens 1 h 3 min later",
+    ]
+
+    expect hal.open_tab("/").texts(css(".growth td:last-child")) == ["Another day"]
   })
 }
 
