@@ -52,8 +52,8 @@ An officer who has no district sees only what a visitor does.
 - A street's length is the sum of the district's segments that have its name. One meter more than was accepted asks again. Shortening a street, splitting it or growing it back asks nobody, so long as no minute has more of it closed than was accepted.
 - A street is closed from the minute that it closes, and not in the minute that it reopens. Two answers' lengths never add up, but each minute may go by another answer.
 - A change of a segment's length is a change of its closures: in the preview, the mail and the history, for whether an objection stands, and for whether a screen is too old to answer from. An old objection goes by just the lengths that it was saved with.
-- "Outside what was accepted" compares a closure with one acceptance: of those that overlap it in time, one that's long enough if there is one. It gives both lengths where the street is longer, where more of it is closed at once than was accepted, or where a segment that's outside its times is also longer than all that was accepted at once then. The chart then draws none of that closure as accepted. The history gives each street's whole length as it was in each answer.
-- A closure is called "another day" only if both of its ends have moved to earlier days, or both to later ones, and it's 12 hours or more outside what was accepted. So a set-up that reaches into the day before just "closes earlier".
+- "Outside what was accepted" compares a closure with one acceptance. It prefers one for the same day, then one that overlaps it in time, and then one that's long enough. It gives both lengths where the street is longer, where more of it is closed at once than was accepted, or where a segment that's outside its times is also longer than all that was accepted at once then. The chart then draws none of that closure as accepted. The history gives each street's whole length as it was in each answer.
+- A closure is called "another day" only if that's true of every acceptance of its street: both of its ends have moved to earlier days, or both to later ones, and it's 12 hours or more outside what was accepted. So a set-up that reaches into the day before just "closes earlier".
 - Any change to a street's name asks again, even if only a capital or a space inside it differs.
 - Acceptances add up, and last while a district is off the course. So a plan that goes back to closures that were accepted is agreed and published with no mail, unless an officer has taken them back.
 - Visitors see each closure of the present plan that's within one that its district has accepted, in course order and at its present times. That holds while the district is asked again, or objects to a change, and they can't tell which it is. Search, "Closed at", printing and the spreadsheet treat all of those closures alike.

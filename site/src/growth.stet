@@ -73,21 +73,14 @@ fn describe(compared: Comparison, asked: Closure) -> Text {
     changes.push("{wording.kilometers(it.asked - it.accepted)} km longer")
   }
 
-  (earlier, later) = (accepted.closes - asked.closes, asked.reopens - accepted.reopens)
-  if max(earlier, later) >= 12 * 60
-      and (is_on_later_days(asked, accepted) or is_on_later_days(accepted, asked)) {
+  if consent.is_another_day(accepted, asked) {
     changes.push("another day")
   } else {
+    (earlier, later) = (accepted.closes - asked.closes, asked.reopens - accepted.reopens)
     if earlier > 0 { changes.push("closes {wording.duration(earlier)} earlier") }
     if later > 0 { changes.push("reopens {wording.duration(later)} later") }
   }
 
   sentence = changes.join(", ")
   "{sentence[..1].upper_ascii()}{sentence[1..]}"
-}
-
-// Both ends count, since barrier time alone can take either one over midnight.
-fn is_on_later_days(one: Closure, other: Closure) -> Bool {
-  wording.date_of(one.closes) > wording.date_of(other.closes)
-    and wording.date_of(one.reopens) > wording.date_of(other.reopens)
 }
