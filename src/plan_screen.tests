@@ -123,6 +123,26 @@ test "a mistake in the plan is explained, and isn't saved" {
   })
 }
 
+test "a race day after 2999 is refused, and one on that year's last night has its days" {
+  play(() => {
+    town = planned_town()
+    (before, tab) = (town.saved_plan(), town.olga.open_tab("/plan"))
+    tab.type("Start time 1", "23:30")
+    for day in ["9999-12-31", "3000-01-01"] {
+      tab.type("Race day", day)
+      expect tab.count(css(".facts dd")) == 0 and tab.texts(css(".times")).all(it => it == "")
+      tab.click("Save plan")
+      expect tab.is_visible("Choose a race day in 2999 or earlier.")
+      expect town.saved_plan() == before
+    }
+
+    tab.type("Race day", "2999-12-31")
+    expect tab.texts(css(".facts dd")) == ["10 km", "00:50 (Jan 1, 3000)"]
+    tab.click("Save plan")
+    expect town.olga.open_tab("/overview").is_visible("00:50 (Jan 1, 3000)")
+  })
+}
+
 test "two organizers who edit different segments don't undo each other" {
   play(() => {
     town = planned_town()
