@@ -24,6 +24,7 @@ pub type StartTime = time.TimeOfDay where it.second == 0 and it.ms == 0, "Start 
 
 pub const max_segments = 500
 pub const max_waves = 20
+pub const last_year = 2999
 pub const first_wave_name: WaveName = "Everyone"
 pub const marathon: Kilometers = 42.195
 
@@ -118,3 +119,6 @@ pub fn has_passed(day: time.Date, now: Moment) -> Bool {
 
   now >= day.start_of_day() + 36h
 }
+
+// A closure can end years after race day, and the calendar has to be able to name that day too.
+pub fn is_too_far_off(day: time.Date) -> Bool { day.year > last_year }

@@ -128,6 +128,12 @@ pub State is saved_state.Stored {
     )
     proved require kept_future
 
+    kept_calendar = tx.keeps_rule(
+      "nobody plans a race for after 2999",
+      is_same_plan or not (race is some(it) and plan.is_too_far_off(it.timing.date)),
+    )
+    proved require kept_calendar
+
     kept_history = tx.keeps_rule(
       "the history is never changed",
       history.all_old_rows(before.history, _ => false),

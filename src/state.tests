@@ -87,6 +87,15 @@ test "only organizers change the plan, and not for a day that has passed" {
     == "nobody plans a race for a day that has passed"
 }
 
+test "nobody plans a race for after 2999, though one that's saved may stay" {
+  var race = plan_of([segment("Quay", 6, "harbor")])
+  (year, rule) = each((2999, none), (3000, some("nobody plans a race for after 2999")))
+  race.timing.date.year = year
+  expect broken("olga", db => { db.race = race }) == rule
+  before = State { ..sample_state(), race }
+  expect broken("olga", before: before, db => db.names.put("ann", "Ann")) is none
+}
+
 test "every segment is in a district that exists" {
   rule = "every segment is in a district that exists"
   expect broken("olga", db => { db.race = plan_of([segment("Quay", 5, "nowhere")]) }) == rule
