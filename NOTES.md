@@ -34,7 +34,7 @@ An officer who has no district sees only what a visitor does.
 - No visitor, and no officer of another district, is sent an officer's address. Mail about a newcomer goes by who the district's officers were at the appointment.
 - Every segment is in a district that exists.
 - Every answer is in its district's history, and nobody can change or remove it.
-- Nobody answers for a race that's over, or plans one for a day that has passed.
+- Nobody answers for a race that's over, or plans one for a day that has passed or is after 2999.
 
 ## Other rules
 - A server plans one marathon. For next year's, change the date, and every district is asked again, even one that never answered.
@@ -45,7 +45,7 @@ An officer who has no district sees only what a visitor does.
 - The race's set-up and clearing times are whole minutes from 0 to 720, and are 0 in a new plan. A segment may have its own of either, which moves with it. Blank means the race's, and 0 means none.
 - A segment stays closed between waves, however long the gap.
 - A closure may begin on the day before the race, or end after race day. Such a time carries its day. In the history, "the day before" goes by the race day that the answer was for, even if the race has since moved.
-- The preview shows no times while a wave or one of the race's barrier times is blank or wrong.
+- The preview shows no times while a wave or one of the race's barrier times is blank or wrong, or race day is after 2999.
 - The overview's "Start" is the earliest wave's, and its paces are the fastest and the slowest of any wave. "Last street reopens" is the latest reopening, which needn't be at the finish.
 - The overview and a district's screen list the waves. For each closure, a district's screen gives the runners' time, and the waves that are first in and last out. Those go by exact times, before rounding, and in an exact tie it's the wave that's listed first.
 - The organizers' and officers' charts draw barrier time thinner than the runners' time, in the same colors.

@@ -51,6 +51,7 @@ export mutation save(_: Staff, edit db: State, edit tx: Tx, change: Edit<Plan?>)
 
 spec fn may_be_saved(db: State, now: Moment, race: Plan) -> Bool {
   not plan.has_passed(race.timing.date, now)
+    and race.timing.date.year <= 2999
     and race.course.all_distinct(segment => segment.id)
     and race.timing.waves.all_distinct(wave => wave.id)
     and every segment in race.course { db.districts.row(segment.district_id) is not none }
@@ -100,6 +101,10 @@ pub fn adopt(edit db: State, edit tx: Tx, take race: Plan) {
 fn check(db: State, now: Moment) {
   if db.is_over(now) {
     fail calls.invalid("That race day has passed. Choose one that's still to come.")
+  }
+
+  if db.race is some(race) and plan.is_too_far_off(race.timing.date) {
+    fail calls.invalid("Choose a race day in {plan.last_year} or earlier.")
   }
 
   if not db.knows_its_districts() {

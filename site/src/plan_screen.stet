@@ -46,8 +46,8 @@ view PlanForm(saved: Plan?, all: Overview) {
     wave.name.set(plan.first_wave_name)
   })
 
-  live typed = @draft.value().map(race => race.tidied())
-  live timing = @draft.timing.value()
+  live timing = timing_so_far(@draft.timing)
+  live typed = if @timing is none { none } else { @draft.value().map(race => race.tidied()) }
   live stretches = stretches_so_far(@timing, @draft.course)
 
   <form
@@ -100,6 +100,11 @@ view PlanForm(saved: Plan?, all: Overview) {
       </section>
     }
   </form>
+}
+
+fn timing_so_far(typed: Draft<Timing>) -> Timing? {
+  timing = try typed.value()
+  if plan.is_too_far_off(timing.date) { none } else { timing }
 }
 
 // A segment that's still being typed hides its own times and later ones, but not those before it.
