@@ -1,6 +1,7 @@
 // An organizer's unsaved plan outlasts another organizer's save.
 import test_tabs { BrowserTab, css, wait }
 import server/scenarios
+import ./account { signed_in }
 import ./helpers { planned_town, Town }
 import ./main { play }
 
@@ -68,4 +69,74 @@ test "an unsaved pace comes back beside another organizer's name for its wave" {
     tab.show()
     expect ["Wave 1", "Slowest pace 1", "Length 2"].map(it => tab.value(it)) == ["All", "8:10", "4"]
   })
+}
+
+type Row = Int where 0 <= it <= 2
+
+// A row goes around the course, however short that is.
+type Change =
+  | length(Row)
+  | bad_length(Row)
+  | clearing(Row)
+  | district(Row)
+  | move(Row)
+  | remove(Row)
+  | add
+  | pace
+  | wave_name
+
+type Changes = List<Change> where 1 <= it.size <= 4
+
+// Each organizer types their own digit, so that two changes to one field clash.
+fn make(tab: BrowserTab, changes: [Change], digit: Int) {
+  for change in changes {
+    rows = tab.count(css(".street input"))
+    match change {
+      :length(row) => tab.type("Length {row % rows + 1}", "{digit}")
+      :bad_length(row) => if digit == 1 { tab.type("Length {row % rows + 1}", "far") }
+      :clearing(row) => tab.type("Clearing {row % rows + 1}", "{digit}")
+      :district(row) => tab.type("District {row % rows + 1}", "Harbor")
+      :move(row) => if rows > 1 { move_down(tab, row % (rows - 1) + 1) }
+      :remove(row) => if rows > 1 { tab.click("Remove segment {row % rows + 1}") }
+      :add => {
+        tab.click("Add segment")
+        tab.type("Street {rows + 1}", "Road {digit}")
+        tab.type("Length {rows + 1}", "{digit}")
+      }
+      :pace => tab.type("Slowest pace 1", "8:{digit}0")
+      :wave_name => tab.type("Wave 1", "Wave {digit}")
+    }
+  }
+}
+
+fn whole_form(tab: BrowserTab) -> List<Text> {
+  var fields: List<Text> = ["Wave 1", "Slowest pace 1"]
+  for number in 1..=tab.count(css(".street input")) {
+    fields.extend(["Street", "Length", "District", "Clearing"].map(it => "{it} {number}"))
+  }
+
+  fields.map(it => tab.value(it))
+}
+
+fn leave_and_return(hers: [Change], theirs: [Change], reloads: Bool) {
+  town = planned_town()
+  (stays, leaves) = (town.olga.open_tab("/plan", browser: "desk"), town.olga.open_tab("/plan"))
+  for tab in [stays, leaves] { make(tab, hers, 1) }
+  leaves.click("Overview")
+
+  colleague = signed_in("admin").open_tab("/plan")
+  make(colleague, theirs, 2)
+  colleague.click("Save plan")
+  wait(20s)
+  if reloads { leaves.visit("/plan") } else { leaves.click("Plan") }
+  expect whole_form(leaves) == whole_form(stays)
+}
+
+test "an organizer who leaves the Plan screen comes back to what she'd have if she had stayed" (
+  hers: Changes,
+  theirs: Changes,
+  reloads: Bool,
+) {
+  set_time_limit(3m)
+  play(() => leave_and_return(hers, theirs, reloads))
 }
