@@ -1,8 +1,9 @@
 // An organizer's unsaved plan outlasts another organizer's save.
+import random
 import test_tabs { BrowserTab, css, wait }
 import server/scenarios
 import ./account { signed_in }
-import ./helpers { planned_town, Town }
+import ./helpers { planned_town, segment, Town }
 import ./main { play }
 
 with scenarios, test_tabs
@@ -71,21 +72,67 @@ test "an unsaved pace comes back beside another organizer's name for its wave" {
   })
 }
 
-type Row = Int where 0 <= it <= 2
+test "a row that the other organizer added is saved too" {
+  play(() => {
+    town = planned_town()
+    tab = town.olga.open_tab("/plan")
+    reroute(tab)
+    tab.click("Overview")
+    set_up = each(none, some(5))
+    town.change_plan(race => {
+      race.course[0].set_up = set_up
+      race.course.insert(0, segment("Square", 0.5, town.old_town, id: 4))
+    })
+
+    wait(20s)
+    tab.click("Plan")
+    save_beside_theirs(tab)
+    expect saved_segments(town)
+      == ["Square/0.500/0", "Quay/4.100/0", "High St/2.000/{set_up else 0}", "Park Road/1.000/0"]
+  })
+}
+
+test "where both changed one field, she's asked before her own is saved" {
+  play(() => {
+    town = planned_town()
+    tab = town.olga.open_tab("/plan")
+    tab.type("Length 1", "2")
+    tab.click("Overview")
+    town.change_plan(race => { race.course[0].length = 3 })
+    wait(20s)
+    tab.click("Plan")
+    if each(false, true) { tab.reload() }
+    expect tab.value("Length 1") == "2"
+    tab.click("Save plan")
+    expect town.saved_plan().course[0].length == 3
+  })
+}
 
 // A row goes around the course, however short that is.
 type Change =
-  | length(Row)
-  | bad_length(Row)
-  | clearing(Row)
-  | district(Row)
-  | move(Row)
-  | remove(Row)
+  | length(Int)
+  | bad_length(Int)
+  | clearing(Int)
+  | district(Int)
+  | move(Int)
+  | remove(Int)
   | add
   | pace
   | wave_name
 
-type Changes = List<Change> where 1 <= it.size <= 4
+fn all_changes() -> List<Change> {
+  [0, 1, 2].flat_map(row => [
+    Change.length(row),
+    :bad_length(row),
+    :clearing(row),
+    :district(row),
+    :move(row),
+    :remove(row),
+    :add,
+    :pace,
+    :wave_name,
+  ])
+}
 
 // Each organizer types their own digit, so that two changes to one field clash.
 fn make(tab: BrowserTab, changes: [Change], digit: Int) {
@@ -132,11 +179,11 @@ fn leave_and_return(hers: [Change], theirs: [Change], reloads: Bool) {
   expect whole_form(leaves) == whole_form(stays)
 }
 
-test "an organizer who leaves the Plan screen comes back to what she'd have if she had stayed" (
-  hers: Changes,
-  theirs: Changes,
-  reloads: Bool,
-) {
+// A run takes some seconds in Chromium, so this draws from a few seeds.
+test "an organizer who leaves the Plan screen comes back to what she'd have if she had stayed" {
   set_time_limit(3m)
-  play(() => leave_and_return(hers, theirs, reloads))
+  seed = each(0..16)
+  var rng = random.new(seed), changes = all_changes()
+  rng.shuffle(edit changes)
+  play(() => leave_and_return(changes[..4], changes[4..8], seed % 2 == 0))
 }

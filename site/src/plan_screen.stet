@@ -13,6 +13,7 @@ import ./layout { Field, Shell }
 import ./plan_effects { PlanEffects }
 import ./plan_summary { PlanSummary }
 import ./standings
+import ./unsaved_plans { KeepPlan }
 import ./wave_fields { WaveFields }
 
 view PlanScreen() at "/plan" in Shell {
@@ -35,7 +36,7 @@ view PlanScreen() at "/plan" in Shell {
       </div>
     </div>
   } else {
-    <PlanForm saved={@saved} all={@all}/>
+    <PlanForm saved={unsaved_plans.plan_to_edit(@saved)} all={@all}/>
   }
 }
 
@@ -51,6 +52,7 @@ view PlanForm(saved: Plan?, all: Overview) {
   live stretches = stretches_so_far(@timing, @draft.course)
 
   <form
+    id={unsaved_plans.form_id}
     class="with-aside"
     edits={edit @draft}
     key={1}
@@ -83,6 +85,7 @@ view PlanForm(saved: Plan?, all: Overview) {
         </p>
       }
       <drafts.Autosave name="plan"/>
+      <KeepPlan saved={saved}/>
       <footer>
         <button class="primary">"Save plan"</button>
         if @typed != saved {
