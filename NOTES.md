@@ -65,7 +65,7 @@ An officer who has no district sees only what a visitor does.
 - A district may have several officers, and any of them answers for it. An officer has one district. They lose it if their account is disabled, or becomes an organizer's. An answer stays with the district when its officer leaves.
 - An objection stands until the district accepts, or its closures change. If they change to ones that it accepted before, it's agreed again, and otherwise it's asked again. If they come back to the very ones that it objected to, and it hasn't answered since, the objection stands again.
 - An officer may object after accepting, which takes back all that the district has accepted.
-- An organizer's unsaved plan stays on their device, even through a sign-out, until they save or discard it.
+- An organizer's unsaved plan stays on their device, even through a sign-out, until they save or discard it. Whenever it isn't in the form, the Plan screen shows all of it, with its waves and segments in order.
 - The history gives the address beside an officer's name, in each answer, message, appointment and removal. It stays even if the invitation is deleted. Entries from before addresses were saved have none, and nor does an organizer's name.
 - An officer may write without limit.
 - A history is shown 50 entries at a time, newest first.

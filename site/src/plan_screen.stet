@@ -12,8 +12,9 @@ import ./course_fields { CourseFields }
 import ./layout { Field, Shell }
 import ./plan_effects { PlanEffects }
 import ./plan_summary { PlanSummary }
+import ./plan_text
 import ./standings
-import ./unsaved_plans { KeepPlan }
+import ./unsaved_plans { UnsavedPlans }
 import ./wave_fields { WaveFields }
 
 view PlanScreen() at "/plan" in Shell {
@@ -26,6 +27,7 @@ view PlanScreen() at "/plan" in Shell {
     <p>"Try a change here. Nobody else sees it until you save."</p>
   </hgroup>
   if @all.districts.is_empty() {
+    <UnsavedPlans saved={@saved} typed={none}/>
     <div class="empty">
       <p>"Each segment of the course is in a district, so add those first."</p>
       <div class="row">
@@ -51,6 +53,7 @@ view PlanForm(saved: Plan?, all: Overview) {
   live typed = if @timing is none { none } else { @draft.value().map(race => race.tidied()) }
   live stretches = stretches_so_far(@timing, @draft.course)
 
+  <UnsavedPlans saved={saved} typed={plan_text.of(@draft, all.districts)}/>
   <form
     id={unsaved_plans.form_id}
     class="with-aside"
@@ -85,7 +88,6 @@ view PlanForm(saved: Plan?, all: Overview) {
         </p>
       }
       <drafts.Autosave name="plan"/>
-      <KeepPlan saved={saved}/>
       <footer>
         <button class="primary">"Save plan"</button>
         if @typed != saved {
