@@ -27,9 +27,8 @@ var given_up: List<Text> = []
 
 // The draft to put back next, which is one that isn't being typed or sent. That waits until the
 // form has no other changes.
-live returning = if form_state.is_dirty(form_id) {
-  none
-} else {
+fn next_to_put_back() -> Text? {
+  if form_state.is_dirty(form_id) { return none }
   drafts.all.first_where(
     it => it.status is :editing | :restored | :not_saved
       and not it.has_new_edits
@@ -40,7 +39,7 @@ live returning = if form_state.is_dirty(form_id) {
 
 // What the form should edit. It's the saved plan, except while a draft is being put back.
 pub fn plan_to_edit(saved: Plan?) -> Plan? {
-  unsaved = @kept.value.plans.get(@returning else return saved) else return saved
+  unsaved = @kept.value.plans.get(next_to_put_back() else return saved) else return saved
   json.try_decode<Plan?>(unsaved.made_from) else saved
 }
 
@@ -65,6 +64,7 @@ fn draft_in_form(typed: PlanText) -> drafts.Summary? {
 pub view UnsavedPlans(saved: Plan?, typed: PlanText?) {
   live made_from = json.encode(saved)
   live in_form = if typed is some(it) { draft_in_form(it) } else { none }
+  live returning = next_to_put_back()
   live draft_ids = drafts.all.map(it => copy it.id)
 
   task keep {
