@@ -1,4 +1,5 @@
 # Reviews
+Bugs 1 to 5 have since been fixed. The owner settled question 1, so that a closure that has grown waits for its answer, and asked for no change on the others.
 
 ## 2027-01-09, at f8bcbf9
 **Tried on the built server,** with a mail relay that can refuse: 1,200 random plans and answers against a separate model of the schedule, with four kills and restarts; strangers and another district's officer; eight answers at once; blank reasons; and twelve refused addresses among good ones. **Tried on the page:** odd lengths, paces, minutes and dates; two organizers who change, remove or reorder the same rows; old drafts; odd street names in the search and the spreadsheet; closures over midnight; a phone; and 500 and 501 segments. All of that worked, but for what follows.

@@ -23,19 +23,18 @@ export mutation rename(
   id: Text,
   name: Edit<DistrictName>,
 ) -> DistrictName {
-  // Each of its officers who has a password gets one mail with both names, and nobody else gets
-  // any.
-  claim if succeeds and (old db).districts.row(id) is some(was) {
-    (notices.tell_password_holders called) == (result != was.name)
+  // Its officers are told exactly when its name changes, once, and with both names.
+  claim if succeeds {
+    (notices.tell_password_holders called) == (db.districts.row(id) != (old db).districts.row(id))
   }
 
   claim before notices.tell_password_holders(shown, _, district_id, topic) {
     not notices.tell_password_holders called
       and identical(shown.posts, (old db).posts)
       and district_id == id
-      and topic is :renamed(names)
-      and (old db).districts.row(id)?.name == names.was
-      and shown.districts.row(id)?.name == names.now
+      and topic is :renamed(told)
+      and (old db).districts.row(id)?.name == told.was
+      and shown.districts.row(id)?.name == told.now
   }
 
   old_name = find(db, id).name
@@ -43,11 +42,8 @@ export mutation rename(
   if new_name == old_name { return new_name }
   check_name_is_free(db, id, new_name)
   db.districts.put(id, District { name: new_name })
-  notices.tell_password_holders(db, edit tx, id, :renamed(notices.Renaming {
-    was: old_name,
-    now: new_name,
-  }))
-
+  names = notices.Renaming { was: old_name, now: new_name }
+  notices.tell_password_holders(db, edit tx, id, :renamed(names))
   history.record(edit db, edit tx, id, :renamed(old_name))
   new_name
 }
