@@ -2,15 +2,14 @@
 import calls { Seen }
 import tasks
 import test_tabs { css }
-import server/scenarios { anonymous, checkpoint, set_peer, wait }
-import ./account { mailed_code, signed_in }
+import server/scenarios { checkpoint, set_peer, wait }
+import ./account { choose_password, signed_in }
 import ./districts { NamedDistrict }
-import ./helpers { agreed_town, mails_to, Town }
+import ./helpers { agreed_town, bring_mail_back, mails_to, Town }
 import ./main { play }
 import ./officers
 import ./overview
 import ./people { id_of, invited }
-import ./reset
 import ./state { UserName }
 
 with scenarios, test_tabs
@@ -26,7 +25,7 @@ test "an organizer can't overturn an objection under the officer's name unseen" 
     town.object(hal, town.harbor, "The ferry docks at nine.")
     since = checkpoint()
     town.olga.send(Server.officers.invite(town.harbor, "hal", "other@example.com"))
-    anonymous().send(Server.reset.set_password(mailed_code("other", since), "a-password"))
+    choose_password("other", since)
     town.accept(signed_in("other"), town.harbor)
 
     mails = mails_to("hal", since)
@@ -89,9 +88,7 @@ test "mail about officers outlasts their district, but is given up after three d
     outage = each(71h, 73h)
     wait(outage)
 
-    since = checkpoint()
-    set_peer("smtp", :ok)
-    wait(15m)
+    since = bring_mail_back()
     expect mails_to("ann", since).count(it => it.contains("Hills"))
       == if outage < 72h { 2 } else { 0 }
   })

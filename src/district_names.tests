@@ -4,7 +4,7 @@ import tasks
 import server/scenarios { checkpoint, set_peer, wait }
 import ./account { signed_in }
 import ./districts
-import ./helpers { agreed_town, mails_to, planned_town }
+import ./helpers { agreed_town, bring_mail_back, mails_to, planned_town }
 import ./main { play }
 import ./officers
 import ./overview
@@ -42,9 +42,7 @@ test "an officer is mailed their district's new name, even if they've lost it by
     _ = town.olga.send(Server.districts.rename(town.harbor, Edit.of("Harbor", "Harbor")))
     wait(1h)
 
-    since = checkpoint()
-    set_peer("smtp", :ok)
-    wait(15m)
+    since = bring_mail_back()
     mails = mails_to("otto", since)
     expect mails.size == 2
     expect mails.count(it => it.contains("Old Town") and it.contains("Spare")) == 1

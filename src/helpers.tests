@@ -8,7 +8,7 @@
 import calls { Edit, Seen }
 import test_tabs { BrowserTab }
 import time
-import server/scenarios { Checkpoint, TestClient, wait }
+import server/scenarios { checkpoint, Checkpoint, set_peer, TestClient, wait }
 import ../share/closures
 import ../share/consent { Standing }
 import ../share/pace { Pace }
@@ -124,6 +124,15 @@ pub fn mails_to(name: Str, since: Checkpoint) -> List<Text> {
 // How many mails Otto has had, and then Hal.
 pub fn mail_counts(since: Checkpoint) -> List<Int> {
   [mails_to("otto", since).size, mails_to("hal", since).size]
+}
+
+// Ends an outage of the relay, and waits until whatever was held up has been tried again. The
+// result is from just before that.
+pub fn bring_mail_back() -> Checkpoint {
+  since = checkpoint()
+  set_peer("smtp", :ok)
+  wait(15m)
+  since
 }
 
 // Old Town's, and then Harbor's.

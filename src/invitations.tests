@@ -1,9 +1,9 @@
 // An officer who is asked for an answer has to be able to sign in and give it.
 import test_tabs { becomes_true, css }
 import server/scenarios { anonymous, checkpoint, kill, set_peer, start, wait }
-import ./account { mailed_code, signed_in }
+import ./account { choose_password, mailed_code, signed_in }
 import ./districts
-import ./helpers { agreed_town, mails_to, segment, Town }
+import ./helpers { agreed_town, bring_mail_back, mails_to, segment, Town }
 import ./main { play }
 import ./officers
 import ./people { id_of }
@@ -29,7 +29,7 @@ test "an officer whose invitation has expired gets a new one with the request" {
     expect mails.size == 2 and mails[0].contains("East hasn't accepted")
     expect mails[0].contains("You need a password first.")
 
-    anonymous().send(Server.reset.set_password(mailed_code("eve", since), "a-password"))
+    choose_password("eve", since)
     tab = signed_in("eve").open_tab("/")
     expect tab.texts(css(".hours")) == ["09:30–10:36"]
     tab.click("Accept these closures")
@@ -46,7 +46,7 @@ test "however a district is asked, and whatever the mail does, its officer is se
     if has_password {
       since = checkpoint()
       town.olga.send(Server.people.invite("Eve", "eve@example.com", :officer))
-      anonymous().send(Server.reset.set_password(mailed_code("eve", since), "a-password"))
+      choose_password("eve", since)
     }
 
     is_asked_again = each(false, true)
@@ -65,17 +65,14 @@ test "however a district is asked, and whatever the mail does, its officer is se
     office.change_plan(race => race.course.push(segment("Ring", 1, east, id: 5)))
     if relay != "works" {
       wait(192h)
-      (office.olga, since) = (signed_in("olga"), checkpoint())
-      set_peer("smtp", :ok)
-      wait(15m)
+      office.olga = signed_in("olga")
+      since = bring_mail_back()
     }
 
     mails = mails_to("eve", since)
     expect mails.count(it => it.contains("East hasn't accepted")) == 1
     expect mails.size == if has_password { 1 } else { 2 }
-    if not has_password {
-      anonymous().send(Server.reset.set_password(mailed_code("eve", since), "a-password"))
-    }
+    if not has_password { choose_password("eve", since) }
 
     office.accept(signed_in("eve"), east)
   })
@@ -91,9 +88,7 @@ test "a request that's no longer wanted leaves an officer's invitation as it is"
     town.change_plan(race => race.course.push(segment("Ring", 2, east, id: 4)))
     town.accept(ed, east)
     wait(5s)
-    since = checkpoint()
-    set_peer("smtp", :ok)
-    wait(15m)
+    since = bring_mail_back()
     expect mails_to("eve", since).is_empty()
     anonymous().send(Server.reset.set_password(code, "a-password"))
   })
@@ -107,7 +102,7 @@ test "an officer is sent a way to answer, even if the server crashes as it mails
     kill()
     start([])
     wait(15m)
-    anonymous().send(Server.reset.set_password(mailed_code("eve", since), "a-password"))
+    choose_password("eve", since)
     town.accept(signed_in("eve"), east)
   })
 }
@@ -126,7 +121,7 @@ test "an organizer sees each officer's address, and invites again one who has no
     expect mails_to("eve", since).size == 1 and mails_to("ed", since).is_empty()
     expect anonymous().send(Server.reset.set_password(old_code, "a-password")) fails e
       and e.kind is :invalid
-    anonymous().send(Server.reset.set_password(mailed_code("eve", since), "a-password"))
+    choose_password("eve", since)
     expect becomes_true(15s, () => not tab.is_visible("No password yet"))
   })
 }

@@ -1,7 +1,7 @@
 import test_tabs { css }
 import server/scenarios { checkpoint, set_peer, wait }
 import ./account { signed_in }
-import ./helpers { mails_to, pace, planned_town }
+import ./helpers { bring_mail_back, mails_to, pace, planned_town }
 import ./history
 import ./main { play }
 import ./overview
@@ -64,9 +64,7 @@ test "a mail that was held up is sent later, unless the district has answered me
     town.change_plan(race => { race.timing.waves[0].start.hour = 8 })
     town.accept(hal, town.harbor)
     wait(5s)
-    since = checkpoint()
-    set_peer("smtp", :ok)
-    wait(15m)
+    since = bring_mail_back()
     expect mails_to("hal", since).is_empty() and mails_to("otto", since).size == 1
   })
 }
@@ -112,9 +110,7 @@ test "a mail that was held up goes to each of a district's officers, but not to 
     hugo = serving.first_where(it => it.name == "hugo") else panic("he was appointed")
     town.olga.send(Server.officers.dismiss(town.harbor, hugo.id))
     wait(5s)
-    since = checkpoint()
-    set_peer("smtp", :ok)
-    wait(15m)
+    since = bring_mail_back()
     expect ["hal", "hana", "hugo"].map(name => mails_to(name, since).size) == [1, 1, 1]
     expect mails_to("hugo", since)[0].starts_with("You no longer answer for Harbor.")
   })
@@ -132,9 +128,7 @@ test "a mail that was held up doesn't ask an officer who has become an organizer
     town.change_plan(race => { race.timing.waves[0].start.hour = 8 })
     signed_in("admin").send(Server.people.set_role(id, :organizer))
     wait(5s)
-    since = checkpoint()
-    set_peer("smtp", :ok)
-    wait(15m)
+    since = bring_mail_back()
     expect ["hana", "hal"].map(name => mails_to(name, since).size) == [1, 1]
     expect mails_to("hal", since)[0].starts_with("You no longer answer for Harbor.")
   })
@@ -149,9 +143,7 @@ test "an officer is still asked after the mail has been down for four days" {
     set_peer("smtp", :down)
     town.change_plan(race => { race.timing.waves[0].start.hour = 8 })
     wait(96h)
-    since = checkpoint()
-    set_peer("smtp", :ok)
-    wait(15m)
+    since = bring_mail_back()
     expect mails_to("hal", since).count(it => it.contains("Harbor hasn't accepted")) == 1
   })
 }
@@ -165,9 +157,7 @@ test "however the mail fails, a waiting district's officer gets one once it work
     town.olga.send(Server.officers.appoint(town.harbor, id))
     wait(each(1m, 100h))
 
-    since = checkpoint()
-    set_peer("smtp", :ok)
-    wait(15m)
+    since = bring_mail_back()
     expect mails_to("hal", since).count(it => it.contains("Harbor hasn't accepted")) == 1
   })
 }

@@ -1,6 +1,6 @@
 import test_tabs { css }
 import server/scenarios { anonymous, checkpoint, wait }
-import ./account { mailed_code, signed_in }
+import ./account { choose_password, mailed_code, signed_in }
 import ./helpers { planned_town, Town }
 import ./main { play }
 import ./people { invited }
@@ -13,7 +13,7 @@ test "an officer who is invited to a district has it as soon as they sign in" {
   play(() => {
     (town, since) = (planned_town(), checkpoint())
     town.olga.send(Server.officers.invite(town.harbor, "Hal", "hal@example.com"))
-    anonymous().send(Server.reset.set_password(mailed_code("hal", since), "a-password"))
+    choose_password("hal", since)
     expect signed_in("hal").send(Server.account.me()).district_id == town.harbor
     expect town.olga.send(Server.history.of_district(town.harbor)).entries[0].event
       == :appointed(NamedOfficer { name: "Hal", address: "hal@example.com" })
@@ -28,7 +28,7 @@ test "someone who is appointed after their invitation has expired is invited aga
 
     (olga, since) = (signed_in("olga"), checkpoint())
     olga.send(Server.officers.appoint(town.harbor, olga.send(Server.officers.available())[0].id))
-    anonymous().send(Server.reset.set_password(mailed_code("hal", since), "a-password"))
+    choose_password("hal", since)
     expect signed_in("hal").send(Server.account.me()).district_id == town.harbor
   })
 }
@@ -51,9 +51,7 @@ test "whatever their account's state, a waiting district's new officer is mailed
 
     wait(30s)
     expect since.outgoing_calls("MAIL hal@example.com").size == 1
-    if account != "joined" {
-      anonymous().send(Server.reset.set_password(mailed_code("hal", since), "a-password"))
-    }
+    if account != "joined" { choose_password("hal", since) }
 
     Town { ..town, olga }.accept(signed_in("hal"), town.harbor)
   })

@@ -1,16 +1,15 @@
-import test_tabs { open_tab }
-import server/scenarios { TestClient, anonymous, checkpoint }
-import ./account { mailed_code, signed_in }
+import test_tabs
+import server/scenarios { TestClient, checkpoint }
+import ./account { choose_password, signed_in }
 import ./main { play }
 import ./people
-import ./reset
 import ./roles { Role }
 
 // Returns someone whom the admin has invited, and their account's id.
 pub fn invited(name: Str, role: Role = :officer) -> (TestClient, Text) {
   (admin, since) = (signed_in("admin"), checkpoint())
   admin.send(Server.people.invite(name, "{name}@example.com", role))
-  anonymous().send(Server.reset.set_password(mailed_code(name, since), "a-password"))
+  choose_password(name, since)
   (signed_in(name), id_of(admin, name))
 }
 
@@ -27,7 +26,7 @@ test "an admin invites an organizer, demotes them, and disables them" with scena
     office.type("Their email", "ann@example.com")
     office.type("Their role", "organizer")
     office.click("Invite")
-    anonymous().send(Server.reset.set_password(mailed_code("ann", since), "a-password"))
+    choose_password("ann", since)
 
     ann = signed_in("ann")
     expect ann.send(Server.people.list()).size == 2

@@ -1,15 +1,14 @@
 // Makes random changes to who the officers are, by every route that can, and to their districts'
 // names. It compares the mail and the histories with a plain model.
 import calls { Edit }
-import server/scenarios { anonymous, checkpoint, set_peer, wait }
-import ./account { mailed_code, signed_in }
+import server/scenarios { checkpoint, set_peer, wait }
+import ./account { choose_password, signed_in }
 import ./districts
-import ./helpers { planned_town, Town }
+import ./helpers { bring_mail_back, planned_town, Town }
 import ./history
 import ./main { play }
 import ./officers
 import ./people { id_of, invited }
-import ./reset
 
 // Ann and Bo begin as Harbor's officers, and Cy has no account.
 type Person = ann | bo | cy
@@ -113,7 +112,7 @@ fn Model.take_step(edit self, town: Town, step: Step) {
     :choose_password(_) if is_officer and not account.has_password => {
       since = checkpoint()
       office.send(Server.people.invite(person.name, address(person), :officer))
-      anonymous().send(Server.reset.set_password(mailed_code(person.name, since), "a-password"))
+      choose_password(person.name, since)
       account.has_password = true
     }
     :invite(_, place) | :appoint(_, place) if is_officer and (post else place) == place => {
@@ -174,11 +173,7 @@ fn staff(steps: [Step], is_mail_held: Bool) {
     wait(5s)
   }
 
-  if is_mail_held {
-    since = checkpoint()
-    set_peer("smtp", :ok)
-    wait(15m)
-  }
+  if is_mail_held { since = bring_mail_back() }
 
   for person in Person.all {
     sent = since.outgoing_calls("MAIL {address(person)}")
