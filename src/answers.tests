@@ -2,7 +2,7 @@ import tasks
 import time
 import server/scenarios { anonymous, kill, start, wait }
 import ./account { signed_in }
-import ./helpers { planned_town }
+import ./helpers { agreed_town, planned_town }
 import ./main { play }
 import ./people { invited }
 
@@ -10,9 +10,7 @@ with scenarios
 
 test "only a district whose closure has grown is asked again" {
   play(() => {
-    town = planned_town()
-    town.accept(town.officer("hal", town.harbor), town.harbor)
-    town.accept(town.officer("otto", town.old_town), town.old_town)
+    (town, _, _) = agreed_town()
     town.change_plan(race => { race.course[2].length = 4 })
     expect town.standings() == [:asked_again, :agreed]
   })
@@ -38,9 +36,7 @@ test "closures can shrink and grow back, but not by a minute more" {
 
 test "consent doesn't carry over to another day, street or district" {
   play(() => {
-    town = planned_town()
-    town.accept(town.officer("hal", town.harbor), town.harbor)
-    town.accept(town.officer("otto", town.old_town), town.old_town)
+    (town, _, _) = agreed_town()
     town.change_plan(race => match each("day", "street", "district") {
       "day" => race.timing.date.day = 9
       "street" => race.course[1].street = "Highway 1"

@@ -1,13 +1,13 @@
 // The time that crews have to put up barriers, and to clear a street.
-import test_tabs { BrowserTab, css, open_tab }
+import test_tabs { css, open_tab }
 import server/scenarios { checkpoint }
 import ../share/plan { Wave }
-import ./helpers { agreed_town, mail_counts, planned_town, spreadsheet_rows, wave }
+import ./helpers {
+  agreed_town, mail_counts, move_down, planned_town, spreadsheet_rows, times, wave,
+}
 import ./main { play }
 
 with scenarios, test_tabs
-
-fn times(tab: BrowserTab) -> List<Text> { tab.texts(css(".times")) }
 
 test "a district answers for its barrier time, and visitors get the whole closure" {
   play(() => {
@@ -72,8 +72,7 @@ test "a segment's own minutes move with it, and blanking them brings back the ra
 
     tab = town.olga.open_tab("/plan")
     tab.type("Clearing 1", "7")
-    tab.focus(css(".sortable li:first-child button[aria-label^=Move]"))
-    for key in ["enter", "arrowdown", "enter"] { tab.press(key) }
+    move_down(tab, 1)
     tab.click("Save plan")
     expect times(tab) == ["08:55–09:33", "08:12–09:59", "09:14–10:20"]
 

@@ -6,7 +6,7 @@
 //     Quay        Harbor     2.3 to 6.4    09:06 to 09:52
 //     Mill Lane   Old Town   6.4 to 10     09:19 to 10:20
 import calls { Edit, Seen }
-import test_tabs { BrowserTab }
+import test_tabs { BrowserTab, css, open_tab }
 import time
 import server/scenarios { checkpoint, Checkpoint, set_peer, TestClient, wait }
 import ../share/closures
@@ -105,16 +105,16 @@ pub fn Town.object(self, officer: TestClient, district_id: Str, reason: Reason) 
   officer.send(Server.answers.object(Seen.of(@question(district_id)), reason))
 }
 
-// The town once both districts have accepted, with Harbor's Hal and Old Town's Otto. No mail is
-// waiting.
-pub fn agreed_town() -> (Town, TestClient, TestClient) {
-  town = planned_town()
-  (hal, otto) = (town.officer("hal", town.harbor), town.officer("otto", town.old_town))
-  town.accept(hal, town.harbor)
-  town.accept(otto, town.old_town)
+// Appoints Harbor's Hal and Old Town's Otto, who accept the plan as it is. No mail is left waiting.
+pub fn Town.agreed(take self) -> (Town, TestClient, TestClient) {
+  (hal, otto) = (@officer("hal", @harbor), @officer("otto", @old_town))
+  @accept(hal, @harbor)
+  @accept(otto, @old_town)
   wait(30s)
-  (town, hal, otto)
+  (self, hal, otto)
 }
+
+pub fn agreed_town() -> (Town, TestClient, TestClient) { planned_town().agreed() }
 
 pub fn mails_to(name: Str, since: Checkpoint) -> List<Text> {
   wait(30s)
@@ -138,6 +138,30 @@ pub fn bring_mail_back() -> Checkpoint {
 // Old Town's, and then Harbor's.
 pub fn Town.histories(self) -> List<history.HistoryPage> {
   [copy @old_town, copy @harbor].map(id => @olga.send(Server.history.of_district(id)))
+}
+
+// The Plan screen's times, one for each segment.
+pub fn times(tab: BrowserTab) -> List<Text> { tab.texts(css(".times")) }
+
+// These two are for the Plan screen too, which numbers the segments from 1.
+pub fn add_segment(tab: BrowserTab, number: Int, street: Str, length: Str) {
+  tab.click("Add segment")
+  tab.type("Street {number}", street)
+  tab.type("Length {number}", length)
+}
+
+pub fn move_down(tab: BrowserTab, number: Int) {
+  tab.focus("Move segment {number}")
+  for key in ["enter", "arrowdown", "enter"] { tab.press(key) }
+}
+
+// Opens the schedule in a browser that nobody has signed in to.
+pub fn visit() -> BrowserTab { open_tab("/", browser: "visitor") }
+
+// Each street on the schedule, with its times.
+pub fn listed(tab: BrowserTab) -> List<Text> {
+  (streets, hours) = (tab.texts(css(".street span")), tab.texts(css(".hours")))
+  List.filled_by(streets.size, i => "{streets[i]} {hours[i]}")
 }
 
 // Downloads the schedule, and leaves out the row of headings.

@@ -3,7 +3,7 @@ import test_tabs { becomes_true, css }
 import server/scenarios { anonymous, checkpoint, kill, set_peer, start, wait }
 import ./account { choose_password, mailed_code, signed_in }
 import ./districts
-import ./helpers { agreed_town, bring_mail_back, mails_to, segment, Town }
+import ./helpers { agreed_town, bring_mail_back, mail_counts, mails_to, segment, Town }
 import ./main { play }
 import ./officers
 import ./people { id_of }
@@ -34,7 +34,7 @@ test "an officer whose invitation has expired gets a new one with the request" {
     expect tab.texts(css(".hours")) == ["09:30–10:36"]
     tab.click("Accept these closures")
     expect town.question(east).standing is :agreed
-    expect mails_to("hal", since).is_empty() and mails_to("otto", since).is_empty()
+    expect mail_counts(since) == [0, 0]
   })
 }
 

@@ -1,7 +1,7 @@
 import test_tabs { css }
 import server/scenarios { checkpoint, set_peer, wait }
 import ./account { signed_in }
-import ./helpers { bring_mail_back, mails_to, pace, planned_town }
+import ./helpers { agreed_town, bring_mail_back, mail_counts, mails_to, pace, planned_town }
 import ./history
 import ./main { play }
 import ./overview
@@ -19,18 +19,13 @@ test "an officer who is appointed is told that their district is waiting" {
 
 test "only the officers who are asked again get a mail, and only one" {
   play(() => {
-    town = planned_town()
-    town.accept(town.officer("hal", town.harbor), town.harbor)
-    town.accept(town.officer("otto", town.old_town), town.old_town)
-    wait(30s)
-
+    (town, _, _) = agreed_town()
     since = checkpoint()
     town.change_plan(race => { race.timing.waves[0].slowest = pace(470) })
     town.change_plan(race => { race.course[2].length = 5 })
     town.change_plan(race => { race.course[2].length = 6 })
-    expect mails_to("hal", since).is_empty()
-    mails = mails_to("otto", since)
-    expect mails.size == 1 and mails[0].contains("Old Town hasn't accepted")
+    expect mail_counts(since) == [1, 0]
+    expect mails_to("otto", since)[0].contains("Old Town hasn't accepted")
   })
 }
 
@@ -54,18 +49,13 @@ test "the organizers are told of an objection, and the officers of a reply, but 
 
 test "a mail that was held up is sent later, unless the district has answered meanwhile" {
   play(() => {
-    town = planned_town()
-    (hal, otto) = (town.officer("hal", town.harbor), town.officer("otto", town.old_town))
-    town.accept(hal, town.harbor)
-    town.accept(otto, town.old_town)
-    wait(30s)
-
+    (town, hal, _) = agreed_town()
     set_peer("smtp", :down)
     town.change_plan(race => { race.timing.waves[0].start.hour = 8 })
     town.accept(hal, town.harbor)
     wait(5s)
     since = bring_mail_back()
-    expect mails_to("hal", since).is_empty() and mails_to("otto", since).size == 1
+    expect mail_counts(since) == [1, 0]
   })
 }
 

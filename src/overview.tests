@@ -1,7 +1,7 @@
 import test_tabs { BrowserTab, becomes_true, css }
 import server/scenarios
 import ./account { signed_in }
-import ./helpers { planned_town }
+import ./helpers { agreed_town, planned_town }
 import ./main { play }
 import ./people { invited }
 import ./districts
@@ -76,9 +76,7 @@ test "the overview says when there's no course, and refuses an officer who has n
 
 test "the chart shows the accepted time that a smaller closure leaves unused" {
   play(() => {
-    town = planned_town()
-    town.accept(town.officer("hal", town.harbor), town.harbor)
-    town.accept(town.officer("otto", town.old_town), town.old_town)
+    (town, _, _) = agreed_town()
     town.change_plan(race => { race.timing.waves[0].slowest = helpers.pace(420) })
     tab = town.olga.open_tab("/overview")
     expect tab.is_visible("Every district has agreed, and the whole schedule is public.")

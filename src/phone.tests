@@ -1,7 +1,7 @@
 // What has to fit on a phone's screen.
 import test_tabs { css, open_tab }
 import server/scenarios
-import ./helpers { agreed_town, planned_town }
+import ./helpers { agreed_town, planned_town, spreadsheet_rows }
 import ./main { play }
 
 with scenarios, test_tabs
@@ -24,8 +24,7 @@ test "the schedule has its Spreadsheet button" {
     _ = agreed_town()
     tab = open_tab("/")
     tab.resize(360, 800)
-    tab.click("Spreadsheet")
-    expect tab.downloads()[0].text().contains("Quay")
+    expect spreadsheet_rows(tab).any(row => row.contains("Quay"))
   })
 }
 

@@ -1,17 +1,11 @@
-import test_tabs { BrowserTab, css }
+import test_tabs { css }
 import server/scenarios
 import ./account { signed_in }
 import ./districts
-import ./helpers { planned_town }
+import ./helpers { add_segment, agreed_town, move_down, planned_town, times }
 import ./main { play }
 
 with scenarios, test_tabs
-
-fn add_segment(tab: BrowserTab, number: Int, street: Str, length: Str) {
-  tab.click("Add segment")
-  tab.type("Street {number}", street)
-  tab.type("Length {number}", length)
-}
 
 test "an organizer enters a first plan, and sees its closures as they type" {
   play(() => {
@@ -30,12 +24,12 @@ test "an organizer enters a first plan, and sees its closures as they type" {
 
     // At 2.5 km the two runners have taken 7:55 and 18:45. The last takes 48:45 over 6.5 km.
     expected: List<Text> = ["23:15–23:34", "23:22–00:04 (May 3)"]
-    expect tab.texts(css(".times")) == expected
+    expect times(tab) == expected
     expect tab.texts(css(".facts dd")) == ["6.5 km", "00:04 (May 3)"]
     expect tab.is_visible("That's 35.695 km short of a marathon.")
     tab.click("Save plan")
     expect tab.is_visible("The plan is saved.")
-    expect admin.open_tab("/plan", browser: "phone").texts(css(".times")) == expected
+    expect times(admin.open_tab("/plan", browser: "phone")) == expected
   })
 }
 
@@ -44,17 +38,16 @@ test "segments are moved and removed, and changes can be discarded" {
     town = planned_town()
     tab = town.olga.open_tab("/plan")
     tab.type("Length 2", "")
-    expect tab.texts(css(".times")).filter(it => it != "") == ["09:00–09:19"]
+    expect times(tab).filter(it => it != "") == ["09:00–09:19"]
     tab.click("Remove segment 1")
     tab.click("Discard changes")
     expect tab.value("Street 1") == "High St"
 
     tab.click("Remove segment 1")
-    tab.focus(css(".sortable li:first-child button[aria-label^=Move]"))
-    for key in ["enter", "arrowdown", "enter"] { tab.press(key) }
+    move_down(tab, 1)
     tab.click("Save plan")
     expect town.saved_plan().course.map(it => Text(it.street)) == ["Mill Lane", "Quay"]
-    expect tab.texts(css(".times")) == ["09:00–09:29", "09:10–10:02"]
+    expect times(tab) == ["09:00–09:29", "09:10–10:02"]
   })
 }
 
@@ -130,7 +123,7 @@ test "a race day after 2999 is refused, and one on that year's last night has it
     tab.type("Start time 1", "23:30")
     for day in ["9999-12-31", "3000-01-01"] {
       tab.type("Race day", day)
-      expect tab.count(css(".facts dd")) == 0 and tab.texts(css(".times")).all(it => it == "")
+      expect tab.count(css(".facts dd")) == 0 and times(tab).all(it => it == "")
       tab.click("Save plan")
       expect tab.is_visible("Choose a race day in 2999 or earlier.")
       expect town.saved_plan() == before
@@ -160,9 +153,7 @@ test "two organizers who edit different segments don't undo each other" {
 
 test "an organizer sees who a change would ask again before saving it" {
   play(() => {
-    town = planned_town()
-    town.accept(town.officer("hal", town.harbor), town.harbor)
-    town.accept(town.officer("otto", town.old_town), town.old_town)
+    (town, _, _) = agreed_town()
     (tab, outcomes) = (town.olga.open_tab("/plan"), css(".effects .badge"))
     expect tab.texts(outcomes) == ["Agreed", "Agreed"]
 

@@ -1,9 +1,9 @@
 // Where the course uses a street more than once, a district consents to how much of it is closed at
 // each minute.
-import test_tabs { css, open_tab }
-import server/scenarios { checkpoint, TestClient, wait }
+import test_tabs { css }
+import server/scenarios { checkpoint, TestClient }
 import ../share/plan { Course, Segment }
-import ./helpers { mail_counts, planned_town, segment, Town }
+import ./helpers { listed, mail_counts, planned_town, segment, Town, visit }
 import ./main { play }
 
 with scenarios, test_tabs
@@ -17,21 +17,11 @@ fn out_and_back(town: Town) -> Course {
   ]
 }
 
-// The town once Hal and Otto have accepted that course, and no other. No mail is waiting.
+// The town once Hal and Otto have accepted that course, and no other.
 fn agreed_out_and_back() -> (Town, TestClient, TestClient) {
   town = planned_town()
   town.change_plan(race => { race.course = out_and_back(town) })
-  (hal, otto) = (town.officer("hal", town.harbor), town.officer("otto", town.old_town))
-  town.accept(hal, town.harbor)
-  town.accept(otto, town.old_town)
-  wait(30s)
-  (town, hal, otto)
-}
-
-fn listed() -> List<Text> {
-  tab = open_tab("/", browser: "visitor")
-  (streets, hours) = (tab.texts(css(".street span")), tab.texts(css(".hours")))
-  List.filled_by(streets.size, i => "{streets[i]} {hours[i]}")
+  town.agreed()
 }
 
 test "swapping the lengths of a street's two segments asks its district again" {
@@ -48,10 +38,10 @@ test "swapping the lengths of a street's two segments asks its district again" {
       == ["High St", "0.3 km, 09:00–10:03", "5 km, 09:00–09:40", "4.7 km longer"]
 
     town.accept(hal, town.harbor)
-    expect listed() == ["Quay 09:15–14:36", "High St 11:05–14:38"]
-    expect open_tab("/", browser: "visitor").has_text(css(".alert"), "are planned in Old Town,")
+    expect listed(visit()) == ["Quay 09:15–14:36", "High St 11:05–14:38"]
+    expect visit().has_text(css(".alert"), "are planned in Old Town,")
     town.accept(otto, town.old_town)
-    expect listed() == ["High St 09:00–09:40", "Quay 09:15–14:36", "High St 11:05–14:38"]
+    expect listed(visit()) == ["High St 09:00–09:40", "Quay 09:15–14:36", "High St 11:05–14:38"]
 
     since_agreed = checkpoint()
     town.change_plan(race => { race.course = out_and_back(town) })
@@ -67,7 +57,7 @@ test "a street's segments that are closed at the same minute add up" {
       race.course.push(segment("High St", 3, town.old_town, id: 4))
     })
 
-    expect listed()[2..] == ["High St 10:51–14:14", "High St 10:57–14:38"]
+    expect listed(visit())[2..] == ["High St 10:51–14:14", "High St 10:57–14:38"]
     expect town.standings() == [:agreed, :agreed] and mail_counts(since) == [0, 0]
 
     town.change_plan(race => {
@@ -80,7 +70,7 @@ test "a street's segments that are closed at the same minute add up" {
     })
 
     expect town.standings() == [:asked_again, :agreed] and mail_counts(since) == [1, 0]
-    expect listed() == ["Quay 09:01–13:58", "High St 10:51–14:36"]
+    expect listed(visit()) == ["Quay 09:01–13:58", "High St 10:51–14:36"]
     expect otto.open_tab("/").texts(css(".growth td")) == [
       "High St", "0.3 km, 09:00–10:03", "0.6 km, 09:00–09:03", "0.3 km longer", "High St",
       "0.3 km, 09:00–10:03", "0.6 km, 09:00–09:05", "0.3 km longer",

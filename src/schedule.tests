@@ -2,7 +2,7 @@ import test_tabs { becomes_true, css, open_tab, wait }
 import time
 import server/scenarios { anonymous }
 import ./districts
-import ./helpers { agreed_town, pace, planned_town }
+import ./helpers { agreed_town, pace, planned_town, spreadsheet_rows }
 import ./main { play }
 
 with scenarios, test_tabs
@@ -103,26 +103,14 @@ test "a street is found as closed after midnight" {
   })
 }
 
-test "the spreadsheet has the agreed closures, and no others" {
+test "the spreadsheet has just the agreed closures, and says whose are missing" {
   play(() => {
     town = planned_town()
     town.accept(town.officer("hal", town.harbor), town.harbor)
-    tab = open_tab("/")
-    tab.click("Spreadsheet")
-    expect tab.downloads()[0].text().replace(`"`, "").lines()[1..] == [
+    expect spreadsheet_rows(open_tab("/")) == [
       "Quay,Harbor,2.3,6.4,2027-05-02 09:06,2027-05-02 09:52",
       "Not agreed: more closures are planned here,Old Town,,,,",
     ]
-  })
-}
-
-test "the spreadsheet says that a district's closures are missing" {
-  play(() => {
-    town = planned_town()
-    town.accept(town.officer("hal", town.harbor), town.harbor)
-    tab = open_tab("/")
-    tab.click("Spreadsheet")
-    expect tab.downloads()[0].text().contains("Old Town")
   })
 }
 
@@ -160,9 +148,8 @@ test "every copy of the schedule has a district's closures, or else says that th
     tab = open_tab("/")
     var copies = [(tab.screen(), tab.texts(css(".alert")).join(" "))].list()
     if tab.is_visible("Spreadsheet") {
-      tab.click("Spreadsheet")
-      sheet = tab.downloads()[0].text()
-      copies.push((copy sheet, sheet.lines().filter(it => it.contains("Not agreed")).join(" ")))
+      rows = spreadsheet_rows(tab)
+      copies.push((rows.join("\n"), rows.filter(it => it.contains("Not agreed")).join(" ")))
     }
 
     for (whole, warning) in copies {

@@ -1,13 +1,13 @@
 // What stays on the visitors' schedule while a district is asked again, or objects to a change.
 import calls { Seen }
-import test_tabs { BrowserTab, css, open_tab }
+import test_tabs { BrowserTab, css }
 import time
 import server/scenarios { anonymous, checkpoint, wait }
 import ./answers
 import ./districts
 import ./schedule
 import ./account { signed_in }
-import ./helpers { agreed_town, mail_counts, pace, segment, spreadsheet_rows, Town }
+import ./helpers { agreed_town, listed, mail_counts, pace, segment, spreadsheet_rows, Town, visit }
 import ./main { play }
 import ./example
 import ./overview
@@ -17,13 +17,6 @@ with scenarios, test_tabs
 const high_st = "High St 09:00–09:19"
 const quay = "Quay 09:06–09:52"
 const mill_lane = "Mill Lane 09:19–10:20"
-
-fn visit() -> BrowserTab { open_tab("/", browser: "visitor") }
-
-fn listed(tab: BrowserTab) -> List<Text> {
-  (streets, hours) = (tab.texts(css(".street span")), tab.texts(css(".hours")))
-  List.filled_by(streets.size, i => "{streets[i]} {hours[i]}")
-}
 
 fn headings(tab: BrowserTab) -> List<Text> { tab.texts(css(".district")) }
 

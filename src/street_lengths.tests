@@ -1,9 +1,9 @@
 // A district consents to a length of each street, as well as to its times.
 import calls { Seen }
-import test_tabs { css, open_tab }
+import test_tabs { css }
 import server/scenarios { checkpoint }
 import ./answers
-import ./helpers { agreed_town, mails_to, pace, segment, Town }
+import ./helpers { agreed_town, mail_counts, mails_to, pace, segment, Town, visit }
 import ./history
 import ./main { play }
 
@@ -29,15 +29,15 @@ test "a longer street asks its district again, though it's closed for less time"
 
     office.click("Save plan")
     expect town.standings() == [:agreed, :asked_again]
-    expect mails_to("hal", since).size == 1 and mails_to("otto", since).is_empty()
+    expect mail_counts(since) == [0, 1]
     expect hal.open_tab("/").texts(css(".growth td"))
       == ["Quay", "4.1 km, 09:06–09:52", "6.5 km, 09:06–09:51", "2.4 km longer"]
-    expect open_tab("/", browser: "visitor").texts(css(".street span")) == ["High St", "Mill Lane"]
+    expect visit().texts(css(".street span")) == ["High St", "Mill Lane"]
 
     since_asked = checkpoint()
     town.change_plan(race => { race = first_plan })
     expect town.standings() == [:agreed, :agreed]
-    expect mails_to("hal", since_asked).is_empty() and mails_to("otto", since_asked).is_empty()
+    expect mail_counts(since_asked) == [0, 0]
   })
 }
 
@@ -64,7 +64,7 @@ test "splitting a street asks nobody" {
 
     expect hal.open_tab("/").texts(css(".hours")) == ["09:06–09:35", "09:12–09:52"]
     expect town.standings() == [:agreed, :agreed]
-    expect mails_to("hal", since).is_empty() and mails_to("otto", since).is_empty()
+    expect mail_counts(since) == [0, 0]
   })
 }
 

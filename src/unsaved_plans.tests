@@ -5,26 +5,19 @@ import test_tabs { BrowserTab, css, open_tab, wait }
 import server/scenarios
 import ./account { sign_in_by_form, signed_in }
 import ./districts { NamedDistrict }
-import ./helpers { plan_of, planned_town, segment, Town }
+import ./helpers { add_segment, move_down, plan_of, planned_town, segment, Town }
 import ./main { play }
 import ./people { id_of }
 import ./planning
 
 with scenarios, test_tabs
 
-fn move_down(tab: BrowserTab, number: Int) {
-  tab.focus("Move segment {number}")
-  for key in ["enter", "arrowdown", "enter"] { tab.press(key) }
-}
-
 // It leaves Quay 4.1 km, High St 2 km and Park Road 1 km.
 fn reroute(tab: BrowserTab) {
   tab.type("Length 1", "2")
   move_down(tab, 1)
   tab.click("Remove segment 3")
-  tab.click("Add segment")
-  tab.type("Street 3", "Park Road")
-  tab.type("Length 3", "1")
+  add_segment(tab, 3, "Park Road", "1")
 }
 
 fn segments(tab: BrowserTab) -> List<Text> {
@@ -327,11 +320,7 @@ fn make(tab: BrowserTab, changes: [Change], digit: Int) {
       :district(row) => tab.type("District {row % rows + 1}", "Harbor")
       :move(row) => if rows > 1 { move_down(tab, row % (rows - 1) + 1) }
       :remove(row) => if rows > 1 { tab.click("Remove segment {row % rows + 1}") }
-      :add => {
-        tab.click("Add segment")
-        tab.type("Street {rows + 1}", "Road {digit}")
-        tab.type("Length {rows + 1}", "{digit}")
-      }
+      :add => add_segment(tab, rows + 1, "Road {digit}", "{digit}")
       :pace => tab.type("Slowest pace 1", "8:{digit}0")
       :wave_name => tab.type("Wave 1", "Wave {digit}")
     }

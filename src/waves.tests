@@ -2,7 +2,7 @@
 import test_tabs { BrowserTab, css, wait }
 import server/scenarios { checkpoint }
 import ./account { signed_in }
-import ./helpers { agreed_town, mail_counts, planned_town, wave }
+import ./helpers { agreed_town, mail_counts, planned_town, times, wave }
 import ./main { play }
 
 with scenarios, test_tabs
@@ -15,8 +15,6 @@ fn add_wave(tab: BrowserTab, name: Str, start: Str, fastest: Str, slowest: Str) 
   tab.type("Fastest pace {number}", fastest)
   tab.type("Slowest pace {number}", slowest)
 }
-
-fn times(tab: BrowserTab) -> List<Text> { tab.texts(css(".times")) }
 
 test "a wave that overtakes asks only the district that it's first into" {
   play(() => {
