@@ -1,5 +1,6 @@
 // Draws courses that come back to their streets, and goes through them a minute at a time. Visitors
 // never see more of a street closed than was accepted for that minute, and nothing else waits.
+// A case that's worked out by hand goes in street_lengths.tests.
 import ../share/closures { Stretch }
 import ../share/plan { Kilometers, Plan, Segment }
 import ./helpers { plan_of, segment }
