@@ -4,7 +4,7 @@ import tasks
 import server/scenarios { checkpoint, set_peer, wait }
 import ./account { signed_in }
 import ./districts
-import ./helpers { agreed_town, bring_mail_back, mails_to, planned_town }
+import ./helpers { agreed_town, bring_mail_back, mail_counts, mails_to, planned_town }
 import ./main { play }
 import ./officers
 import ./overview
@@ -48,6 +48,17 @@ test "an officer is mailed their district's new name, even if they've lost it by
     expect mails.count(it => it.contains("Old Town") and it.contains("Spare")) == 1
     expect mails.count(it => it.contains("You no longer answer for Spare")) == 1
     expect mails_to("eve", since).is_empty() and mails_to("hal", since).is_empty()
+  })
+}
+
+test "a change of capitals alone is a renaming, and leaves the district agreed" {
+  play(() => {
+    ((town, _, _), since) = (agreed_town(), checkpoint())
+    _ = town.olga.send(Server.districts.rename(town.harbor, Edit.of("Harbor", "HARBOR")))
+    expect mail_counts(since) == [0, 1]
+    expect mails_to("hal", since)[0].contains("Your district, Harbor, has been renamed to HARBOR.")
+    expect town.standings() == [:agreed, :agreed]
+    expect town.histories()[1].entries[0].event == :renamed("Harbor")
   })
 }
 

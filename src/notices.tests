@@ -47,6 +47,19 @@ test "the organizers are told of an objection, and the officers of a reply, but 
   })
 }
 
+test "the organizers are told of an officer's message, but not what it says" {
+  play(() => {
+    ((town, hal, _), since) = (agreed_town(), checkpoint())
+    hal.send(Server.history.write(town.harbor, "Is the ferry affected?"))
+    for name in ["olga", "admin"] {
+      mails = mails_to(name, since)
+      expect mails.size == 1 and mails[0].contains("Harbor") and not mails[0].contains("ferry")
+    }
+
+    expect mail_counts(since) == [0, 0] and town.standings() == [:agreed, :agreed]
+  })
+}
+
 test "a mail that was held up is sent later, unless the district has answered meanwhile" {
   play(() => {
     (town, hal, _) = agreed_town()

@@ -174,3 +174,34 @@ test "an organizer sees who a change would ask again before saving it" {
     expect tab.texts(outcomes) == ["Awaiting answer", "Leaves the course"]
   })
 }
+
+test "the preview says whether an objection stands, ends or comes back" {
+  play(() => {
+    (town, hal, _) = agreed_town()
+    town.change_plan(race => { race.course[1].clearing = 5 })
+    town.object(hal, town.harbor, "The ferry docks at ten.")
+    (tab, outcomes) = (town.olga.open_tab("/plan"), css(".effects .badge"))
+    tab.type("Name", "Bay Run")
+    expect tab.texts(outcomes) == ["Stays agreed", "Still objects"]
+    tab.type("Clearing 2", "")
+    expect tab.texts(outcomes) == ["Stays agreed", "Agreed again"]
+
+    tab.click("Save plan")
+    tab.type("Clearing 2", "5")
+    expect tab.texts(outcomes) == ["Stays agreed", "Objected before"]
+    expect tab.is_visible("Saving this asks nobody for a new answer.")
+  })
+}
+
+test "the summary says how far over a marathon the course is, and nothing if it's exact" {
+  play(() => {
+    tab = agreed_town().0.olga.open_tab("/plan")
+    tab.type("Length 3", "36")
+    expect tab.texts(css(".facts dd")) == ["42.4 km", "14:40"]
+    expect tab.is_visible("That's 0.205 km over a marathon.")
+
+    tab.type("Length 3", "35.795")
+    expect tab.texts(css(".facts dd")) == ["42.195 km", "14:38"]
+    expect not tab.has_text(css("aside"), "over") and not tab.has_text(css("aside"), "short of")
+  })
+}

@@ -2,7 +2,7 @@ import test_tabs { becomes_true, css, open_tab, wait }
 import time
 import server/scenarios { anonymous }
 import ./districts
-import ./helpers { agreed_town, pace, planned_town, spreadsheet_rows }
+import ./helpers { agreed_town, listed, pace, planned_town, spreadsheet_rows }
 import ./main { play }
 
 with scenarios, test_tabs
@@ -86,6 +86,23 @@ test "a street is found as it's shown, whatever spaces it or the search was type
     expect tab.texts(css(".hours")) == ["09:19–10:20"]
     tab.type("Find a street or a district", "High  St")
     expect tab.texts(css(".street span")) == ["High St"]
+  })
+}
+
+test "a search in the address ignores accents, and doesn't narrow the spreadsheet" {
+  play(() => {
+    (town, _, otto) = agreed_town()
+    town.change_plan(race => { race.course[2].street = "Café Row" })
+    town.accept(otto, town.old_town)
+
+    tab = open_tab("/schedule?search=cafe")
+    expect listed(tab) == ["Café Row 09:19–10:20"]
+    expect tab.is_visible("Showing 1 of 3 agreed closures.")
+    expect spreadsheet_rows(tab) == [
+      "High St,Old Town,0,2.3,2027-05-02 09:00,2027-05-02 09:19",
+      "Quay,Harbor,2.3,6.4,2027-05-02 09:06,2027-05-02 09:52",
+      "Café Row,Old Town,6.4,10,2027-05-02 09:19,2027-05-02 10:20",
+    ]
   })
 }
 

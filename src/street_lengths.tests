@@ -120,6 +120,31 @@ test "a change of length alone is in the history, and an objection doesn't stand
   })
 }
 
+test "an objection doesn't stand while a meter has moved between a street's segments" {
+  play(() => {
+    (town, hal, _) = agreed_town()
+    town.change_plan(race => {
+      race.course[1].length = 2
+      race.course.insert(2, segment("Quay", 2.1, town.harbor, id: 4))
+    })
+
+    halves: List<Text> = ["09:06–09:35", "09:12–09:52"]
+    expect hal.open_tab("/").texts(css(".hours")) == halves
+    town.object(hal, town.harbor, "The quay has started to sink.")
+
+    since = checkpoint()
+    town.change_plan(race => {
+      (race.course[1].length, race.course[2].length) = (2.001, 2.099)
+    })
+
+    expect hal.open_tab("/").texts(css(".hours")) == halves
+    expect town.standings() == [:agreed, :asked_again] and mail_counts(since) == [0, 1]
+
+    town.change_plan(race => { (race.course[1].length, race.course[2].length) = (2, 2.1) })
+    expect town.standings() == [:agreed, :objected] and mail_counts(since) == [0, 1]
+  })
+}
+
 test "the history gives the lengths that each answer was for" {
   play(() => {
     (town, hal, _) = agreed_town()
