@@ -2,7 +2,7 @@
 // out from the closures as they are now, so no change to the plan can leave it out of date.
 import bytes { Bytes }
 import json { Json }
-import ./closures { Closure, Minute, minutes_a_day, Stretch }
+import ./closures { Closure, Minute, Stretch }
 
 // The closures that were accepted together. Their lengths add up where their times overlap.
 pub type Answer = List<Closure>
@@ -362,44 +362,6 @@ pub fn Consent.objecting(self, current: [Closure], takes_back: Bool) -> Consent 
     objected_to: current.list(),
     revision: @revision + 1,
   }
-}
-
-// What to compare a closure with: the acceptance of its street that it's least outside. One for its
-// own day comes first, then one that overlaps it in time, and then one that's long enough.
-pub fn Consent.nearest(self, closure: Closure) -> Closure? {
-  same_street = @accepted.flat_map(answer => answer.filter(it => it.street == closure.street))
-  same_street.reversed().min_by(
-    it => (
-      is_another_day(it, closure),
-      not overlaps(it, closure),
-      meters_outside(closure, it),
-      minutes_outside(closure, it),
-    )
-  )
-}
-
-pub fn is_another_day(accepted: Closure, asked: Closure) -> Bool {
-  max(accepted.closes - asked.closes, asked.reopens - accepted.reopens) >= 12 * 60
-    and (is_on_later_days(asked, accepted) or is_on_later_days(accepted, asked))
-}
-
-// Both ends count, since barrier time alone can take either one over midnight.
-fn is_on_later_days(one: Closure, other: Closure) -> Bool {
-  one.closes.floor_div(minutes_a_day) > other.closes.floor_div(minutes_a_day)
-    and one.reopens.floor_div(minutes_a_day) > other.reopens.floor_div(minutes_a_day)
-}
-
-pub fn overlaps(one: Closure, other: Closure) -> Bool {
-  one.closes < other.reopens and other.closes < one.reopens
-}
-
-fn meters_outside(closure: Closure, accepted: Closure) -> Int {
-  (some(meters), some(most)) = (closure.street_meters, accepted.street_meters) else return 0
-  max(0, meters - most)
-}
-
-fn minutes_outside(closure: Closure, accepted: Closure) -> Int {
-  max(0, accepted.closes - closure.closes) + max(0, closure.reopens - accepted.reopens)
 }
 
 // The harm to residents: their street is shut at a minute that their district never accepted.

@@ -44,13 +44,6 @@ test "closures that were objected to are asked about again once the district has
   expect consent.standing([high_street(10, 60)]) is :asked_again
 }
 
-test "a closure is compared with the accepted times that fit it best" {
-  twice = accepted_once().accepting([high_street(70, 90)])
-  expect twice.nearest(high_street(12, 55)) == high_street(10, 50)
-  expect twice.nearest(high_street(65, 90)) == high_street(70, 90)
-  expect twice.nearest(Closure { street: "Mill Lane", closes: 10, reopens: 50 }) is none
-}
-
 fn quay(meters: Int?, reopens: Int = 50) -> Closure {
   Closure { street: "Quay", closes: 10, reopens, street_meters: meters }
 }
@@ -70,16 +63,6 @@ test "an answer that was saved with no lengths goes by its times alone" {
   for consent in [accepted, objected] {
     expect consent.standing([quay(meters, reopens: 51)]) is :asked_again
   }
-}
-
-test "a closure is compared with an acceptance that's long enough, unless that's for other times" {
-  twice = Consent {}.accepting([quay(6_500, reopens: 49)]).accepting([quay(4_100)])
-  expect twice.nearest(quay(6_500)) == quay(6_500, reopens: 49)
-  expect twice.nearest(quay(4_100)) == quay(4_100)
-
-  next_day = Closure { ..quay(6_500), closes: 1_450, reopens: 1_490 }
-  expect Consent {}.accepting([quay(4_100)]).accepting([next_day]).nearest(quay(6_500))
-    == quay(4_100)
 }
 
 fn part(meters: Size, closes: Int, reopens: Int, whole: Int = 5_000) -> Closure {

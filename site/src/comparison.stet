@@ -1,5 +1,5 @@
 // Sets a closure beside what its district has accepted, for the chart and the officer's table.
-import ../../share/closures { Closure }
+import ../../share/closures { Closure, minutes_a_day }
 import ../../share/consent { Answer, Consent, Excess }
 
 // In meters. `asked` is more than `accepted`.
@@ -14,17 +14,17 @@ pub fn excesses_in(answered: Consent, current: [Closure]) -> List<Excess> {
 
 // `excesses` are those of all the district's closures. It's none for a street that's new to it.
 pub fn compare(answered: Consent, excesses: [Excess], closure: Closure) -> Comparison? {
-  nearest = try answered.nearest(closure)
-  if lengths(nearest.street_meters, closure.street_meters) is some(longer) {
-    return Comparison { accepted: nearest, longer }
+  accepted = try nearest(answered, closure)
+  if lengths(accepted.street_meters, closure.street_meters) is some(longer) {
+    return Comparison { accepted, longer }
   }
 
-  if not consent.holds_times(nearest, closure) {
-    return Comparison { accepted: nearest, longer: longer_segment(answered, nearest, closure) }
+  if not consent.holds_times(accepted, closure) {
+    return Comparison { accepted, longer: longer_segment(answered, accepted, closure) }
   }
 
   worst = excesses.filter(it => closure.is_closed(it.street, it.minute)).max_by(it => it.meters)
-  excess = worst else return Comparison { accepted: nearest, longer: none }
+  excess = worst else return Comparison { accepted, longer: none }
   answered.accepted
     .filter_map(answer => with_answer(answer, closure, excess))
     .max_by(it => it.longer?.accepted else 0)
@@ -46,7 +46,7 @@ fn longer_segment(answered: Consent, accepted: Closure, closure: Closure) -> Len
   var longer = try lengths(accepted.segment_meters, closure.segment_meters)
   answer = answered.accepted.last_where(it => it.has(accepted)) else panic("it was accepted")
   for it in answer {
-    if not consent.overlaps(it, accepted) or it.street != accepted.street { continue }
+    if not overlaps(it, accepted) or it.street != accepted.street { continue }
     at_once = consent.meters_closed(answer, it.street, max(it.closes, accepted.closes))
     longer = try lengths(max(longer.accepted, at_once), longer.asked)
   }
@@ -57,4 +57,43 @@ fn longer_segment(answered: Consent, accepted: Closure, closure: Closure) -> Len
 fn lengths(accepted: Int?, asked: Int?) -> Lengths? {
   found = Lengths { accepted: try accepted, asked: try asked }
   if found.asked > found.accepted { found } else { none }
+}
+
+// What to compare a closure with: the acceptance of its street that it's least outside. One for its
+// own day comes first, then one that overlaps it in time, and then one that's long enough.
+fn nearest(answered: Consent, closure: Closure) -> Closure? {
+  same_street =
+    answered.accepted.flat_map(answer => answer.filter(it => it.street == closure.street))
+  same_street.reversed().min_by(
+    it => (
+      is_another_day(it, closure),
+      not overlaps(it, closure),
+      meters_outside(closure, it),
+      minutes_outside(closure, it),
+    )
+  )
+}
+
+pub fn is_another_day(accepted: Closure, asked: Closure) -> Bool {
+  max(accepted.closes - asked.closes, asked.reopens - accepted.reopens) >= 12 * 60
+    and (is_on_later_days(asked, accepted) or is_on_later_days(accepted, asked))
+}
+
+// Both ends count, since barrier time alone can take either one over midnight.
+fn is_on_later_days(one: Closure, other: Closure) -> Bool {
+  one.closes.floor_div(minutes_a_day) > other.closes.floor_div(minutes_a_day)
+    and one.reopens.floor_div(minutes_a_day) > other.reopens.floor_div(minutes_a_day)
+}
+
+pub fn overlaps(one: Closure, other: Closure) -> Bool {
+  one.closes < other.reopens and other.closes < one.reopens
+}
+
+fn meters_outside(closure: Closure, accepted: Closure) -> Int {
+  (some(meters), some(most)) = (closure.street_meters, accepted.street_meters) else return 0
+  max(0, meters - most)
+}
+
+fn minutes_outside(closure: Closure, accepted: Closure) -> Int {
+  max(0, accepted.closes - closure.closes) + max(0, closure.reopens - accepted.reopens)
 }

@@ -73,7 +73,7 @@ fn describe(compared: Comparison, asked: Closure) -> Text {
     changes.push("{wording.kilometers(it.asked - it.accepted)} km longer")
   }
 
-  if consent.is_another_day(accepted, asked) {
+  if comparison.is_another_day(accepted, asked) {
     changes.push("another day")
   } else {
     (earlier, later) = (accepted.closes - asked.closes, asked.reopens - accepted.reopens)

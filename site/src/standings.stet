@@ -28,8 +28,9 @@ pub fn bars(districts: [DistrictStatus], course: [Stretch], timing: Timing) -> L
     district = try districts.first_where(it => it.id == stretch.district_id)
     (standing, excesses) = try by_id.get(district.id)
     compared = comparison.compare(district.consent, excesses, stretch.closure)
-    is_partly_accepted =
-      compared is some(it) and consent.overlaps(it.accepted, stretch.closure) and it.longer is none
+    is_partly_accepted = compared is some(it)
+      and comparison.overlaps(it.accepted, stretch.closure)
+      and it.longer is none
     Bar {
       stretch,
       district: district.name,
