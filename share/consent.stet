@@ -1,17 +1,19 @@
 // What a district has answered, and where that leaves it. A standing is never saved. It's worked
 // out from the closures as they are now, so no change to the plan can leave it out of date.
+// consent_spec.stet has the rule that this is proved to follow.
 import bytes { Bytes }
 import json { Json }
-import ./closures { Closure, Minute, Stretch }
+import ./closures { Closure, Minute }
+import ./consent_spec { fits, fits_an_acceptance, has_agreed_to, was_accepted }
 
 // The closures that were accepted together. Their lengths add up where their times overlap.
-pub type Answer = List<Closure>
+pub type Acceptance = List<Closure>
 
 // `accepted` keeps the closures as the officer saw them. They aren't narrowed when the plan
 // shrinks, so it can grow back without asking. Each answer raises `revision`, even one that leaves
 // the rest as it was, such as a new reason for an objection.
 pub data Consent {
-  accepted: List<Answer> = [],
+  accepted: List<Acceptance> = [],
   objected_to: List<Closure>? = none,
   revision: Int = 0,
 }
@@ -22,14 +24,14 @@ pub Consent is Json
 pub Consent is Bytes {
   version = 2
 
-  // Its closures have no `segment_meters` to add up, so they can all go in one answer.
+  // Its closures have no `segment_meters` to add up, so they can all go in one acceptance.
   fn upgrade(take old: ConsentV1) -> Consent {
     ConsentV1 { accepted, objected_to, revision } = take old
     Consent { accepted: if accepted.is_empty() { [] } else { [accepted] }, objected_to, revision }
   }
 }
 
-// As it was saved before answers were kept apart.
+// As it was saved before acceptances were kept apart.
 data ConsentV1 {
   accepted: List<Closure> = [],
   objected_to: List<Closure>? = none,
@@ -47,98 +49,13 @@ pub fn is_newly_asked(before: Standing, after: Standing, was_over: Bool) -> Bool
   after.needs_answer() and (was_over or not before.needs_answer())
 }
 
-// The rule, for the claims to go by. `current` is all of the district's closures.
-pub spec fn was_accepted(closure: Closure, current: [Closure], consent: Consent) -> Bool {
-  opaque
-
-  is_held(closure, consent) and every minute in closure.closes..closure.reopens {
-    is_allowed(held_of(current, consent), closure.street, minute, consent)
-  }
-}
-
-// One accepted closure has to hold both the times and the street's length.
-pub spec fn is_held(closure: Closure, consent: Consent) -> Bool {
-  any answer in consent.accepted {
-    any earlier in answer {
-      earlier.street == closure.street
-        and earlier.closes <= closure.closes
-        and closure.reopens <= earlier.reopens
-        and if earlier.street_meters is some(most) {
-          closure.street_meters is some(meters) and meters <= most
-        } else {
-          true
-        }
-    }
-  }
-}
-
-pub spec fn held_of(current: [Closure], consent: Consent) -> [Closure] {
-  current.filter(it => is_held(it, consent))
-}
-
-// One answer accepted as much of the street for this minute as these closures have closed.
-spec fn is_allowed(closed: [Closure], street: Str, minute: Int, consent: Consent) -> Bool {
-  any answer in consent.accepted {
-    has_room(answer, street, minute, length_closed(closed, street, minute))
-  }
-}
-
-// A closure that was saved without its own length allows its whole street's, or else any.
-pub spec fn has_room(answer: [Closure], street: Str, minute: Int, meters: Int) -> Bool {
-  meters <= length_closed(answer, street, minute) or any it in answer {
-    it.street == street
-      and it.closes <= minute < it.reopens
-      and it.segment_meters is none
-      and if it.street_meters is some(most) { meters <= most }
-  }
-}
-
-pub spec fn length_closed(closed: [Closure], street: Str, minute: Int) -> Int {
-  closed.sum(it => part_closed(it, street, minute))
-}
-
-spec fn part_closed(closure: Closure, street: Str, minute: Int) -> Int {
-  is_closed = closure.street == street and closure.closes <= minute < closure.reopens
-  if is_closed and closure.segment_meters is some(meters) { meters } else { 0 }
-}
-
-pub spec fn has_agreed_to(current: [Closure], consent: Consent) -> Bool {
-  not current.is_empty() and every closure in current { was_accepted(closure, current, consent) }
-}
-
-// It has objected to these very closures, apart from any lengths that the objection doesn't have.
-pub spec fn has_objected_to(current: [Closure], consent: Consent) -> Bool {
-  consent.objected_to is some(refused)
-    and (refused == current
-      or refused == current.map(it => Closure { ..it, segment_meters: none })
-      or refused == current.map(it => Closure { ..it, street_meters: none, segment_meters: none }))
-}
-
-// A closure is outside what the district accepted, and it hasn't objected to these very closures.
-pub spec fn is_asked_about(current: [Closure], consent: Consent) -> Bool {
-  any closure in current { not was_accepted(closure, current, consent) }
-    and not has_objected_to(current, consent)
-}
-
-// A change from one course to another asks the district, which wasn't being asked already.
-pub spec fn change_asks(
-  before: [Stretch],
-  after: [Stretch],
-  was_over: Bool,
-  district_id: Str,
-  consent: Consent,
-) -> Bool {
-  is_asked_about(closures.in_district(after, district_id), consent)
-    and (was_over or not is_asked_about(closures.in_district(before, district_id), consent))
-}
-
 // Those of a district's closures that it hasn't accepted.
 pub fn Consent.outside(self, current: [Closure]) -> List<Closure> {
   claim every it in current { result.has(it) == not was_accepted(it, current, self) }
   claim every it in result { current.has(it) }
 
   held = current.filter(it => @holds(it))
-  prove held == held_of(current, self)
+  prove held == consent_spec.held_of(current, self)
   found = @excesses(held)
   prove every closure in current {
     was_accepted(closure, current, self)
@@ -152,23 +69,23 @@ pub fn Consent.outside(self, current: [Closure]) -> List<Closure> {
   )
 }
 
-// The newest answer is the likeliest, so the search begins there.
+// The newest acceptance is the likeliest, so the search begins there.
 pub fn Consent.holds(self, closure: Closure) -> Bool {
-  claim result == is_held(closure, self)
+  claim result == consent_spec.holds(closure, self)
 
   // Long closures hold many others' times, so the length saves comparing most of their names.
   @accepted.find_last_where(
-    answer => answer.any(it => holds_length(it, closure) and holds_times(it, closure))
+    acceptance => acceptance.any(it => holds_length(it, closure) and holds_times(it, closure))
   ) is not none
 }
 
-// `meters` of a street are closed at this minute, which is more than any answer accepted.
+// `meters` of a street are closed at this minute, which is more than any acceptance has room for.
 pub data Excess { street: Text, minute: Minute, meters: Int }
 
 // It doesn't list every such minute, but has one in each closure that has any. Pass just the
 // closures that are held, since the others wait anyway.
 pub fn Consent.excesses(self, held: [Closure]) -> List<Excess> {
-  claim every it in result { not is_allowed(held, it.street, it.minute, self) }
+  claim every it in result { not fits_an_acceptance(held, it.street, it.minute, self) }
   claim every closure in held { is_checked(closure, closure.reopens, held, self, result) }
 
   streets = Set.of(held.map(it => copy it.street)).keys()
@@ -184,16 +101,16 @@ spec fn is_checked(
   found: [Excess],
 ) -> Bool {
   every minute in closure.closes..min(closure.reopens, end) {
-    is_allowed(held, closure.street, minute, consent) or any it in found {
+    fits_an_acceptance(held, closure.street, minute, consent) or any it in found {
       it.street == closure.street and closure.closes <= it.minute <= minute
     }
   }
 }
 
 // A closure can last for years, so this only stops at the minutes when something could go wrong:
-// when more of the street closes, and when the answer that had room for it reopens some.
+// when more of the street closes, and when the acceptance that had room for it reopens some.
 fn Consent.excesses_of(self, held: [Closure], street: Str) -> List<Excess> {
-  claim every it in result { not is_allowed(held, it.street, it.minute, self) }
+  claim every it in result { not fits_an_acceptance(held, it.street, it.minute, self) }
   claim every it in held {
     if it.street == street { is_checked(it, it.reopens, held, self, result) }
   }
@@ -201,22 +118,22 @@ fn Consent.excesses_of(self, held: [Closure], street: Str) -> List<Excess> {
   closings = held.filter(it => it.street == street).map(it => it.closes)
   var found = List<Excess>(), next = closings.min()
   while next is some(minute) {
-    invariant every it in found { not is_allowed(held, it.street, it.minute, self) }
+    invariant every it in found { not fits_an_acceptance(held, it.street, it.minute, self) }
     invariant every it in held {
       if it.street == street { is_checked(it, next else it.reopens, held, self, found) }
     }
 
     meters = meters_closed(held, street, minute)
-    if @accepted.last_where(it => allows(it, street, minute, meters)) is some(answer) {
-      var stops = answer.filter(it => it.is_closed(street, minute)).map(it => it.reopens)
+    if @accepted.last_where(it => has_room(it, street, minute, meters)) is some(acceptance) {
+      var stops = acceptance.filter(it => it.is_closed(street, minute)).map(it => it.reopens)
       stops.extend(closings)
       next = first_after(minute, stops)
       prove every later: Int {
         if minute <= later and (if next is some(end) { later < end }) {
-          has_room(answer, street, later, length_closed(held, street, later))
+          fits(held, street, later, acceptance)
         }
       } by {
-        room_lasts(answer, held, street, minute, later)
+        consent_spec.room_lasts(acceptance, held, street, minute, later)
       }
     } else {
       found.push(Excess { street, minute, meters })
@@ -234,24 +151,11 @@ fn first_after(minute: Minute, minutes: [Minute]) -> Minute? {
   minutes.filter(it => it > minute).min()
 }
 
-proof fn room_lasts(answer: [Closure], held: [Closure], street: Str, from: Int, to: Int) {
-  require from <= to and has_room(answer, street, from, length_closed(held, street, from))
-  require every it in held { not (it.street == street and from < it.closes <= to) }
-  require every it in answer {
-    not (it.street == street and it.closes <= from < it.reopens <= to)
-  }
+fn has_room(acceptance: [Closure], street: Str, minute: Minute, meters: Int) -> Bool {
+  claim result == consent_spec.has_room(acceptance, street, minute, meters)
 
-  claim has_room(answer, street, to, length_closed(held, street, to))
-
-  sum_le(held, it => part_closed(it, street, to), it => part_closed(it, street, from))
-  sum_le(answer, it => part_closed(it, street, from), it => part_closed(it, street, to))
-}
-
-fn allows(answer: [Closure], street: Str, minute: Minute, meters: Int) -> Bool {
-  claim result == has_room(answer, street, minute, meters)
-
-  meters <= meters_closed(answer, street, minute)
-    or answer.any(
+  meters <= meters_closed(acceptance, street, minute)
+    or acceptance.any(
       it => it.segment_meters is none
         and meters <= (it.street_meters else meters)
         and it.is_closed(street, minute)
@@ -259,7 +163,7 @@ fn allows(answer: [Closure], street: Str, minute: Minute, meters: Int) -> Bool {
 }
 
 pub fn meters_closed(closed: [Closure], street: Str, minute: Minute) -> Int {
-  claim result == length_closed(closed, street, minute)
+  claim result == consent_spec.meters_closed(closed, street, minute)
 
   closed.sum(it => if it.is_closed(street, minute) { it.segment_meters else 0 } else { 0 })
 }
@@ -274,8 +178,8 @@ fn holds_length(accepted: Closure, closure: Closure) -> Bool {
   closure.street_meters is some(meters) and meters <= most
 }
 
-fn Consent.objects_to(self, current: [Closure]) -> Bool {
-  claim result == has_objected_to(current, self)
+fn Consent.has_objected_to(self, current: [Closure]) -> Bool {
+  claim result == consent_spec.has_objected_to(current, self)
 
   refused = @objected_to else return false
   refused == current
@@ -287,7 +191,8 @@ pub fn Consent.standing(self, current: [Closure]) -> Standing {
   spec is_all_accepted = every closure in current { was_accepted(closure, current, self) }
   claim (result is :off_course) == current.is_empty()
   claim (result is :agreed) == (not current.is_empty() and is_all_accepted)
-  claim result.needs_answer() == (not is_all_accepted and not has_objected_to(current, self))
+  claim result.needs_answer()
+    == (not is_all_accepted and not consent_spec.has_objected_to(current, self))
 
   // Nobody is asked "again" who has never answered.
   claim if result.needs_answer() {
@@ -298,7 +203,7 @@ pub fn Consent.standing(self, current: [Closure]) -> Standing {
 
   // The first test only saves time, since it can stop at the first closure that isn't held.
   if current.all(it => @holds(it)) and @outside(current).is_empty() { return :agreed }
-  if @objects_to(current) { return :objected }
+  if @has_objected_to(current) { return :objected }
   if @accepted.is_empty() and @objected_to is none { :asked } else { :asked_again }
 }
 
@@ -306,42 +211,38 @@ pub fn Consent.standing(self, current: [Closure]) -> Standing {
 pub fn Consent.accepting(self, current: [Closure]) -> Consent {
   claim every closure in current { was_accepted(closure, current, result) }
   claim result.accepted.size >= @accepted.size and result.accepted[..@accepted.size] == @accepted
-  claim every answer in result.accepted[@accepted.size..] { has_whole_streets(answer, current) }
+  claim every acceptance in result.accepted[@accepted.size..] {
+    has_whole_streets(acceptance, current)
+  }
+
   claim result.objected_to is none and result.revision == @revision + 1
 
   streets = @outside(current).map(it => copy it.street)
-  answer = current.filter(it => streets.has(it.street))
+  acceptance = current.filter(it => streets.has(it.street))
   after = Consent {
-    accepted: if answer.is_empty() { @accepted } else { @accepted + [answer] },
+    accepted: if acceptance.is_empty() { @accepted } else { @accepted + [acceptance] },
     revision: @revision + 1,
   }
 
-  prove every closure in current { is_held(closure, after) }
+  prove every closure in current { consent_spec.holds(closure, after) }
   prove every closure in current { was_accepted(closure, current, after) } by {
     unfold was_accepted(closure, current, after)
     unfold was_accepted(closure, current, self)
-    filter_all(current, it => is_held(it, after))
+    filter_all(current, it => consent_spec.holds(it, after))
     if streets.has(closure.street) {
-      keeps_length(current, it => streets.has(it.street), closure.street)
+      consent_spec.keeps_length(current, it => streets.has(it.street), closure.street)
     } else {
-      keeps_length(current, it => is_held(it, self), closure.street)
+      consent_spec.keeps_length(current, it => consent_spec.holds(it, self), closure.street)
     }
   }
 
   after
 }
 
-// Leaving out only other streets' closures makes no difference to this one.
-proof fn keeps_length(closed: [Closure], keep: fn(Closure) -> Bool, street: Str) {
-  require every it in closed { it.street != street or keep(it) }
-  claim every minute: Int {
-    length_closed(closed.filter(keep), street, minute) == length_closed(closed, street, minute)
-  }
-}
-
-// For each street that it names, the answer has exactly these closures, so none is counted twice.
-pub fn has_whole_streets(answer: [Closure], current: [Closure]) -> Bool {
-  answer == current.filter(closure => answer.any(it => it.street == closure.street))
+// For each street that it names, the acceptance has exactly these closures, so none is counted
+// twice.
+pub fn has_whole_streets(acceptance: [Closure], current: [Closure]) -> Bool {
+  acceptance == current.filter(closure => acceptance.any(it => it.street == closure.street))
 }
 
 // An objection to a change leaves what was accepted before, so the organizers can go back to that.
@@ -368,8 +269,8 @@ pub fn Consent.objecting(self, current: [Closure], takes_back: Bool) -> Consent 
 pub proof fn no_minute_is_taken(consent: Consent, current: [Closure], at: Size, minute: Int) {
   require consent.standing(current) is :agreed and at < current.size
   require current[at].closes <= minute < current[at].reopens
-  claim any answer in consent.accepted {
-    any it in answer {
+  claim any acceptance in consent.accepted {
+    any it in acceptance {
       it.street == current[at].street and it.closes <= minute < it.reopens
     }
   }
@@ -388,7 +289,8 @@ pub proof fn shrinking_never_asks(consent: Consent, shown: [Closure], later: [Cl
 
   require every small in later {
     every minute in small.closes..small.reopens {
-      length_closed(later, small.street, minute) <= length_closed(shown, small.street, minute)
+      consent_spec.meters_closed(later, small.street, minute)
+        <= consent_spec.meters_closed(shown, small.street, minute)
     }
   }
 

@@ -2,7 +2,8 @@
 import calls { Seen }
 import server/backend { Tx, User }
 import ../share/closures { Closure }
-import ../share/consent { Standing, was_accepted }
+import ../share/consent { Standing }
+import ../share/consent_spec { was_accepted }
 import ./access
 import ./history
 import ./notices
@@ -47,8 +48,8 @@ export mutation accept(user: User, edit db: State, edit tx: Tx, seen: Seen<Quest
   }
 
   // Nothing is newly accepted that the officer wasn't shown, and all that they were shown is.
-  claim every answer in db.consent_of(id).accepted[earlier.size..] {
-    consent.has_whole_streets(answer, seen.value.closures)
+  claim every acceptance in db.consent_of(id).accepted[earlier.size..] {
+    consent.has_whole_streets(acceptance, seen.value.closures)
   }
 
   claim if succeeds {

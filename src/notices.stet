@@ -8,7 +8,7 @@ import server/jobs
 import server/mail
 import server/members { Member }
 import server/password_reset
-import ../share/consent { is_asked_about }
+import ../share/consent_spec { is_asked_about }
 import ./mail_settings
 import ./officers
 import ./roles { Role }

@@ -3,6 +3,7 @@ import calls { Edit }
 import server/backend { Staff, Tx }
 import ../share/closures
 import ../share/consent { Standing }
+import ../share/consent_spec { change_asks }
 import ../share/plan { Plan }
 import ./history
 import ./notices
@@ -58,7 +59,7 @@ spec fn may_be_saved(db: State, now: Moment, race: Plan) -> Bool {
 }
 
 spec fn asks(before: State, after: State, now: Moment, district_id: Str) -> Bool {
-  consent.change_asks(
+  change_asks(
     before.course(),
     after.course(),
     before.is_over(now),
@@ -78,7 +79,7 @@ pub fn adopt(edit db: State, edit tx: Tx, take race: Plan) {
   ids = db.districts.all().keys()
   for done, id in ids {
     invariant asked == ids[..done].filter(
-      it => consent.change_asks(old_course, new_course, was_over, it, (old db).consent_of(it))
+      it => change_asks(old_course, new_course, was_over, it, (old db).consent_of(it))
     )
     invariant tx.user_id == old tx.user_id and tx.now == old tx.now and tx.role == old tx.role
     invariant every key: (Text, Text) {

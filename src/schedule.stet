@@ -3,7 +3,8 @@
 import time
 import server/backend { Now }
 import ../share/closures { Closure, Stretch }
-import ../share/consent { was_accepted }
+import ../share/consent { Consent }
+import ../share/consent_spec { was_accepted }
 import ../share/plan { Plan }
 import ./state { State }
 
@@ -37,8 +38,8 @@ export query get(db: State, now: Now) -> Schedule? by anyone {
   // Nor more of a street than was accepted for those times, however the plan divides it.
   claim if succeeds and result is some(shown) and db.race is some(planned) {
     every it in shown.stretches {
-      any answer in db.consent_of(it.district_id).accepted {
-        any earlier in answer {
+      any acceptance in db.consent_of(it.district_id).accepted {
+        any earlier in acceptance {
           earlier.street == it.closure.street
             and earlier.closes <= it.closure.closes
             and it.closure.reopens <= earlier.reopens
@@ -91,8 +92,13 @@ spec fn is_never_too_much(db: State, listed: [Stretch]) -> Bool {
 
   every it in listed {
     every minute in it.closure.closes..it.closure.reopens {
-      any answer in db.consent_of(it.district_id).accepted {
-        consent.has_room(answer, it.closure.street, minute, seen_closed(listed, it, minute))
+      any acceptance in db.consent_of(it.district_id).accepted {
+        consent_spec.has_room(
+          acceptance,
+          it.closure.street,
+          minute,
+          seen_closed(listed, it, minute),
+        )
       }
     }
   }
@@ -210,9 +216,9 @@ proof fn listed_is_never_too_much(db: State, course: [Stretch], is_listed: fn(St
   unfold is_never_too_much(db, course.filter(is_listed))
   prove every it in course.filter(is_listed) {
     every minute in it.closure.closes..it.closure.reopens {
-      any answer in db.consent_of(it.district_id).accepted {
-        consent.has_room(
-          answer,
+      any acceptance in db.consent_of(it.district_id).accepted {
+        consent_spec.has_room(
+          acceptance,
           it.closure.street,
           minute,
           seen_closed(course.filter(is_listed), it, minute),
@@ -229,7 +235,7 @@ proof fn listed_is_held(
   course: [Stretch],
   is_listed: fn(Stretch) -> Bool,
   stretch: Stretch,
-  answered: consent.Consent,
+  answered: Consent,
   minute: Int,
 ) {
   require every it in course {
@@ -238,12 +244,12 @@ proof fn listed_is_held(
 
   require every it in course {
     if is_listed(it) and it.district_id == stretch.district_id {
-      consent.is_held(it.closure, answered)
+      consent_spec.holds(it.closure, answered)
     }
   }
 
-  claim seen_closed(course.filter(is_listed), stretch, minute) <= consent.length_closed(
-    consent.held_of(closures.in_district(course, stretch.district_id), answered),
+  claim seen_closed(course.filter(is_listed), stretch, minute) <= consent_spec.meters_closed(
+    consent_spec.held_of(closures.in_district(course, stretch.district_id), answered),
     stretch.closure.street,
     minute,
   )

@@ -153,7 +153,7 @@ pub State is saved_state.Stored {
 
       // What was accepted only grows at its end, and is too long to search for each closure.
       kept = if now.starts_with(was) { was.size } else { 0 }
-      now[kept..].all(answer => consent.has_whole_streets(answer, planned))
+      now[kept..].all(acceptance => consent.has_whole_streets(acceptance, planned))
     })
 
     kept_planned =

@@ -1,6 +1,6 @@
 // Sets a closure beside what its district has accepted, for the chart and the officer's table.
 import ../../share/closures { Closure, minutes_a_day }
-import ../../share/consent { Answer, Consent, Excess }
+import ../../share/consent { Acceptance, Consent, Excess }
 
 // In meters. `asked` is more than `accepted`.
 pub data Lengths { accepted: Int, asked: Int }
@@ -26,15 +26,15 @@ pub fn compare(answered: Consent, excesses: [Excess], closure: Closure) -> Compa
   worst = excesses.filter(it => closure.is_closed(it.street, it.minute)).max_by(it => it.meters)
   excess = worst else return Comparison { accepted, longer: none }
   answered.accepted
-    .filter_map(answer => with_answer(answer, closure, excess))
+    .filter_map(acceptance => with_acceptance(acceptance, closure, excess))
     .max_by(it => it.longer?.accepted else 0)
 }
 
-// It's none unless the answer holds the closure's times.
-fn with_answer(answer: Answer, closure: Closure, excess: Excess) -> Comparison? {
-  accepted = try answer.first_where(it => consent.holds_times(it, closure))
+// It's none unless the acceptance holds the closure's times.
+fn with_acceptance(acceptance: Acceptance, closure: Closure, excess: Excess) -> Comparison? {
+  accepted = try acceptance.first_where(it => consent.holds_times(it, closure))
   most = match accepted.segment_meters {
-    some(_) => some(consent.meters_closed(answer, excess.street, excess.minute))
+    some(_) => some(consent.meters_closed(acceptance, excess.street, excess.minute))
     none => accepted.street_meters
   }
 
@@ -44,10 +44,10 @@ fn with_answer(answer: Answer, closure: Closure, excess: Excess) -> Comparison? 
 // It's none unless the segment is longer than all that was accepted at once during those times.
 fn longer_segment(answered: Consent, accepted: Closure, closure: Closure) -> Lengths? {
   var longer = try lengths(accepted.segment_meters, closure.segment_meters)
-  answer = answered.accepted.last_where(it => it.has(accepted)) else panic("it was accepted")
-  for it in answer {
+  acceptance = answered.accepted.last_where(it => it.has(accepted)) else panic("it was accepted")
+  for it in acceptance {
     if not overlaps(it, accepted) or it.street != accepted.street { continue }
-    at_once = consent.meters_closed(answer, it.street, max(it.closes, accepted.closes))
+    at_once = consent.meters_closed(acceptance, it.street, max(it.closes, accepted.closes))
     longer = try lengths(max(longer.accepted, at_once), longer.asked)
   }
 
@@ -63,7 +63,7 @@ fn lengths(accepted: Int?, asked: Int?) -> Lengths? {
 // own day comes first, then one that overlaps it in time, and then one that's long enough.
 fn nearest(answered: Consent, closure: Closure) -> Closure? {
   same_street =
-    answered.accepted.flat_map(answer => answer.filter(it => it.street == closure.street))
+    answered.accepted.flat_map(acceptance => acceptance.filter(it => it.street == closure.street))
   same_street.reversed().min_by(
     it => (
       is_another_day(it, closure),

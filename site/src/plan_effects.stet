@@ -2,6 +2,7 @@
 import locale
 import ../../share/closures { Stretch }
 import ../../share/consent { Standing }
+import ../../share/consent_spec { change_asks }
 import ../../src/overview { DistrictStatus, Overview }
 import ./standings
 
@@ -46,7 +47,7 @@ fn effects_of(all: Overview, typed: [Stretch]) -> List<Effect> {
   }
 
   claim every it in all.districts {
-    if consent.change_asks(saved_course, typed, all.is_over, it.id, it.consent) {
+    if change_asks(saved_course, typed, all.is_over, it.id, it.consent) {
       any effect in result { tells_of(effect, it, saved_course, typed, all.is_over) }
     }
   }
@@ -67,7 +68,7 @@ spec fn tells_of(
     and effect.name == district.name
     and effect.before == district.consent.standing(closures.in_district(saved, district.id))
     and effect.after == district.consent.standing(closures.in_district(typed, district.id))
-    and effect.is_asked == consent.change_asks(saved, typed, is_over, district.id, district.consent)
+    and effect.is_asked == change_asks(saved, typed, is_over, district.id, district.consent)
 }
 
 fn effect_on(
