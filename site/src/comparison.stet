@@ -1,6 +1,7 @@
 // Sets a closure beside what its district has accepted, for the chart and the officer's table.
 import ../../share/closures { Closure, minutes_a_day }
-import ../../share/consent { Acceptance, Consent, Excess }
+import ../../share/consent { Acceptance, Consent }
+import ../../share/minute_search { Excess, meters_closed }
 
 // In meters. `asked` is more than `accepted`.
 pub data Lengths { accepted: Int, asked: Int }
@@ -9,7 +10,7 @@ pub data Lengths { accepted: Int, asked: Int }
 pub data Comparison { accepted: Closure, longer: Lengths? }
 
 pub fn excesses_in(answered: Consent, current: [Closure]) -> List<Excess> {
-  answered.excesses(current.filter(it => answered.holds(it)))
+  minute_search.excesses(answered, current.filter(it => answered.holds(it)))
 }
 
 // `excesses` are those of all the district's closures. It's none for a street that's new to it.
@@ -34,7 +35,7 @@ pub fn compare(answered: Consent, excesses: [Excess], closure: Closure) -> Compa
 fn with_acceptance(acceptance: Acceptance, closure: Closure, excess: Excess) -> Comparison? {
   accepted = try acceptance.first_where(it => consent.holds_times(it, closure))
   most = match accepted.segment_meters {
-    some(_) => some(consent.meters_closed(acceptance, excess.street, excess.minute))
+    some(_) => some(meters_closed(acceptance, excess.street, excess.minute))
     none => accepted.street_meters
   }
 
@@ -47,7 +48,7 @@ fn longer_segment(answered: Consent, accepted: Closure, closure: Closure) -> Len
   acceptance = answered.accepted.last_where(it => it.has(accepted)) else panic("it was accepted")
   for it in acceptance {
     if not overlaps(it, accepted) or it.street != accepted.street { continue }
-    at_once = consent.meters_closed(acceptance, it.street, max(it.closes, accepted.closes))
+    at_once = meters_closed(acceptance, it.street, max(it.closes, accepted.closes))
     longer = try lengths(max(longer.accepted, at_once), longer.asked)
   }
 
