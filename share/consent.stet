@@ -5,7 +5,7 @@ import bytes { Bytes }
 import json { Json }
 import ./closures { Closure }
 import ./consent_spec { has_agreed_to, was_accepted }
-import ./minute_search
+import ./minute_search { Excess }
 
 // The closures that were accepted together. Their lengths add up where their times overlap.
 pub type Acceptance = List<Closure>
@@ -55,23 +55,37 @@ pub fn Consent.outside(self, current: [Closure]) -> List<Closure> {
   claim every it in current { result.has(it) == not was_accepted(it, current, self) }
   claim every it in result { current.has(it) }
 
+  findings = @examine(current)
+  current.filter(it => findings.is_outside(it))
+}
+
+// A closure has to pass two tests. One that was accepted has to hold it, and then there mustn't be
+// too much of its street closed at any of its minutes.
+pub data Findings { held: List<Closure>, excesses: List<Excess> }
+
+pub fn Findings.is_outside(self, closure: Closure) -> Bool {
+  not @held.has(closure) or @excesses.any(it => closure.is_closed(it.street, it.minute))
+}
+
+// `current` is all of the district's closures.
+pub fn Consent.examine(self, current: [Closure]) -> Findings {
+  claim every it in current { result.is_outside(it) == not was_accepted(it, current, self) }
+
   held = current.filter(it => @holds(it))
   prove held == consent_spec.held_of(current, self)
-  found = minute_search.excesses(self, held)
+  excesses = minute_search.excesses(self, held)
   prove every closure in current {
     was_accepted(closure, current, self)
-      == (held.has(closure) and not found.any(it => closure.is_closed(it.street, it.minute)))
+      == (held.has(closure) and not excesses.any(it => closure.is_closed(it.street, it.minute)))
   } by {
     unfold was_accepted(closure, current, self)
   }
 
-  current.filter(
-    closure => not held.has(closure) or found.any(it => closure.is_closed(it.street, it.minute))
-  )
+  Findings { held, excesses }
 }
 
 // The newest acceptance is the likeliest, so the search begins there.
-pub fn Consent.holds(self, closure: Closure) -> Bool {
+fn Consent.holds(self, closure: Closure) -> Bool {
   claim result == consent_spec.holds(closure, self)
 
   // Long closures hold many others' times, so the length saves comparing most of their names.

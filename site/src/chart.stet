@@ -8,9 +8,10 @@ import ./axis { Axis }
 import ./standings { StandingBadge }
 import ./times { Times }
 
-// `accepted` is what the district has accepted for this street, if that overlaps the closure and is
-// for a street at least as long. Visitors aren't told `runners`, and only they get
-// `has_more_to_come`, which says that some of the district's closures aren't listed.
+// `accepted` is what to draw as accepted. It's none if that doesn't overlap the closure, or if the
+// closure is longer in any of the ways that comparison.stet lists. Visitors aren't told `runners`,
+// and only they get `has_more_to_come`, which says that some of the district's closures aren't
+// listed.
 pub data Bar {
   stretch: Stretch,
   district: Text,

@@ -1,50 +1,74 @@
-// Sets a closure beside what its district has accepted, for the chart and the officer's table.
+// Sets each closure beside what its district has accepted, for the chart and the officer's table.
+// This only chooses what a screen shows. Who has agreed is up to share/consent.stet.
 import ../../share/closures { Closure, minutes_a_day }
-import ../../share/consent { Acceptance, Consent }
+import ../../share/consent { Acceptance, Consent, holds_times }
 import ../../share/minute_search { Excess, meters_closed }
+
+// `accepted` is none for a street that's new to the district. `longer` is none unless more of the
+// street is asked for than was accepted, in one of the three ways that `compare` lists.
+pub data Comparison { asked: Closure, accepted: Closure? = none, longer: Lengths? = none }
 
 // In meters. `asked` is more than `accepted`.
 pub data Lengths { accepted: Int, asked: Int }
 
-// `longer` is none unless more of the street is asked for than `accepted` was for.
-pub data Comparison { accepted: Closure, longer: Lengths? }
+// How a closure's times differ from those that were accepted. The minutes are 0 for an end that's
+// within them.
+pub type Shift = another_day | same_day(closes_earlier: Int, reopens_later: Int)
 
-pub fn excesses_in(answered: Consent, current: [Closure]) -> List<Excess> {
-  minute_search.excesses(answered, current.filter(it => answered.holds(it)))
+// One for each of a district's closures, in order.
+pub fn of_all(answered: Consent, current: [Closure]) -> List<Comparison> {
+  excesses = answered.examine(current).excesses
+  current.map(it => compare(answered, excesses, it))
 }
 
-// `excesses` are those of all the district's closures. It's none for a street that's new to it.
-pub fn compare(answered: Consent, excesses: [Excess], closure: Closure) -> Comparison? {
-  accepted = try nearest(answered, closure)
-  if lengths(accepted.street_meters, closure.street_meters) is some(longer) {
-    return Comparison { accepted, longer }
+// The same, for just the closures that the district hasn't accepted.
+pub fn of_outside(answered: Consent, current: [Closure]) -> List<Comparison> {
+  findings = answered.examine(current)
+  current.filter(it => findings.is_outside(it)).map(it => compare(answered, findings.excesses, it))
+}
+
+// It's none for a street that's new to the district.
+pub fn Comparison.shift(self) -> Shift? {
+  accepted = try @accepted
+  if is_another_day(accepted, @asked) { return Shift.another_day }
+  Shift.same_day(max(0, accepted.closes - @asked.closes), max(0, @asked.reopens - accepted.reopens))
+}
+
+// What was accepted, if it covers any of the closure's minutes. It covers none of them if the
+// closure is longer.
+pub fn Comparison.cover(self) -> Closure? {
+  accepted = try @accepted
+  if @longer is none and overlaps(accepted, @asked) { accepted } else { none }
+}
+
+// A closure can be longer than was accepted in three ways, and the first that applies is shown.
+fn compare(answered: Consent, excesses: [Excess], asked: Closure) -> Comparison {
+  accepted = nearest(answered, asked) else return Comparison { asked }
+
+  // 1. Its whole street is longer, whatever the times.
+  if lengths(accepted.street_meters, asked.street_meters) is some(longer) {
+    return Comparison { asked, accepted, longer }
   }
 
-  if not consent.holds_times(accepted, closure) {
-    return Comparison { accepted, longer: longer_segment(answered, accepted, closure) }
+  // 2. It's outside the accepted times, so the search for excesses has left it out. Then only its
+  // own segment's length is compared.
+  if not holds_times(accepted, asked) {
+    return Comparison { asked, accepted, longer: longer_segment(answered, accepted, asked) }
   }
 
-  worst = excesses.filter(it => closure.is_closed(it.street, it.minute)).max_by(it => it.meters)
-  excess = worst else return Comparison { accepted, longer: none }
-  answered.accepted
-    .filter_map(acceptance => with_acceptance(acceptance, closure, excess))
+  // 3. It's within those times, but too much of its street is closed at once. Then its worst minute
+  // is compared with the acceptance that had the most room at that minute.
+  worst = excesses.filter(it => asked.is_closed(it.street, it.minute)).max_by(it => it.meters)
+  excess = worst else return Comparison { asked, accepted }
+  roomiest = answered.accepted
+    .filter_map(acceptance => at_excess(acceptance, asked, excess))
     .max_by(it => it.longer?.accepted else 0)
-}
-
-// It's none unless the acceptance holds the closure's times.
-fn with_acceptance(acceptance: Acceptance, closure: Closure, excess: Excess) -> Comparison? {
-  accepted = try acceptance.first_where(it => consent.holds_times(it, closure))
-  most = match accepted.segment_meters {
-    some(_) => some(meters_closed(acceptance, excess.street, excess.minute))
-    none => accepted.street_meters
-  }
-
-  Comparison { accepted, longer: lengths(most, excess.meters) }
+  roomiest else panic("the nearest holds its times")
 }
 
 // It's none unless the segment is longer than all that was accepted at once during those times.
-fn longer_segment(answered: Consent, accepted: Closure, closure: Closure) -> Lengths? {
-  var longer = try lengths(accepted.segment_meters, closure.segment_meters)
+fn longer_segment(answered: Consent, accepted: Closure, asked: Closure) -> Lengths? {
+  var longer = try lengths(accepted.segment_meters, asked.segment_meters)
   acceptance = answered.accepted.last_where(it => it.has(accepted)) else panic("it was accepted")
   for it in acceptance {
     if not overlaps(it, accepted) or it.street != accepted.street { continue }
@@ -53,6 +77,17 @@ fn longer_segment(answered: Consent, accepted: Closure, closure: Closure) -> Len
   }
 
   longer
+}
+
+// It's none unless the acceptance holds the closure's times.
+fn at_excess(acceptance: Acceptance, asked: Closure, excess: Excess) -> Comparison? {
+  accepted = try acceptance.first_where(it => holds_times(it, asked))
+  most = match accepted.segment_meters {
+    some(_) => some(meters_closed(acceptance, excess.street, excess.minute))
+    none => accepted.street_meters
+  }
+
+  Comparison { asked, accepted, longer: lengths(most, excess.meters) }
 }
 
 fn lengths(accepted: Int?, asked: Int?) -> Lengths? {
@@ -75,7 +110,7 @@ fn nearest(answered: Consent, closure: Closure) -> Closure? {
   )
 }
 
-pub fn is_another_day(accepted: Closure, asked: Closure) -> Bool {
+fn is_another_day(accepted: Closure, asked: Closure) -> Bool {
   max(accepted.closes - asked.closes, asked.reopens - accepted.reopens) >= 12 * 60
     and (is_on_later_days(asked, accepted) or is_on_later_days(accepted, asked))
 }
@@ -86,7 +121,7 @@ fn is_on_later_days(one: Closure, other: Closure) -> Bool {
     and one.reopens.floor_div(minutes_a_day) > other.reopens.floor_div(minutes_a_day)
 }
 
-pub fn overlaps(one: Closure, other: Closure) -> Bool {
+fn overlaps(one: Closure, other: Closure) -> Bool {
   one.closes < other.reopens and other.closes < one.reopens
 }
 

@@ -45,19 +45,17 @@ pub view GrowthTable(current: List<Closure>, answered: Consent, race_day: time.D
 }
 
 fn grown(current: [Closure], answered: Consent, race_day: time.Date) -> List<Growth> {
-  (outside, excesses) = (answered.outside(current), comparison.excesses_in(answered, current))
   var rows = List<Growth>()
-  for position, closure in current {
-    if not outside.has(closure) { continue }
-    compared = comparison.compare(answered, excesses, closure)
+  for position, compared in comparison.of_outside(answered, current) {
+    Comparison { asked, accepted, longer } = compared
     rows.push(Growth {
       id: "{position}",
-      street: closure.street,
-      accepted_length: length_prefix(compared?.longer?.accepted),
-      accepted: if compared is some(it) { wording.times_on(race_day, it.accepted) } else { "None" },
-      asked_length: length_prefix(compared?.longer?.asked),
-      asked: wording.times_on(race_day, closure),
-      change: if compared is some(it) { describe(it, closure) } else { "A new street" },
+      street: asked.street,
+      accepted_length: length_prefix(longer?.accepted),
+      accepted: if accepted is some(it) { wording.times_on(race_day, it) } else { "None" },
+      asked_length: length_prefix(longer?.asked),
+      asked: wording.times_on(race_day, asked),
+      change: describe(compared),
     })
   }
 
@@ -66,19 +64,19 @@ fn grown(current: [Closure], answered: Consent, race_day: time.Date) -> List<Gro
 
 fn length_prefix(meters: Int?) -> Text { "{wording.kilometers(meters else return "")} km, " }
 
-fn describe(compared: Comparison, asked: Closure) -> Text {
-  Comparison { accepted, longer } = compared
+fn describe(compared: Comparison) -> Text {
+  shift = compared.shift() else return "A new street"
   var changes = List<Text>()
-  if longer is some(it) {
+  if compared.longer is some(it) {
     changes.push("{wording.kilometers(it.asked - it.accepted)} km longer")
   }
 
-  if comparison.is_another_day(accepted, asked) {
-    changes.push("another day")
-  } else {
-    (earlier, later) = (accepted.closes - asked.closes, asked.reopens - accepted.reopens)
-    if earlier > 0 { changes.push("closes {wording.duration(earlier)} earlier") }
-    if later > 0 { changes.push("reopens {wording.duration(later)} later") }
+  match shift {
+    :another_day => changes.push("another day")
+    :same_day(earlier, later) => {
+      if earlier > 0 { changes.push("closes {wording.duration(earlier)} earlier") }
+      if later > 0 { changes.push("reopens {wording.duration(later)} later") }
+    }
   }
 
   sentence = changes.join(", ")

@@ -14,30 +14,24 @@ pub fn standing_of(district: DistrictStatus, course: [Stretch]) -> Standing {
   district.consent.standing(closures.in_district(course, district.id))
 }
 
-// A bar for each stretch that's in one of these districts.
+// A bar for each stretch that's in one of these districts, in course order.
 pub fn bars(districts: [DistrictStatus], course: [Stretch], timing: Timing) -> List<Bar> {
-  by_id = Map.of(districts, district => {
-    current = closures.in_district(course, district.id)
-    (
-      district.id,
-      (district.consent.standing(current), comparison.excesses_in(district.consent, current)),
-    )
-  })
+  var all = districts.flat_map(district => bars_in(district, course, timing))
+  all.sort_by(bar => bar.stretch.from)
+  all
+}
 
-  course.filter_map(stretch => {
-    district = try districts.first_where(it => it.id == stretch.district_id)
-    (standing, excesses) = try by_id.get(district.id)
-    compared = comparison.compare(district.consent, excesses, stretch.closure)
-    is_partly_accepted = compared is some(it)
-      and comparison.overlaps(it.accepted, stretch.closure)
-      and it.longer is none
-    Bar {
-      stretch,
-      district: district.name,
-      standing,
-      accepted: if is_partly_accepted { compared?.accepted } else { none },
-      runners: closures.runners_between(timing, stretch.from, stretch.to),
-    }
+fn bars_in(district: DistrictStatus, course: [Stretch], timing: Timing) -> List<Bar> {
+  own = course.filter(stretch => stretch.district_id == district.id)
+  current = own.map(stretch => copy stretch.closure)
+  standing = district.consent.standing(current)
+  compared = comparison.of_all(district.consent, current)
+  List.filled_by(own.size, i => Bar {
+    stretch: own[i],
+    district: district.name,
+    standing,
+    accepted: compared[i].cover(),
+    runners: closures.runners_between(timing, own[i].from, own[i].to),
   })
 }
 
