@@ -9,28 +9,31 @@ import ./standings { StandingBadge }
 import ./times { Times }
 
 // `accepted` is what to draw as accepted. It's none if that doesn't overlap the closure, or if the
-// closure is longer in any of the ways that comparison.stet lists. Visitors aren't told `runners`,
-// and only they get `has_more_to_come`, which says that some of the district's closures aren't
-// listed.
+// closure is longer in any of the ways that comparison.stet lists. Visitors aren't told `runners`.
 pub data Bar {
   stretch: Stretch,
   district: Text,
-  standing: Standing,
+  note: DistrictNote,
   accepted: Closure?,
   runners: Runners? = none,
-  has_more_to_come: Bool = false,
 }
 
-// What the headings say. Visitors see only accepted closures, so they need no standings. One
-// district's chart has no headings, and names each closure's first and last wave.
-pub type Detail = standings | districts | one_district(Waves)
+// What the reader is told of a bar's district. Visitors never get its standing, but only whether
+// all of its closures are listed.
+pub type DistrictNote = standing(Standing) | all_listed | more_to_come
 
-pub view Chart(bars: List<Bar>, race_day: time.Date, detail: Detail = :standings) {
+fn Bar.is_objected_to(self) -> Bool { @note is :standing(:objected) }
+
+// The organizers and officers see the whole `course`, and visitors see the `schedule`. One
+// district's chart has no headings, and names each closure's first and last wave.
+pub type Kind = course | schedule | one_district(Waves)
+
+pub view Chart(bars: List<Bar>, race_day: time.Date, kind: Kind = :course) {
   live scale = axis.around(
     bars.map(bar => copy bar.stretch.closure) + bars.filter_map(bar => copy bar.accepted)
   )
 
-  <figure class="chart" class.public={detail is :districts} style.--steps={@scale.ticks().size - 1}>
+  <figure class="chart" class.public={kind is :schedule} style.--steps={@scale.ticks().size - 1}>
     <div class="line axis" aria-hidden="true">
       <div class="track">
         for tick in @scale.ticks() {
@@ -43,20 +46,24 @@ pub view Chart(bars: List<Bar>, race_day: time.Date, detail: Detail = :standings
     <ol>
       for i, bar in bars key i {
         <li>
-          if detail is not :one_district(_) and (i == 0 or bars[i - 1].district != bar.district) {
+          if kind is not :one_district(_) and (i == 0 or bars[i - 1].district != bar.district) {
             <p class="district">
-              {bar.district} if detail is :standings { <StandingBadge standing={bar.standing}/> }
-              if bar.has_more_to_come { <span class="badge warning">"More to come"</span> }
+              {bar.district}
+              match bar.note {
+                :standing(standing) => <StandingBadge standing={standing}/>
+                :more_to_come => <span class="badge warning">"More to come"</span>
+                :all_listed => {}
+              }
             </p>
           }
           <BarLine bar={bar} scale={@scale} race_day={race_day}/>
-          if detail is :one_district(waves) and bar.runners is some(runners) {
+          if kind is :one_district(waves) and bar.runners is some(runners) {
             <RunnersLine runners={runners} waves={waves} race_day={race_day}/>
           }
         </li>
       }
     </ol>
-    if detail is :districts {
+    if kind is :schedule {
       <figcaption><span><i class="granted"></i>"Closed to traffic"</span></figcaption>
     } else {
       <Legend bars={bars}/>
@@ -77,7 +84,7 @@ view BarLine(bar: Bar, scale: Axis, race_day: time.Date) {
         <Span kind="spare" scale={scale} from={accepted.closes} to={accepted.reopens}/>
       }
       <Span
-        kind={if bar.standing is :objected { "refused" } else { "wanted" }}
+        kind={if bar.is_objected_to() { "refused" } else { "wanted" }}
         scale={scale}
         from={closure.closes}
         to={closure.reopens}
@@ -134,10 +141,10 @@ view Legend(bars: List<Bar>) {
 
   <figcaption>
     if bars.any(bar => bar.accepted is not none) { <span><i class="granted"></i>"Accepted"</span> }
-    if @unaccepted.any(bar => bar.standing is not :objected) {
+    if @unaccepted.any(bar => not bar.is_objected_to()) {
       <span><i class="wanted"></i>"Not accepted yet"</span>
     }
-    if @unaccepted.any(bar => bar.standing is :objected) {
+    if @unaccepted.any(bar => bar.is_objected_to()) {
       <span><i class="refused"></i>"Objected to"</span>
     }
     if @has_spare {

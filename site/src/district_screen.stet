@@ -58,7 +58,7 @@ view District(all: Overview, district: DistrictStatus) {
       <Chart
         bars={standings.bars([copy district], @course, race.timing)}
         race_day={race.timing.date}
-        detail={:one_district(race.timing.waves)}
+        kind={:one_district(race.timing.waves)}
       />
       if @standing is not :agreed and not district.consent.accepted.is_empty() {
         <GrowthTable current={@current} answered={district.consent} race_day={race.timing.date}/>

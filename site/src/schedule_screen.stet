@@ -89,7 +89,7 @@ view Streets(shown: Schedule, edit search: Text) {
       </p>
     }
     if not @found.is_empty() {
-      <Chart bars={@found} race_day={shown.date} detail={:districts}/>
+      <Chart bars={@found} race_day={shown.date} kind={:schedule}/>
     }
   </section>
 }
@@ -104,9 +104,8 @@ fn bars_of(shown: Schedule) -> List<Bar> {
     Bar {
       stretch,
       district: district?.name else "",
-      standing: :agreed,
+      note: if district?.has_agreed == true { :all_listed } else { :more_to_come },
       accepted: stretch.closure,
-      has_more_to_come: district?.has_agreed != true,
     }
   })
 }

@@ -25,7 +25,7 @@ test "any run of spaces matches any other, in a street, a district or the search
   bar = Bar {
     stretch: Stretch { district_id: "", from: 0, to: 1, closure },
     district: "West{spaced(saved)}End",
-    standing: :agreed,
+    note: :all_listed,
     accepted: none,
   }
 

@@ -29,7 +29,7 @@ fn bars_in(district: DistrictStatus, course: [Stretch], timing: Timing) -> List<
   List.filled_by(own.size, i => Bar {
     stretch: own[i],
     district: district.name,
-    standing,
+    note: :standing(standing),
     accepted: compared[i].cover(),
     runners: closures.runners_between(timing, own[i].from, own[i].to),
   })
