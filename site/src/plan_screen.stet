@@ -14,7 +14,8 @@ import ./plan_effects { PlanEffects }
 import ./plan_summary { PlanSummary }
 import ./plan_text
 import ./standings
-import ./unsaved_plans { UnsavedPlans }
+import ./unsaved_plan_list { UnsavedPlanList }
+import ./unsaved_plans { ForgettingTask, RestoringTasks }
 import ./wave_fields { WaveFields }
 
 view PlanScreen() at "/plan" in Shell {
@@ -26,8 +27,9 @@ view PlanScreen() at "/plan" in Shell {
     <h1>"Plan"</h1>
     <p>"Try a change here. Nobody else sees it until you save."</p>
   </hgroup>
+  <ForgettingTask/>
   if @all.districts.is_empty() {
-    <UnsavedPlans saved={@saved} typed={none}/>
+    <UnsavedPlanList typed={none}/>
     <div class="empty">
       <p>"Each segment of the course is in a district, so add those first."</p>
       <div class="row">
@@ -38,12 +40,13 @@ view PlanScreen() at "/plan" in Shell {
       </div>
     </div>
   } else {
-    <PlanForm saved={unsaved_plans.plan_to_edit(@saved)} all={@all}/>
+    <PlanForm base={unsaved_plans.base_plan(@saved)} all={@all}/>
   }
 }
 
-view PlanForm(saved: Plan?, all: Overview) {
-  var draft = Draft.of(saved).preset((edit new) => if saved is none {
+// `base` is the saved plan, except for the moment when an unsaved one is put back on an older plan.
+view PlanForm(base: Plan?, all: Overview) {
+  var draft = Draft.of(base).preset((edit new) => if base is none {
     edit wave = new.timing.waves.add()
     wave.id.set(0)
     wave.name.set(plan.first_wave_name)
@@ -52,8 +55,10 @@ view PlanForm(saved: Plan?, all: Overview) {
   live timing = timing_so_far(@draft.timing)
   live typed = if @timing is none { none } else { @draft.value().map(race => race.tidied()) }
   live stretches = stretches_so_far(@timing, @draft.course)
+  live words = plan_text.of(@draft, all.districts)
 
-  <UnsavedPlans saved={saved} typed={plan_text.of(@draft, all.districts)}/>
+  <RestoringTasks base={base} typed={@words}/>
+  <UnsavedPlanList typed={@words}/>
   <form
     id={unsaved_plans.form_id}
     class="with-aside"
@@ -81,7 +86,7 @@ view PlanForm(saved: Plan?, all: Overview) {
     <aside class="card stack">
       if @typed is some(race) {
         <PlanSummary race={race} stretches={@stretches}/>
-        <PlanEffects all={all} typed={@stretches} is_changed={@typed != saved}/>
+        <PlanEffects all={all} typed={@stretches} is_changed={@typed != base}/>
       } else {
         <p class="muted">
           "Once every field is filled in correctly, this shows who will be asked."
@@ -90,7 +95,7 @@ view PlanForm(saved: Plan?, all: Overview) {
       <drafts.Autosave name="plan"/>
       <footer>
         <button class="primary">"Save plan"</button>
-        if @typed != saved {
+        if @typed != base {
           <button type="button" on.click={form.reset()}>"Discard changes"</button>
         }
       </footer>

@@ -1,4 +1,5 @@
-// Brings an organizer's unsaved plan back after someone else has saved, or else shows it in full.
+// Brings an organizer's unsaved plan back after someone else has saved. One that doesn't come back
+// is shown in full, by unsaved_plan_list.stet.
 //
 // drafts.Autosave won't put a draft back if a row that it changes has been changed since, though a
 // form that's open takes in such a change. So this keeps the saved plan that each draft was made
@@ -12,6 +13,11 @@ import ./plan_text { PlanText }
 
 pub const form_id = "plan"
 
+// Stet doesn't say when it has failed to put a draft back, or when it has listed every draft. Each
+// takes only a moment, so these are long enough to be sure.
+const time_to_put_back = 2s
+const time_to_list_drafts = 2s
+
 // `made_from` is a Plan as JSON, so that a later change to that type can't spoil the rest.
 data Unsaved { made_from: Text, as_left: PlanText }
 
@@ -22,11 +28,12 @@ Kept is Json { is_saved = true }
 
 live kept = storage.slot("unsaved-plans", Kept {}, area: :unsent)
 
-// The drafts that didn't come back even so.
+// The drafts that didn't come back, even on the plan that they were made from.
 var given_up: List<Text> = []
 
 // The draft to put back next, which is one that isn't being typed or sent. That waits until the
-// form has no other changes.
+// form has no other changes. As a `live` value of this file, it made `stet build` refuse the
+// server's claims about mail.
 fn next_to_put_back() -> Text? {
   if form_state.is_dirty(form_id) { return none }
   drafts.all.first_where(
@@ -37,15 +44,20 @@ fn next_to_put_back() -> Text? {
   )?.id
 }
 
-// What the form should edit. It's the saved plan, except while a draft is being put back.
-pub fn plan_to_edit(saved: Plan?) -> Plan? {
+// The plan that the form's changes are made to. It's the saved plan, except that while a draft is
+// being put back, it's the older one that the draft was made from.
+pub fn base_plan(saved: Plan?) -> Plan? {
   unsaved = @kept.value.plans.get(next_to_put_back() else return saved) else return saved
   json.try_decode<Plan?>(unsaved.made_from) else saved
 }
 
-// Stet doesn't say which draft the form is showing. One that it couldn't put back may have no text
-// to list, as when it only clears a field, and is then told by its words.
-fn draft_in_form(typed: PlanText) -> drafts.Summary? {
+// It's none if nothing has been kept for the draft yet, or if an earlier release left it.
+pub fn as_left(draft: drafts.Summary) -> PlanText? { @kept.value.plans.get(draft.id)?.as_left }
+
+// Stet doesn't say which draft the form is showing, so this rules out those that it lists. That
+// can leave several, since one that it couldn't put back may have no text to list, as when it only
+// clears a field.
+pub fn draft_in_form(typed: PlanText) -> drafts.Summary? {
   if not form_state.is_dirty(form_id) { return none }
   unlisted = drafts.all.filter(
     it => it.has_form
@@ -54,74 +66,62 @@ fn draft_in_form(typed: PlanText) -> drafts.Summary? {
       and it.status is not :elsewhere | :sending_elsewhere
   )
 
-  unlisted.min_by(it => {
-    as_left = @kept.value.plans.get(it.id)?.as_left
-    (not it.has_new_edits, as_left != typed, as_left is not none)
-  })
+  being_typed = unlisted.filter(it => it.has_new_edits)
+  likeliest = if being_typed.is_empty() { unlisted } else { being_typed }
+  likeliest.min_by(it => Int(likeness(as_left(it), typed)))
 }
 
-// `saved` is the plan that the form edits, and `typed` is what it holds, if it's drawn.
-pub view UnsavedPlans(saved: Plan?, typed: PlanText?) {
-  live made_from = json.encode(saved)
-  live in_form = if typed is some(it) { draft_in_form(it) } else { none }
-  live returning = next_to_put_back()
-  live draft_ids = drafts.all.map(it => copy it.id)
+// How the words that were kept for a draft compare with the form's. The likeliest comes first.
+type Likeness = same_words | no_words_kept | other_words
 
-  task keep {
+fn likeness(kept_words: PlanText?, typed: PlanText) -> Likeness {
+  words = kept_words else return :no_words_kept
+  if words == typed { :same_words } else { :other_words }
+}
+
+// This draws nothing. Put it beside the form, since no draft can be put back without its tasks.
+// `typed` is what the form holds.
+pub view RestoringTasks(base: Plan?, typed: PlanText) {
+  live made_from = json.encode(base)
+  live in_form = draft_in_form(typed)
+  live returning = next_to_put_back()
+
+  task keep_base_and_words {
     restart on @in_form, @made_from, typed
 
     // When the form takes another draft, it shows that a moment before the list of drafts does.
     await sleep(0s)
-    (some(draft), some(as_left)) = (@in_form, typed) else return
+    draft = @in_form else return
     if not draft.has_new_edits and @kept.value.plans.has(draft.id) { return }
-    unsaved = Unsaved { made_from: @made_from, as_left }
+    unsaved = Unsaved { made_from: @made_from, as_left: typed }
     @kept.change(it => { it.plans[draft.id] = unsaved })
   }
 
+  // A draft that comes back makes the form dirty, which stops this. One that doesn't would
+  // otherwise leave the form on the older plan for good.
   task give_up {
-    run while typed is not none
     restart on @returning
 
     id = @returning else return
-    await sleep(2s)
+    await sleep(time_to_put_back)
     @given_up.push(id)
   }
+}
 
-  // It waits, since a draft from another tab or from before a crash takes a moment to be listed.
-  task forget_the_rest {
+// This draws nothing either. It drops what was kept for drafts that have been saved or discarded,
+// so it has to run even while there's no form.
+pub view ForgettingTask() {
+  live draft_ids = drafts.all.map(it => copy it.id)
+
+  task forget {
     run while not Server.session_ended
     restart on @draft_ids
 
-    await sleep(2s)
+    // A draft from another tab, or from before a crash, isn't listed at once.
+    await sleep(time_to_list_drafts)
     ids = @draft_ids
     if @kept.value.plans.any((id, _) => not ids.has(id)) {
       @kept.change(it => it.plans.retain((id, _) => ids.has(id)))
     }
   }
-
-  for draft in drafts.all key draft.id {
-    if draft.id == @in_form?.id { continue }
-    unsaved = @kept.value.plans.get(draft.id) else continue
-    <section class="card stack unsaved">
-      <hgroup>
-        <h2>"Your unsaved plan"</h2>
-        <p>
-          "This is just as you left it. It isn't in the form, and is kept until you save or discard it."
-        </p>
-      </hgroup>
-      <p>{unsaved.as_left.race}</p>
-      <Lines heading="Waves" lines={unsaved.as_left.waves}/>
-      <Lines heading="Course" lines={unsaved.as_left.segments}/>
-      <div><button on.click={drafts.discard(draft)}>"Discard this plan"</button></div>
-    </section>
-  }
-}
-
-view Lines(heading: Str, lines: List<Text>) {
-  <div>
-    <h3>{heading}</h3>
-    <ol>
-      for i, line in lines key i { <li class="written">{line}</li> }
-    </ol>
-  </div>
 }
