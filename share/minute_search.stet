@@ -61,6 +61,7 @@ fn excesses_of(consent: Consent, held: [Closure], street: Str) -> List<Excess> {
         consent_spec.room_lasts(acceptance, held, street, minute, later)
       }
     } else {
+      prove every it in consent.accepted { not consent_spec.has_room(it, street, minute, meters) }
       found.push(Excess { street, minute, meters })
       next = first_after(minute, closings)
     }
