@@ -89,7 +89,7 @@ pub const store_options: saved_state.Options = saved_state.Options {
     token_transport: :cookie,
     names: :confirmed_emails,
     // So that an admin who leaves can be removed by another. Any admin can then demote or disable
-    // the rest, so say that in your README.
+    // the rest.
     top_role: Role.admin.rank(),
   },
 }
@@ -101,129 +101,26 @@ pub State is saved_state.Stored {
 
   // This runs after every change, whichever mutation, job or sign-up made it. If a rule is broken,
   // nothing is saved. state.tests breaks each on purpose.
+  //
+  // Whether the rules prove can depend on their order, which is why the rule on districts' names is
+  // last. Run `stet prove` after you move or add one.
   fn rules(before: State, after: State, edit tx: saved_state.Tx) {
-    State { names, race, districts, consents, posts, history } = after
-    is_organizer = tx.role >= Role.organizer.rank()
+    // A new table won't compile until it's listed here, which is a reminder to give it rules.
+    State { names, race: _, districts: _, consents: _, posts: _, history: _ } = after
 
+    // One `proved require` has to stay here, or the others aren't passed on for each change to
+    // prove.
     only_own_name = names.all_changes(before.names, (member_id, _, _) => member_id == tx.user_id)
-    kept_names =
-      tx.keeps_rule("only organizers can set someone else's name", only_own_name or is_organizer)
+    kept_names = tx.keeps_rule(
+      "only organizers can set someone else's name",
+      only_own_name or is_by_organizer(tx),
+    )
     proved require kept_names
 
-    kept_districts = tx.keeps_rule(
-      "only organizers change the districts and their officers",
-      is_organizer
-        or (districts.all_changes(before.districts, (_, _, _) => false)
-          and posts.all_changes(before.posts, (_, _, _) => false)),
-    )
-    proved require kept_districts
-
-    is_same_plan = race == before.race
-    kept_plan = tx.keeps_rule("only organizers change the plan", is_organizer or is_same_plan)
-    proved require kept_plan
-
-    kept_future = tx.keeps_rule(
-      "nobody plans a race for a day that has passed",
-      is_same_plan or not after.is_over(tx.now),
-    )
-    proved require kept_future
-
-    kept_calendar = tx.keeps_rule(
-      "nobody plans a race for after 2999",
-      is_same_plan or not (race is some(it) and plan.is_too_far_off(it.timing.date)),
-    )
-    proved require kept_calendar
-
-    kept_history = tx.keeps_rule(
-      "the history is never changed",
-      history.all_old_rows(before.history, _ => false),
-    )
-    proved require kept_history
-
-    own_district = before.posts.get(tx.user_id)
-    kept_own_answers = tx.keeps_rule(
-      "only a district's own officer answers for it",
-      all_who_answered(before, after, id => not is_organizer and own_district == id),
-    )
-    proved require kept_own_answers
-
-    only_planned = consents.all_changes(before.consents, (id, _, _) => {
-      (was, now) = (before.consent_of(id).accepted, after.consent_of(id).accepted)
-      planned = before.closures_of(id)
-
-      // What was accepted only grows at its end, and is too long to search for each closure.
-      kept = if now.starts_with(was) { was.size } else { 0 }
-      now[kept..].all(acceptance => consent.has_whole_streets(acceptance, planned))
-    })
-
-    kept_planned =
-      tx.keeps_rule("a district only accepts closures that are in the plan", only_planned)
-    proved require kept_planned
-
-    is_signed = history.all_changes(before.history, (key, _, row) => {
-      row is some(stored)
-        and opened(stored, key.0) is some(entry)
-        and entry.author_id == tx.user_id
-        and entry.at == tx.now
-    })
-
-    kept_signed = tx.keeps_rule("an entry has its own district, author and time", is_signed)
-    proved require kept_signed
-
-    is_true = history.all_changes(before.history, (key, _, row) => {
-      answer = answer_in(row, key.0) else return true
-      tells_the_change(answer, before, after, key.0)
-    })
-
-    kept_true = tx.keeps_rule("an answer in the history is the one that was given", is_true)
-    proved require kept_true
-
-    // A district whose consent has changed has a new entry, and all its new entries are answers.
-    has_entry = consents.all_changes(before.consents, (id, _, _) => {
-      history.count_under(id) > before.history.count_under(id)
-    })
-
-    is_recorded = has_entry and history.all_changes(before.history, (key, _, row) => {
-      consents.get(key.0) == before.consents.get(key.0) or answer_in(row, key.0) is not none
-    })
-
-    kept_record = tx.keeps_rule("every answer is in its district's history", is_recorded)
-    proved require kept_record
-
-    kept_answered = tx.keeps_rule(
-      "a district that has answered is kept",
-      districts.all_changes(
-        before.districts,
-        (id, _, _) => districts.has(id) or not consents.has(id),
-      ),
-    )
-    proved require kept_answered
-
-    kept_in_time = tx.keeps_rule(
-      "nobody answers for a race that's over",
-      all_who_answered(before, after, _ => not before.is_over(tx.now)),
-    )
-    proved require kept_in_time
-
-    // An answer names the revision that it saw, so this puts every older screen out of date.
-    kept_revision = tx.keeps_rule(
-      "every answer raises its district's revision",
-      all_who_answered(
-        before,
-        after,
-        id => after.consent_of(id).revision > before.consent_of(id).revision,
-      ),
-    )
-    proved require kept_revision
-
-    // An earlier release allowed some names that are alike, and those may stay.
-    has_own_name = districts.all_changes(before.districts, (id, was, now) => {
-      district = now else return true
-      was?.name == district.name or not after.has_namesake(id, district.name)
-    })
-
-    kept_apart = tx.keeps_rule("a district isn't given another's name", has_own_name)
-    proved require kept_apart
+    plan_rules(before, after, edit tx)
+    history_rules(before, after, edit tx)
+    answer_rules(before, after, edit tx)
+    district_rules(before, after, edit tx)
   }
 
   // A new release also tests these on all the rows that it starts with, from an empty `before`.
@@ -243,6 +140,135 @@ pub State is saved_state.Stored {
     kept_posts = checks.keeps_rule("an officer's district exists", posts_are_real)
     proved require kept_posts
   }
+}
+
+fn is_by_organizer(tx: saved_state.Tx) -> Bool { tx.role >= Role.organizer.rank() }
+
+fn plan_rules(before: State, after: State, edit tx: saved_state.Tx) {
+  is_same_plan = after.race == before.race
+  kept_plan = tx.keeps_rule("only organizers change the plan", is_by_organizer(tx) or is_same_plan)
+  proved require kept_plan
+
+  kept_future = tx.keeps_rule(
+    "nobody plans a race for a day that has passed",
+    is_same_plan or not after.is_over(tx.now),
+  )
+  proved require kept_future
+
+  kept_calendar = tx.keeps_rule(
+    "nobody plans a race for after 2999",
+    is_same_plan or not (after.race is some(it) and plan.is_too_far_off(it.timing.date)),
+  )
+  proved require kept_calendar
+}
+
+// These hold for every kind of entry.
+fn history_rules(before: State, after: State, edit tx: saved_state.Tx) {
+  kept_history = tx.keeps_rule(
+    "the history is never changed",
+    after.history.all_old_rows(before.history, _ => false),
+  )
+  proved require kept_history
+
+  is_signed = after.history.all_changes(before.history, (key, _, row) => {
+    row is some(stored)
+      and opened(stored, key.0) is some(entry)
+      and entry.author_id == tx.user_id
+      and entry.at == tx.now
+  })
+
+  kept_signed = tx.keeps_rule("an entry has its own district, author and time", is_signed)
+  proved require kept_signed
+}
+
+fn answer_rules(before: State, after: State, edit tx: saved_state.Tx) {
+  State { consents, history, .. } = after
+  (is_organizer, own_district) = (is_by_organizer(tx), before.posts.get(tx.user_id))
+  kept_own_answers = tx.keeps_rule(
+    "only a district's own officer answers for it",
+    all_who_answered(before, after, id => not is_organizer and own_district == id),
+  )
+  proved require kept_own_answers
+
+  only_planned = consents.all_changes(before.consents, (id, _, _) => {
+    (was, now) = (before.consent_of(id).accepted, after.consent_of(id).accepted)
+    planned = before.closures_of(id)
+
+    // What was accepted only grows at its end, and is too long to search for each closure.
+    kept = if now.starts_with(was) { was.size } else { 0 }
+    now[kept..].all(acceptance => consent.has_whole_streets(acceptance, planned))
+  })
+
+  kept_planned =
+    tx.keeps_rule("a district only accepts closures that are in the plan", only_planned)
+  proved require kept_planned
+
+  is_true = history.all_changes(before.history, (key, _, row) => {
+    answer = answer_in(row, key.0) else return true
+    tells_the_change(answer, before, after, key.0)
+  })
+
+  kept_true = tx.keeps_rule("an answer in the history is the one that was given", is_true)
+  proved require kept_true
+
+  // A district whose consent has changed has a new entry, and all its new entries are answers.
+  has_entry = consents.all_changes(before.consents, (id, _, _) => {
+    history.count_under(id) > before.history.count_under(id)
+  })
+
+  is_recorded = has_entry and history.all_changes(before.history, (key, _, row) => {
+    consents.get(key.0) == before.consents.get(key.0) or answer_in(row, key.0) is not none
+  })
+
+  kept_record = tx.keeps_rule("every answer is in its district's history", is_recorded)
+  proved require kept_record
+
+  kept_in_time = tx.keeps_rule(
+    "nobody answers for a race that's over",
+    all_who_answered(before, after, _ => not before.is_over(tx.now)),
+  )
+  proved require kept_in_time
+
+  // An answer names the revision that it saw, so this puts every older screen out of date.
+  kept_revision = tx.keeps_rule(
+    "every answer raises its district's revision",
+    all_who_answered(
+      before,
+      after,
+      id => after.consent_of(id).revision > before.consent_of(id).revision,
+    ),
+  )
+  proved require kept_revision
+}
+
+fn district_rules(before: State, after: State, edit tx: saved_state.Tx) {
+  State { districts, consents, posts, .. } = after
+  kept_districts = tx.keeps_rule(
+    "only organizers change the districts and their officers",
+    is_by_organizer(tx)
+      or (districts.all_changes(before.districts, (_, _, _) => false)
+        and posts.all_changes(before.posts, (_, _, _) => false)),
+  )
+  proved require kept_districts
+
+  kept_answered = tx.keeps_rule(
+    "a district that has answered is kept",
+    districts.all_changes(
+      before.districts,
+      (id, _, _) => districts.has(id) or not consents.has(id),
+    ),
+  )
+  proved require kept_answered
+
+  // An earlier release allowed some names that are alike, and those may stay.
+  has_own_name = districts.all_changes(before.districts, (id, was, now) => {
+    district = now else return true
+    was?.name == district.name or not after.has_namesake(id, district.name)
+  })
+
+  // This is the last of all the rules for the proofs' sake, so add any new one above it.
+  kept_apart = tx.keeps_rule("a district isn't given another's name", has_own_name)
+  proved require kept_apart
 }
 
 // Only the rules look inside an entry this way. It's none if the entry is another district's.
@@ -327,6 +353,9 @@ pub fn State.has_namesake(self, district_id: Str, name: Str) -> Bool {
 
 fn name_key(name: Str) -> Text { unicode.name_key(wording.single_spaced(name)) }
 
+// `example.load` adds several districts in one change, and needs this as its loop's invariant to
+// prove the rule on names. It isn't true of all saved data, since an earlier release allowed names
+// that are alike.
 pub spec fn State.has_unlike_names(self) -> Bool {
   every id: Text {
     every other_id: Text {
