@@ -9,9 +9,10 @@ None.
 |-|-|-|
 | A visitor, or an officer who has no district | The race's name and date, and the agreed schedule | Nothing |
 | An officer | That, the waves and the barrier times, the whole course with each district's standing, officers' names, accepted closures and number of answers, and their own district's history | Accepts or objects for their own district, and writes in its history |
-| An organizer | Everything | Edits the plan and the districts, invites and appoints officers, and writes in any district's history. An organizer never answers for a district |
+| An organizer | Everything | Edits the plan and the districts, invites and appoints officers, and writes in any district's history, but never answers for one |
 | An admin | Everything | What an organizer does, and gives out roles |
 
+- Nobody sees or does more than their row says. So only a district's own officer answers for it, and only organizers change the plan, the districts and who their officers are.
 - An objection always has a reason, which only that district's officers and the organizers can read.
 - No visitor, and no officer of another district, is sent an officer's address.
 
