@@ -85,6 +85,15 @@ export mutation object(
     }
   }
 
+  // It changes just this district's consent, for the closures that were planned. The proofs of
+  // State.rules go by this, since they don't always look inside the function.
+  claim if succeeds {
+    db.consents.differs_only_at((old db).consents, id)
+      and db.consent_of(id).revision > (old db).consent_of(id).revision
+      and db.consent_of(id).objected_to == (old db).closures_of(id)
+      and seen.value.closures == (old db).closures_of(id)
+  }
+
   // Whoever saw the same question has to look again.
   claim if succeeds { not may_be_answered(db, user, old tx.now, seen.value) }
 
